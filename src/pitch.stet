@@ -1,0 +1,117 @@
+// The field, the players and the ball, and the laws of how they may move from one beat to the next.
+
+pub const column_count = 7
+pub const row_count = 3
+pub const player_count = 4
+
+// How many steps a kick can send the ball in one beat.
+pub const kick_range = 3
+
+pub type Column = Int where 0 <= it < column_count
+pub type Row = Int where 0 <= it < row_count
+pub data Square { column: Column, row: Row }
+
+pub const center_spot = Square { column: 3, row: 1 }
+
+pub const squares: List<Square> = List.filled_by(column_count * row_count, i => {
+  Square { column: i / row_count, row: i % row_count }
+})
+
+// A step goes across or along the field, and never diagonally.
+pub fn Square.steps_to(self, other: Square) -> Int {
+  (@column - other.column).abs() + (@row - other.row).abs()
+}
+
+// Squares are named as on a map, from A1 at the top left to G3.
+pub Square is Shown {
+  fn text(self) -> Text { "{column_letter(@column)}{@row + 1}" }
+}
+
+pub fn column_letter(column: Column) -> Char { Char(u8(column) + 'A') }
+
+// `net_column` is where the net that a team attacks stands, just off the end of the middle row.
+pub table Team | title: Str | net_column: Int {
+  rovers       | "Rovers"   | column_count
+  town         | "Town"     | -1
+}
+
+pub fn Team.steps_to_net(self, from: Square) -> Int {
+  (@net_column - from.column).abs() + (center_spot.row - from.row).abs()
+}
+
+pub table Player | title: Str | team: Team {
+  kay            | "Kay"      | :rovers
+  lee            | "Lee"      | :rovers
+  orr            | "Orr"      | :town
+  poe            | "Poe"      | :town
+}
+
+// A goal holds the team that scored it.
+pub type Ball = held(Player, Square) | loose(Square) | goal(Team)
+
+pub fn Ball.holder(self) -> Player? {
+  if self is :held(player, _) { player } else { none }
+}
+
+// The square from which play goes on, which after a goal is the center spot.
+pub fn Ball.square(self) -> Square {
+  match self {
+    :held(_, square) | :loose(square) => square
+    :goal(_) => center_spot
+  }
+}
+
+pub fn Ball.can_become(self, next: Ball) -> Bool {
+  match (self, next) {
+    (:held(player, from), :goal(team)) =>
+      player.team == team and team.steps_to_net(from) <= kick_range
+    (_, :goal(_)) => false
+    (:held(_, from), _) => from.steps_to(next.square()) <= kick_range
+    (:loose(from), _) => from.steps_to(next.square()) <= 1
+    (:goal(scorers), :held(player, to)) => player.team != scorers and to == center_spot
+    (:goal(_), :loose(to)) => to == center_spot
+  }
+}
+
+// Where everything is at one beat. A match is a list of scenes, with the kickoff at beat 0.
+pub data Scene { places: [Square; player_count], ball: Ball }
+
+pub const kickoff = Scene {
+  places: [
+    center_spot,
+    Square { column: 2, row: 0 },
+    Square { column: 4, row: 2 },
+    Square { column: 5, row: 1 },
+  ],
+  ball: :held(:kay, center_spot),
+}
+
+pub fn Scene.place_of(self, player: Player) -> Square { @places[Int(player)] }
+
+pub fn Scene.can_become(self, next: Scene) -> Bool {
+  if next.ball is :held(player, square) and next.place_of(player) != square { return false }
+  @ball.can_become(next.ball)
+    and every i in 0..player_count { @places[i].steps_to(next.places[i]) <= 1 }
+}
+
+pub fn is_legal(scenes: [Scene]) -> Bool {
+  scenes.size > 0
+    and scenes[0] == kickoff
+    and every beat in 1..scenes.size { scenes[beat - 1].can_become(scenes[beat]) }
+}
+
+pub type Fact = player(Player, Square) | ball(Ball)
+
+pub fn Scene.shows(self, fact: Fact) -> Bool {
+  match fact {
+    :player(player, square) => @place_of(player) == square
+    :ball(ball) => @ball == ball
+  }
+}
+
+// Something that was claimed or glimpsed about one beat of the match.
+pub data Clue { beat: Size, fact: Fact }
+
+pub fn fits(scenes: [Scene], clues: [Clue]) -> Bool {
+  clues.all(clue => clue.beat < scenes.size and scenes[clue.beat].shows(clue.fact))
+}
