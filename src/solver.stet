@@ -1,0 +1,100 @@
+// Decides whether any legal match fits some clues.
+//
+// A beat has millions of possible scenes, but players only affect each other through the ball. So
+// once the ball's path is chosen, each player can be anywhere within some steps of where they were
+// last needed. The solver follows those regions forward a beat at a time, and drops any theory that
+// another one includes.
+import arrays
+import ./pitch { Ball, Clue, Fact, Player, Scene, Square, Team, kickoff, player_count, squares }
+
+// The squares that are at most `radius` steps from `center`.
+type Region { center: Square, radius: Size }
+
+fn Region.has(self, square: Square) -> Bool { @center.steps_to(square) <= @radius }
+
+fn Region.includes(self, other: Region) -> Bool {
+  @center.steps_to(other.center) + other.radius <= @radius
+}
+
+// All the scenes that have this ball, and each player anywhere in their own region.
+type Theory { ball: Ball, regions: [Region; player_count] }
+
+const kickoff_theory = Theory {
+  ball: kickoff.ball,
+  regions: arrays.map(kickoff.places, center => Region { center, radius: 0 }),
+}
+
+fn Theory.includes(self, other: Theory) -> Bool {
+  @ball == other.ball and every i in 0..player_count { @regions[i].includes(other.regions[i]) }
+}
+
+// Leaves only the scenes that show `fact`, or returns none if there aren't any.
+fn Theory.narrowed(self, fact: Fact) -> Theory? {
+  match fact {
+    :ball(ball) => if @ball == ball { self } else { none }
+    :player(player, square) => {
+      if not @regions[Int(player)].has(square) { return none }
+      var theory = self
+      theory.regions[Int(player)] = Region { center: square, radius: 0 }
+      theory
+    }
+  }
+}
+
+// The scenes that can come a beat later, have `ball` and show all of `facts`, if there are any.
+fn Theory.followed_by(self, ball: Ball, facts: [Fact]) -> Theory? {
+  if not @ball.can_become(ball) { return none }
+  regions = arrays.map(@regions, region => Region { ..region, radius: region.radius + 1 })
+  var next = Theory { ball, regions }
+  if ball is :held(player, square) { next = try next.narrowed(:player(player, square)) }
+  for fact in facts { next = try next.narrowed(fact) }
+  next
+}
+
+const balls: List<Ball> = Player.all.flat_map(player => squares.map(at => Ball.held(player, at)))
+  + squares.map(at => Ball.loose(at))
+  + Team.all.map(team => Ball.goal(team))
+
+fn add_theory(edit theories: List<Theory>, theory: Theory) {
+  if theories.any(kept => kept.includes(theory)) { return }
+  theories.retain(kept => not theory.includes(kept))
+  theories.push(theory)
+}
+
+// The scenes that can come a beat after one of `theories`, and show all of `facts`.
+fn advance(theories: [Theory], facts: [Fact]) -> List<Theory> {
+  var next = List<Theory>()
+  for ball in balls { next.append(advance_to(theories, ball, facts)) }
+  next
+}
+
+// Only theories with the same ball can include each other, so each ball gets its own short list.
+fn advance_to(theories: [Theory], ball: Ball, facts: [Fact]) -> List<Theory> {
+  var next = List<Theory>()
+  for theory in theories {
+    if theory.followed_by(ball, facts) is some(sequel) { add_theory(edit next, sequel) }
+  }
+
+  next
+}
+
+fn facts_at(clues: [Clue], beat: Size) -> List<Fact> {
+  clues.filter(clue => clue.beat == beat).map(clue => clue.fact)
+}
+
+// For each beat, the scenes that a legal match can reach while fitting the clues up to that beat.
+fn theories_by_beat(clues: [Clue], last_beat: Size) -> List<List<Theory>> {
+  fits_kickoff = facts_at(clues, 0).all(fact => kickoff.shows(fact))
+  var layers: List<List<Theory>> = [if fits_kickoff { [kickoff_theory] } else { [] }]
+  for beat in 0..last_beat {
+    layers.push(advance(layers[beat], facts_at(clues, beat + 1)))
+  }
+
+  layers
+}
+
+// Returns whether some legal match that ends at `last_beat` fits all of the clues.
+pub fn is_possible(clues: [Clue], last_beat: Size) -> Bool {
+  clues.all(clue => clue.beat <= last_beat)
+    and not theories_by_beat(clues, last_beat)[last_beat].is_empty()
+}

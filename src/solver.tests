@@ -1,0 +1,91 @@
+import random
+import ./helpers { at }
+
+fn player_at(beat: Size, player: Player, name: Str) -> Clue {
+  Clue { beat, fact: :player(player, at(name)) }
+}
+
+fn ball_at(beat: Size, ball: Ball) -> Clue { Clue { beat, fact: :ball(ball) } }
+
+test "silence is always possible" { expect is_possible([], each(0, 1, 30)) }
+
+test "the kickoff can't be changed" {
+  expect is_possible([player_at(0, :lee, "C1")], 3)
+  expect not is_possible([player_at(0, :lee, "C2")], 3)
+}
+
+test "a player needs a beat for each step" {
+  expect is_possible([player_at(6, :lee, "G3")], 6)
+  expect not is_possible([player_at(5, :lee, "G3")], 6)
+}
+
+test "a clue from after the last beat doesn't fit" {
+  expect not is_possible([player_at(7, :lee, "C1")], 6)
+}
+
+test "passes that nobody mentioned can explain a glimpse, if someone was free to make them" {
+  across: List<Clue> = [ball_at(10, :held(:kay, at("A2"))), ball_at(12, :loose(at("G2")))]
+  two_away = across + [player_at(11, :lee, "A1"), player_at(11, :orr, "A3")]
+  expect is_possible(two_away, 12)
+  expect is_possible(two_away + [player_at(12, :poe, "D1")], 12)
+  expect not is_possible(two_away + [player_at(12, :poe, "C1")], 12)
+}
+
+test "a goal that nobody mentioned can explain a return to the center spot" {
+  alone: List<Clue> = [
+    player_at(11, :lee, "A1"),
+    player_at(11, :orr, "A2"),
+    player_at(11, :poe, "A3"),
+  ]
+  ends = [ball_at(10, :held(:kay, at("G1"))), ball_at(12, :loose(at("D2")))]
+  expect is_possible(alone + ends + [ball_at(11, :goal(:rovers))], 12)
+  expect not is_possible(alone + ends + [ball_at(11, :goal(:town))], 12)
+}
+
+// The plain version: it lists every scene that can follow one, with no regions.
+fn scenes_after(scene: Scene) -> List<Scene> {
+  near = arrays.map(scene.places, place => squares.filter(square => place.steps_to(square) <= 1))
+  var found = List<Scene>()
+  for kay in near[0] {
+    for lee in near[1] {
+      for orr in near[2] {
+        for poe in near[3] {
+          places = [kay, lee, orr, poe]
+          for player in Player.all {
+            found.push(Scene { places, ball: :held(player, places[Int(player)]) })
+          }
+
+          for square in squares { found.push(Scene { places, ball: :loose(square) }) }
+          for team in Team.all { found.push(Scene { places, ball: :goal(team) }) }
+        }
+      }
+    }
+  }
+
+  found.filter(next => scene.can_become(next))
+}
+
+test "it agrees with a search of every scene" (seed: u32) {
+  // The first beat's clues come from one scene, which keeps the search small.
+  var rng = random.new(seed)
+  openings = scenes_after(kickoff)
+  opening = openings[rng.below(openings.size)]
+  clues = rng.sample(Player.all, 3).map(player => {
+    Clue { beat: 1, fact: :player(player, opening.place_of(player)) }
+  })
+
+  firsts = openings.filter(first => pitch.fits([kickoff, first], clues))
+
+  runner = Player.all[rng.below(player_count)]
+  near = squares.filter(square => opening.place_of(runner).steps_to(square) <= 2)
+  facts = [Fact.ball(balls[rng.below(balls.size)]), Fact.player(runner, near[rng.below(near.size)])]
+  is_found = firsts.any(first => {
+    scenes_after(first).any(second => facts.all(fact => second.shows(fact)))
+  })
+
+  expect is_possible(clues + facts.map(fact => Clue { beat: 2, fact }), 2) == is_found
+}
+
+test "a long silence doesn't make the theories pile up" {
+  expect theories_by_beat([], 30).all(layer => layer.size < 200)
+}
