@@ -22,6 +22,18 @@ pub fn Square.steps_to(self, other: Square) -> Int {
   (@column - other.column).abs() + (@row - other.row).abs()
 }
 
+// One step nearer to `target`, along the field before across it, or `target` itself once there.
+pub fn Square.step_toward(self, target: Square) -> Square {
+  claim @steps_to(result) <= 1
+  claim result.steps_to(target) == max(@steps_to(target) - 1, 0)
+
+  if @column != target.column {
+    Square { ..self, column: @column + (target.column - @column).sign() }
+  } else {
+    Square { ..self, row: @row + (target.row - @row).sign() }
+  }
+}
+
 // Squares are named as on a map, from A1 at the top left to G3.
 pub Square is Shown {
   fn text(self) -> Text { "{column_letter(@column)}{@row + 1}" }

@@ -1,4 +1,4 @@
-// Decides whether any legal match fits some clues.
+// Decides whether any legal match fits some clues, and finds one that does.
 //
 // A beat has millions of possible scenes, but players only affect each other through the ball. So
 // once the ball's path is chosen, each player can be anywhere within some steps of where they were
@@ -97,4 +97,70 @@ fn theories_by_beat(clues: [Clue], last_beat: Size) -> List<List<Theory>> {
 pub fn is_possible(clues: [Clue], last_beat: Size) -> Bool {
   clues.all(clue => clue.beat <= last_beat)
     and not theories_by_beat(clues, last_beat)[last_beat].is_empty()
+}
+
+// Returns a legal match as long as `guide` that fits the clues. Wherever they leave a choice, it
+// stays near the guide.
+pub fn find_match(clues: [Clue], guide: [Scene]) -> List<Scene>? {
+  require guide.size > 0
+
+  last_beat = guide.size - 1
+  if clues.any(clue => clue.beat > last_beat) { return none }
+  layers = theories_by_beat(clues, last_beat)
+
+  // Every scene in a layer has a past, but it may have no future. So the match is built backward.
+  var scenes = copy guide
+  scenes[last_beat] = try last_scene(layers[last_beat], guide[last_beat])
+  for beat in reverse 0..last_beat {
+    scenes[beat] = scene_before(layers[beat], scenes[beat + 1], guide[beat])
+  }
+
+  scenes
+}
+
+fn last_scene(theories: [Theory], guide: Scene) -> Scene? {
+  theory = try theories.min_by(theory => difference(theory.ball, guide.ball))
+  var places = guide.places
+  for i in 0..player_count { places[i] = theory.regions[i].nearest_to(guide.places[i]) }
+  Scene { places, ball: theory.ball }
+}
+
+fn scene_before(theories: [Theory], next: Scene, guide: Scene) -> Scene {
+  options = theories.filter(theory => theory.leads_to(next))
+  theory = options.min_by(option => difference(option.ball, guide.ball))
+    else panic("every scene in a layer follows one in the layer before")
+  var places = guide.places
+  for i in 0..player_count {
+    places[i] = theory.regions[i].square_before(next.places[i], guide.places[i])
+  }
+
+  Scene { places, ball: theory.ball }
+}
+
+fn Theory.leads_to(self, next: Scene) -> Bool {
+  @ball.can_become(next.ball)
+    and every i in 0..player_count { @regions[i].is_a_step_from(next.places[i]) }
+}
+
+fn Region.is_a_step_from(self, square: Square) -> Bool { @center.steps_to(square) <= @radius + 1 }
+
+fn Region.nearest_to(self, wanted: Square) -> Square {
+  var square = wanted
+  while not @has(square) { square = square.step_toward(@center) }
+  square
+}
+
+// A square of the region that's at most a step from `next`, and nearer to `wanted` if that's
+// allowed.
+fn Region.square_before(self, next: Square, wanted: Square) -> Square {
+  detour = next.step_toward(wanted)
+  if @has(detour) { detour } else if @has(next) { next } else { next.step_toward(@center) }
+}
+
+// This is 0 only for the same ball. A goal is unlike anything else, so that none is made up
+// lightly.
+fn difference(ball: Ball, other: Ball) -> Int {
+  if ball == other { return 0 }
+  if ball is :goal(_) { return squares.size }
+  ball.square().steps_to(other.square()) + if ball.holder() == other.holder() { 1 } else { 2 }
 }

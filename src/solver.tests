@@ -89,3 +89,41 @@ test "it agrees with a search of every scene" (seed: u32) {
 test "a long silence doesn't make the theories pile up" {
   expect theories_by_beat([], 30).all(layer => layer.size < 200)
 }
+
+fn random_match(edit rng: random.Rng, last_beat: Size) -> List<Scene> {
+  var scenes: List<Scene> = [kickoff]
+  for beat in 0..last_beat {
+    options = scenes_after(scenes[beat])
+    scenes.push(options[rng.below(options.size)])
+  }
+
+  scenes
+}
+
+test "clues from any legal match are possible, and a match is found for them" (seed: u32) {
+  var rng = random.new(seed), clues = List<Clue>()
+  for beat, scene in random_match(edit rng, 12) {
+    if rng.chance(0.5) { clues.push(ball_at(beat, scene.ball)) }
+    for player in Player.all {
+      if rng.chance(0.3) {
+        clues.push(Clue { beat, fact: :player(player, scene.place_of(player)) })
+      }
+    }
+  }
+
+  expect is_possible(clues, 12)
+  expect find_match(clues, random_match(edit rng, 12)) is some(found)
+    and found.size == 13
+    and pitch.is_legal(found)
+    and pitch.fits(found, clues)
+}
+
+test "with no clues, the match that's found is the guide" (seed: u32) {
+  var rng = random.new(seed)
+  guide = random_match(edit rng, 8)
+  expect find_match([], guide) == guide
+}
+
+test "no match is found for impossible clues" {
+  expect find_match([player_at(each(1, 9), :lee, "G3")], [kickoff, kickoff]) is none
+}
