@@ -100,9 +100,13 @@ pub const kickoff = Scene {
 
 pub fn Scene.place_of(self, player: Player) -> Square { @places[Int(player)] }
 
+pub fn Scene.has_holder_at_ball(self) -> Bool {
+  if @ball is :held(player, square) { @place_of(player) == square } else { true }
+}
+
 pub fn Scene.can_become(self, next: Scene) -> Bool {
-  if next.ball is :held(player, square) and next.place_of(player) != square { return false }
-  @ball.can_become(next.ball)
+  next.has_holder_at_ball()
+    and @ball.can_become(next.ball)
     and every i in 0..player_count { @places[i].steps_to(next.places[i]) <= 1 }
 }
 
@@ -126,4 +130,19 @@ pub data Clue { beat: Size, fact: Fact }
 
 pub fn fits(scenes: [Scene], clues: [Clue]) -> Bool {
   clues.all(clue => clue.beat < scenes.size and scenes[clue.beat].shows(clue.fact))
+}
+
+// A legal match that ends at `last_beat` and fits the clues.
+pub spec fn is_match_for(scenes: [Scene], clues: [Clue], last_beat: Int) -> Bool {
+  0 <= last_beat
+    and scenes.size == last_beat + 1
+    and scenes[0] == kickoff
+    and every beat in 1..scenes.size { scenes[beat - 1].can_become(scenes[beat]) }
+    and every clue in clues {
+      clue.beat <= last_beat and scenes[clue.beat].shows(clue.fact)
+    }
+}
+
+pub spec fn has_match(clues: [Clue], last_beat: Int) -> Bool {
+  any scenes: List<Scene> { is_match_for(scenes, clues, last_beat) }
 }

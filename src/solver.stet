@@ -24,12 +24,36 @@ const kickoff_theory = Theory {
   regions: arrays.map(kickoff.places, center => Region { center, radius: 0 }),
 }
 
+spec fn Theory.has(self, scene: Scene) -> Bool {
+  @ball == scene.ball and every i in 0..player_count { @regions[i].has(scene.places[i]) }
+}
+
+spec fn allows(theories: [Theory], scene: Scene) -> Bool {
+  any theory in theories { theory.has(scene) }
+}
+
+spec fn follows(theories: [Theory], scene: Scene) -> Bool {
+  any theory in theories { theory.leads_to(scene) }
+}
+
+spec fn shows_all(scene: Scene, facts: [Fact]) -> Bool {
+  scene.has_holder_at_ball() and every fact in facts { scene.shows(fact) }
+}
+
 fn Theory.includes(self, other: Theory) -> Bool {
+  claim every scene: Scene {
+    if result and other.has(scene) { @has(scene) }
+  }
+
   @ball == other.ball and every i in 0..player_count { @regions[i].includes(other.regions[i]) }
 }
 
 // Leaves only the scenes that show `fact`, or returns none if there aren't any.
 fn Theory.narrowed(self, fact: Fact) -> Theory? {
+  claim every scene: Scene {
+    (result is some(rest) and rest.has(scene)) == (@has(scene) and scene.shows(fact))
+  }
+
   match fact {
     :ball(ball) => if @ball == ball { self } else { none }
     :player(player, square) => {
@@ -43,11 +67,23 @@ fn Theory.narrowed(self, fact: Fact) -> Theory? {
 
 // The scenes that can come a beat later, have `ball` and show all of `facts`, if there are any.
 fn Theory.followed_by(self, ball: Ball, facts: [Fact]) -> Theory? {
+  claim every scene: Scene {
+    (result is some(sequel) and sequel.has(scene))
+      == (scene.ball == ball and @leads_to(scene) and shows_all(scene, facts))
+  }
+
   if not @ball.can_become(ball) { return none }
   regions = arrays.map(@regions, region => Region { ..region, radius: region.radius + 1 })
   var next = Theory { ball, regions }
   if ball is :held(player, square) { next = try next.narrowed(:player(player, square)) }
-  for fact in facts { next = try next.narrowed(fact) }
+  for at, fact in facts {
+    invariant every scene: Scene {
+      next.has(scene) == (scene.ball == ball and @leads_to(scene) and shows_all(scene, facts[..at]))
+    }
+
+    next = try next.narrowed(fact)
+  }
+
   next
 }
 
@@ -55,7 +91,25 @@ const balls: List<Ball> = Player.all.flat_map(player => squares.map(at => Ball.h
   + squares.map(at => Ball.loose(at))
   + Team.all.map(team => Ball.goal(team))
 
+proof fn every_ball_is_listed() {
+  claim every ball: Ball { balls.has(ball) } by {
+    prove balls.get(position_of(ball)) == ball by { cases position_of(ball) }
+  }
+}
+
+spec fn position_of(ball: Ball) -> Int {
+  match ball {
+    :held(player, at) => (Int(player) * pitch.column_count + at.column) * pitch.row_count + at.row
+    :loose(at) => (player_count * pitch.column_count + at.column) * pitch.row_count + at.row
+    :goal(team) => (player_count + 1) * pitch.column_count * pitch.row_count + Int(team)
+  }
+}
+
 fn add_theory(edit theories: List<Theory>, theory: Theory) {
+  claim every scene: Scene {
+    allows(theories, scene) == (allows(old theories, scene) or theory.has(scene))
+  }
+
   if theories.any(kept => kept.includes(theory)) { return }
   theories.retain(kept => not theory.includes(kept))
   theories.push(theory)
@@ -63,30 +117,90 @@ fn add_theory(edit theories: List<Theory>, theory: Theory) {
 
 // The scenes that can come a beat after one of `theories`, and show all of `facts`.
 fn advance(theories: [Theory], facts: [Fact]) -> List<Theory> {
+  claim every scene: Scene {
+    allows(result, scene) == (follows(theories, scene) and shows_all(scene, facts))
+  }
+
   var next = List<Theory>()
-  for ball in balls { next.append(advance_to(theories, ball, facts)) }
+  for at, ball in balls {
+    invariant every scene: Scene {
+      allows(next, scene)
+        == (balls[..at].has(scene.ball) and follows(theories, scene) and shows_all(scene, facts))
+    }
+
+    next.append(advance_to(theories, ball, facts))
+  }
+
+  proof every_ball_is_listed()
   next
 }
 
 // Only theories with the same ball can include each other, so each ball gets its own short list.
 fn advance_to(theories: [Theory], ball: Ball, facts: [Fact]) -> List<Theory> {
+  claim every scene: Scene {
+    allows(result, scene)
+      == (scene.ball == ball and follows(theories, scene) and shows_all(scene, facts))
+  }
+
   var next = List<Theory>()
-  for theory in theories {
+  for at, theory in theories {
+    invariant every scene: Scene {
+      allows(next, scene)
+        == (scene.ball == ball and follows(theories[..at], scene) and shows_all(scene, facts))
+    }
+
     if theory.followed_by(ball, facts) is some(sequel) { add_theory(edit next, sequel) }
   }
 
   next
 }
 
+spec fn fits_beat(scene: Scene, clues: [Clue], beat: Int) -> Bool {
+  scene.has_holder_at_ball() and every clue in clues {
+    if clue.beat == beat { scene.shows(clue.fact) }
+  }
+}
+
 fn facts_at(clues: [Clue], beat: Size) -> List<Fact> {
+  claim every scene: Scene { shows_all(scene, result) == fits_beat(scene, clues, beat) }
+
   clues.filter(clue => clue.beat == beat).map(clue => clue.fact)
+}
+
+spec fn is_layering(layers: [List<Theory>], clues: [Clue]) -> Bool {
+  layers.size > 0
+    and every scene: Scene {
+      allows(layers[0], scene) == (scene == kickoff and fits_beat(scene, clues, 0))
+    }
+    and every beat in 1..layers.size {
+      every scene: Scene {
+        allows(layers[beat], scene)
+          == (follows(layers[beat - 1], scene) and fits_beat(scene, clues, beat))
+      }
+    }
+}
+
+proof fn match_is_allowed(layers: [List<Theory>], clues: [Clue], scenes: [Scene], beat: Size) {
+  require is_layering(layers, clues), pitch.is_match_for(scenes, clues, layers.size - 1)
+  require beat < layers.size
+  claim allows(layers[beat], scenes[beat])
+
+  if beat > 0 {
+    match_is_allowed(layers, clues, scenes, beat - 1)
+    prove scenes[beat - 1].can_become(scenes[beat])
+    prove follows(layers[beat - 1], scenes[beat])
+  }
 }
 
 // For each beat, the scenes that a legal match can reach while fitting the clues up to that beat.
 fn theories_by_beat(clues: [Clue], last_beat: Size) -> List<List<Theory>> {
+  claim result.size == last_beat + 1 and is_layering(result, clues)
+
   fits_kickoff = facts_at(clues, 0).all(fact => kickoff.shows(fact))
   var layers: List<List<Theory>> = [if fits_kickoff { [kickoff_theory] } else { [] }]
   for beat in 0..last_beat {
+    invariant layers.size == beat + 1 and is_layering(layers, clues)
+
     layers.push(advance(layers[beat], facts_at(clues, beat + 1)))
   }
 
@@ -95,8 +209,9 @@ fn theories_by_beat(clues: [Clue], last_beat: Size) -> List<List<Theory>> {
 
 // Returns whether some legal match that ends at `last_beat` fits all of the clues.
 pub fn is_possible(clues: [Clue], last_beat: Size) -> Bool {
-  clues.all(clue => clue.beat <= last_beat)
-    and not theories_by_beat(clues, last_beat)[last_beat].is_empty()
+  claim result == pitch.has_match(clues, last_beat)
+
+  find_match(clues, List.filled(last_beat + 1, kickoff)) is not none
 }
 
 // Returns a legal match as long as `guide` that fits the clues. Wherever they leave a choice, it
@@ -104,14 +219,28 @@ pub fn is_possible(clues: [Clue], last_beat: Size) -> Bool {
 pub fn find_match(clues: [Clue], guide: [Scene]) -> List<Scene>? {
   require guide.size > 0
 
+  claim if result is some(found) {
+    pitch.is_match_for(found, clues, guide.size - 1)
+  } else {
+    not pitch.has_match(clues, guide.size - 1)
+  }
+
   last_beat = guide.size - 1
   if clues.any(clue => clue.beat > last_beat) { return none }
   layers = theories_by_beat(clues, last_beat)
+  prove every other: List<Scene> {
+    if pitch.is_match_for(other, clues, last_beat) { allows(layers[last_beat], other[last_beat]) }
+  } by {
+    match_is_allowed(layers, clues, other, last_beat)
+  }
 
   // Every scene in a layer has a past, but it may have no future. So the match is built backward.
   var scenes = copy guide
   scenes[last_beat] = try last_scene(layers[last_beat], guide[last_beat])
   for beat in reverse 0..last_beat {
+    invariant every later in beat..=last_beat { allows(layers[later], scenes[later]) }
+    invariant every later in beat + 1..=last_beat { scenes[later - 1].can_become(scenes[later]) }
+
     scenes[beat] = scene_before(layers[beat], scenes[beat + 1], guide[beat])
   }
 
@@ -119,6 +248,8 @@ pub fn find_match(clues: [Clue], guide: [Scene]) -> List<Scene>? {
 }
 
 fn last_scene(theories: [Theory], guide: Scene) -> Scene? {
+  claim if result is some(scene) { allows(theories, scene) } else { theories.is_empty() }
+
   theory = try theories.min_by(theory => difference(theory.ball, guide.ball))
   var places = guide.places
   for i in 0..player_count { places[i] = theory.regions[i].nearest_to(guide.places[i]) }
@@ -126,6 +257,9 @@ fn last_scene(theories: [Theory], guide: Scene) -> Scene? {
 }
 
 fn scene_before(theories: [Theory], next: Scene, guide: Scene) -> Scene {
+  proved require follows(theories, next) and next.has_holder_at_ball()
+  claim allows(theories, result) and result.can_become(next)
+
   options = theories.filter(theory => theory.leads_to(next))
   theory = options.min_by(option => difference(option.ball, guide.ball))
     else panic("every scene in a layer follows one in the layer before")
@@ -145,6 +279,8 @@ fn Theory.leads_to(self, next: Scene) -> Bool {
 fn Region.is_a_step_from(self, square: Square) -> Bool { @center.steps_to(square) <= @radius + 1 }
 
 fn Region.nearest_to(self, wanted: Square) -> Square {
+  claim @has(result)
+
   var square = wanted
   while not @has(square) { square = square.step_toward(@center) }
   square
@@ -153,6 +289,8 @@ fn Region.nearest_to(self, wanted: Square) -> Square {
 // A square of the region that's at most a step from `next`, and nearer to `wanted` if that's
 // allowed.
 fn Region.square_before(self, next: Square, wanted: Square) -> Square {
+  claim if @is_a_step_from(next) { @has(result) and result.steps_to(next) <= 1 }
+
   detour = next.step_toward(wanted)
   if @has(detour) { detour } else if @has(next) { next } else { next.step_toward(@center) }
 }
