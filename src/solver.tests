@@ -1,11 +1,5 @@
 import random
-import ./helpers { at }
-
-fn player_at(beat: Size, player: Player, name: Str) -> Clue {
-  Clue { beat, fact: :player(player, at(name)) }
-}
-
-fn ball_at(beat: Size, ball: Ball) -> Clue { Clue { beat, fact: :ball(ball) } }
+import ./helpers { at, ball_at, player_at }
 
 test "silence is always possible" { expect is_possible([], each(0, 1, 30)) }
 

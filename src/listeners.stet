@@ -1,0 +1,92 @@
+// The listeners, who believe anything that could have happened. They never see the real match.
+import ./pitch { Clue, Player, Scene, Square }
+import ./solver
+
+// Some legal match fits the glimpses and the first `count` claims.
+pub spec fn could_be_true(
+  glimpses: [Clue],
+  claims: [List<Clue>],
+  count: Int,
+  last_beat: Int,
+) -> Bool {
+  any scenes: List<Scene> { fits_story(scenes, glimpses, claims, count, last_beat) }
+}
+
+pub spec fn fits_story(
+  scenes: [Scene],
+  glimpses: [Clue],
+  claims: [List<Clue>],
+  count: Int,
+  last_beat: Int,
+) -> Bool {
+  pitch.is_match_for(scenes, glimpses, last_beat) and every i, clues in claims {
+    if i < count { pitch.is_match_for(scenes, clues, last_beat) }
+  }
+}
+
+// Returns the position of the first claim that made the story impossible, if it is.
+pub fn first_impossible(glimpses: [Clue], claims: [List<Clue>], last_beat: Size) -> Size? {
+  claim (result is none) == could_be_true(glimpses, claims, claims.size, last_beat)
+  claim if result is some(culprit) {
+    culprit < claims.size
+      and could_be_true(glimpses, claims, culprit, last_beat)
+      and not could_be_true(glimpses, claims, culprit + 1, last_beat)
+  }
+
+  if is_believable(glimpses, claims, claims.size, last_beat) { return none }
+  for count in reverse 0..claims.size {
+    invariant not could_be_true(glimpses, claims, count, last_beat)
+
+    if is_believable(glimpses, claims, count, last_beat) { return count }
+  }
+
+  panic("the glimpses come from a legal match")
+}
+
+fn is_believable(glimpses: [Clue], claims: [List<Clue>], count: Size, last_beat: Size) -> Bool {
+  claim result == could_be_true(glimpses, claims, count, last_beat)
+
+  solver.is_possible(gather(glimpses, claims, count), last_beat)
+}
+
+// Puts the glimpses and the first `count` claims in one list.
+pub fn gather(glimpses: [Clue], claims: [List<Clue>], count: Size) -> List<Clue> {
+  require count <= claims.size
+
+  claim every clue: Clue {
+    result.has(clue) == (glimpses.has(clue) or any i in 0..count { claims[i].has(clue) })
+  }
+
+  glimpses + claims[..count].flat_map(clues => clues)
+}
+
+pub data Sighting { beat: Size, square: Square }
+
+// A player who would have had to outrun the laws to get from one place to the other.
+pub data Dash { player: Player, from: Sighting, to: Sighting }
+
+// Looks for the simplest reason why `culprit` can't join the `accepted` clues. There may be none
+// that's this simple, as when the ball couldn't have been passed along in time.
+pub fn impossible_dash(accepted: [Clue], culprit: [Clue]) -> Dash? {
+  for player in Player.all {
+    for here in sightings(culprit, player) {
+      for there in sightings(accepted, player) {
+        (from, to) = if here.beat < there.beat { (here, there) } else { (there, here) }
+        if from.square.steps_to(to.square) > to.beat - from.beat {
+          return Dash { player, from, to }
+        }
+      }
+    }
+  }
+
+  none
+}
+
+// Every time and place that the clues give for `player`.
+pub fn sightings(clues: [Clue], player: Player) -> List<Sighting> {
+  clues.filter_map(clue => match clue.fact {
+    :player(who, square) | :ball(:held(who, square)) if who == player =>
+      some(Sighting { beat: clue.beat, square })
+    else => none
+  })
+}
