@@ -58,6 +58,15 @@ pub table Player | title: Str | team: Team {
   poe            | "Poe"      | :town
 }
 
+pub fn Player.teammate(self) -> Player {
+  match self {
+    :kay => :lee
+    :lee => :kay
+    :orr => :poe
+    :poe => :orr
+  }
+}
+
 // A goal holds the team that scored it.
 pub type Ball = held(Player, Square) | loose(Square) | goal(Team)
 
