@@ -1,0 +1,50 @@
+import ./helpers { at, ball_at, player_at }
+
+fn targets(card: Card, from: Ball) -> Text {
+  card.calls(from).map(call => "{call.player.title} {call.target}").join(", ")
+}
+
+test "each card reaches the squares that it says" {
+  corner = Ball.held(:kay, at("A1"))
+  expect targets(:pass, corner) == "Lee A2, Lee A3, Lee B1, Lee B2, Lee C1"
+  expect targets(:long_ball, corner) == "Lee A3, Lee B2, Lee B3, Lee C1, Lee C2, Lee D1"
+  expect targets(:dribble, corner) == "Kay A2, Kay B1"
+  expect targets(:nutmeg, corner) == "Orr A2, Orr B1, Poe A2, Poe B1"
+  expect targets(:tackle, corner) == "Orr A1, Orr A2, Orr B1, Poe A1, Poe A2, Poe B1"
+  expect Card.hoof.calls(corner).size == 8 and Card.intercept.calls(corner).size == 16
+  expect Card.run.calls(corner).size == 3 * 21
+}
+
+test "a shot needs the right range" {
+  expect targets(:finish, :held(:kay, at("G1"))) == "Kay G1"
+  expect targets(:finish, :held(:kay, at("E2"))) == ""
+  expect targets(:screamer, :held(:orr, at("C2"))) == "Orr C2"
+  expect targets(:screamer, :held(:orr, at(each("B2", "D2", "E2")))) == ""
+  expect targets(:woodwork, :held(:kay, at("E2"))) == "Kay F2, Kay G1, Kay G2, Kay G3"
+  expect targets(:woodwork, :held(:kay, at("E1"))) == ""
+}
+
+test "any card but a run collects a ball that nobody has" {
+  card = each(Card.all.filter(other => other is not :run))
+  expect targets(card, :goal(:rovers)) == "Orr D2, Poe D2"
+  expect card.calls(:loose(at("A1"))).count(call => call.card is :collect) == 4 * 3
+}
+
+test "a call claims what it says, and no more" {
+  from = Ball.held(:kay, at("D2"))
+  call = Call { card: :tackle, from, player: :orr, target: at("E2") }
+  won: List<Clue> = [ball_at(4, from), ball_at(5, :held(:orr, at("E2"))), player_at(5, :orr, "E2")]
+  expect call.clues(5) == won + [player_at(5, :kay, "E2")]
+  expect Call { ..call, card: :intercept }.clues(5) == won
+  expect Call { ..call, card: :run }.clues(5) == [player_at(5, :orr, "E2")]
+  expect Call { ..call, card: :hoof, player: :kay }.clues(5)
+    == [ball_at(4, from), ball_at(5, :loose(at("E2")))]
+  expect Call { ..call, card: :nutmeg }.clues(5)
+    == [ball_at(4, from), ball_at(5, :held(:kay, at("E2"))), player_at(5, :orr, "D2")]
+}
+
+test "every call moves the ball legally" (from: Ball) {
+  for call in Card.all.flat_map(card => card.calls(from)) {
+    if call.ball_after() is some(ball) { expect from.can_become(ball) }
+  }
+}
