@@ -1,0 +1,183 @@
+// One broadcast: the hand, the story so far, the glimpses and the score. Each card takes a beat.
+import random
+import ./cards { Call, Card }
+import ./listeners { Dash, Sighting }
+import ./pitch { Ball, Clue, Player, Scene }
+import ./reality { Reality, last_beat }
+import ./solver
+
+pub const hand_size = 5
+pub const danger_bonus = 2
+pub const max_flow_bonus = 3
+pub const spot_on_bonus = 12
+pub const objection_cost = 10
+
+pub type Slot = Int where 0 <= it < hand_size
+
+// What was said on one beat. A call that stands holds the points that it earned.
+pub type Line = waffle | standing(Call, Size) | withdrawn(Call)
+
+// At `beat`, the listeners objected to the call that was made at `culprit_beat`.
+pub data Objection { beat: Size, culprit_beat: Size, culprit: Call, dash: Dash?, cost: Int }
+
+pub type Game {
+  real: Reality,
+  deck: List<Card>,
+  pub readonly hand: List<Card>,
+  // The line at position 0 is about beat 1.
+  pub readonly lines: List<Line> = [],
+  pub readonly glimpses: List<Clue> = [],
+  pub readonly objections: List<Objection> = [],
+  // Where the next call picks the ball up.
+  pub readonly ball: Ball = pitch.kickoff.ball,
+}
+  // The real match never changes, and every glimpse is true of it.
+  claim every method { @real == old @real }
+  claim pitch.is_match_for(@real.scenes, @glimpses, last_beat)
+
+pub fn Game.new(seed: u32) -> Game {
+  var rng = random.new(seed), deck = cards.full_deck()
+  real = Reality.new(edit rng)
+  rng.shuffle(edit deck)
+  hand = deck.split_off(deck.size - hand_size)
+  Game { real, deck, hand }
+}
+
+// The latest beat that the story has covered.
+pub fn Game.beat(self) -> Size { @lines.size }
+
+pub fn Game.is_over(self) -> Bool { @beat() >= last_beat }
+
+pub fn Game.calls(self, slot: Slot) -> List<Call> { @hand[slot].calls(@ball) }
+
+pub fn Game.announce(edit self, slot: Slot, call: Call) {
+  require not @is_over(), @calls(slot).has(call)
+
+  @play(slot, :standing(call, @points_for(call)))
+}
+
+// Throws a card away, and fills the beat without claiming anything.
+pub fn Game.waffle(edit self, slot: Slot) {
+  require not @is_over()
+
+  @play(slot, :waffle)
+}
+
+fn Game.play(edit self, slot: Slot, line: Line) {
+  @hand[slot] = @deck.pop() else panic("the deck has a card for every beat")
+  @lines.push(line)
+  @face_listeners()
+  @ball = @find_ball()
+  if @real.glimpse(@story(), @beat()) is some(glimpse) { @glimpses.push(glimpse) }
+}
+
+fn Game.face_listeners(edit self) {
+  heard = @heard_glimpses()
+  claims = claims_in(@lines)
+  first = listeners.first_impossible(heard, claims, @beat()) else return
+  :standing(culprit, _) = @lines[first] else panic("only a call that stands claims anything")
+  @objections.push(Objection {
+    beat: @beat(),
+    culprit_beat: first + 1,
+    culprit,
+    dash: listeners.impossible_dash(listeners.gather(heard, claims, first) + lineup, claims[first]),
+    cost: objection_cost + @lines[first..].sum(line => line.points()),
+  })
+
+  for edit line in @lines[first..] {
+    if line is :standing(call, _) { line = :withdrawn(call) }
+  }
+}
+
+fn Line.points(self) -> Int {
+  if self is :standing(_, points) { points } else { 0 }
+}
+
+fn Line.clues(self, beat: Size) -> List<Clue> {
+  if self is :standing(call, _) { call.clues(beat) } else { [] }
+}
+
+fn claims_in(lines: [Line]) -> List<List<Clue>> {
+  List.filled_by(lines.size, i => lines[i].clues(i + 1))
+}
+
+// The glimpses that the story has caught up with, which the listeners know about.
+fn Game.heard_glimpses(self) -> List<Clue> { @glimpses.filter(glimpse => glimpse.beat <= @beat()) }
+
+// The glimpse that the story has yet to reach.
+pub fn Game.coming_glimpse(self) -> Clue? {
+  @glimpses.first_where(glimpse => glimpse.beat > @beat())
+}
+
+const lineup: List<Clue> = Player.all.map(player => {
+  Clue { beat: 0, fact: :player(player, pitch.kickoff.place_of(player)) }
+})
+
+// All that the listeners take to be true.
+fn Game.story(self) -> List<Clue> {
+  listeners.gather(@heard_glimpses(), claims_in(@lines), @beat())
+}
+
+// The ball stays where the story last had it. If a glimpse or a run has since ruled that out, it's
+// the nearest one that's possible.
+fn Game.find_ball(self) -> Ball {
+  story = @story()
+  var ball = pitch.kickoff.ball, told_at = 0
+  for clue in story {
+    if clue.fact is :ball(told) and clue.beat > told_at { (ball, told_at) = (told, clue.beat) }
+  }
+
+  if told_at == @beat() { return ball }
+  if ball is :goal(_) { ball = :loose(pitch.center_spot) }
+  guide = List.filled(@beat() + 1, Scene { ..pitch.kickoff, ball })
+  scenes = solver.find_match(story, guide) else panic("the story that stands is possible")
+  scenes[@beat()].ball
+}
+
+// Where and when the story last placed a player.
+pub fn Game.last_seen(self, player: Player) -> Sighting {
+  now = Clue { beat: @beat(), fact: :ball(@ball) }
+  listeners.sightings(@story() + lineup + [now], player).max_by(sighting => sighting.beat)
+    else panic("every player is in the lineup")
+}
+
+// Returns whether the call's player has had time to get there since the story last placed them.
+pub fn Game.is_in_reach(self, call: Call) -> Bool {
+  place = call.player_place() else return true
+  seen = @last_seen(call.player)
+  seen.square.steps_to(place) <= @beat() + 1 - seen.beat
+}
+
+// The bonus for the calls in a row that have stood, with no waffle between them.
+pub fn Game.flow(self) -> Size {
+  gap = @lines.find_last_where(line => line is not :standing(_, _)) else -1
+  min(@lines.size - 1 - gap, max_flow_bonus)
+}
+
+pub fn Game.points_for(self, call: Call) -> Size {
+  call.card.thrill + @flow() + if call.is_dangerous() { danger_bonus } else { 0 }
+}
+
+// Returns whether the call on a glimpse's own beat said just what was seen.
+pub fn Game.is_spot_on(self, glimpse: Clue) -> Bool {
+  @lines.get(glimpse.beat - 1) is some(line) and line.clues(glimpse.beat).has(glimpse)
+}
+
+pub fn Game.spot_on_count(self) -> Size { @glimpses.count(glimpse => @is_spot_on(glimpse)) }
+
+pub fn Game.score(self) -> Int {
+  @lines.sum(line => line.points())
+    + spot_on_bonus * @spot_on_count()
+    - objection_cost * @objections.size
+}
+
+// A match that fits the commentary. Where that left things open, it leans on the real one.
+pub fn Game.replay(self) -> List<Scene> {
+  solver.find_match(@story(), @real_match()) else panic("the story that stands is possible")
+}
+
+pub fn Game.real_match(self) -> [Scene] {
+  require @is_over()
+
+  @real.scenes
+}

@@ -1,0 +1,101 @@
+import ./helpers { at, ball_at, player_at }
+
+fn call_of(game: Game, card: Card, player: Player, target: Str) -> Call {
+  Call { card, from: game.ball, player, target: at(target) }
+}
+
+// Makes a call with a card from up the sleeve.
+fn Game.say(edit self, card: Card, player: Player, target: Str) {
+  @hand[0] = card
+  @announce(0, call_of(self, card, player, target))
+}
+
+expect cards.full_deck().size == hand_size + last_beat
+
+// With this seed, the first glimpse is of Orr at G3 on beat 4.
+const orr_in_the_corner = 0
+
+// With this one, it's of Lee with the ball at E1 on beat 4.
+const lee_on_the_ball = 2
+
+test "a call earns its thrill, with bonuses for danger and for keeping going" {
+  var game = Game.new(orr_in_the_corner)
+  game.say(:dribble, :kay, "E2")
+  game.say(:screamer, :kay, "E2")
+  game.waffle(0)
+  game.say(:collect, :lee, "D2")
+  expect game.lines.map(line => line.points()) == [2 + 2, 12 + 1, 0, 1]
+  expect game.score() == 18 and game.objections.is_empty()
+}
+
+test "a glimpse comes three calls early, and saying just what it shows earns a bonus" {
+  var game = Game.new(lee_on_the_ball)
+  game.say(:dribble, :kay, "D1")
+  expect game.coming_glimpse() == ball_at(4, :held(:lee, at("E1")))
+  game.waffle(0)
+  game.waffle(0)
+  game.say(:pass, :lee, "E1")
+  expect game.coming_glimpse() is none and game.score() == 2 + 2 + spot_on_bonus
+}
+
+test "a glimpse that's reached in silence moves the story's ball, and earns nothing" {
+  var game = Game.new(lee_on_the_ball)
+  for _ in 0..4 { game.waffle(0) }
+  expect game.ball == :held(:lee, at("E1")) and game.score() == 0
+}
+
+test "a missed glimpse takes back the first impossible call and those after it" {
+  var game = Game.new(orr_in_the_corner)
+  game.say(:intercept, :orr, "E2")
+  game.say(:dribble, :orr, "D2")
+  game.say(:dribble, :orr, "C2")
+  expect game.objections.is_empty()
+
+  game.waffle(0)
+  expect game.objections is [objection] and objection.beat == 4 and objection.culprit_beat == 2
+  expect game.lines is [:standing(_, _), :withdrawn(_), :withdrawn(_), :waffle]
+  expect game.objections[0].cost == 3 + 6 + objection_cost and game.score() == 3 - objection_cost
+}
+
+test "a call that contradicts the story draws an objection at once" {
+  var game = Game.new(orr_in_the_corner)
+  expect not game.is_in_reach(call_of(game, :pass, :lee, "E1"))
+  expect game.is_in_reach(call_of(game, :pass, :lee, "D1"))
+  game.say(:pass, :lee, "E1")
+  expect game.objections is [objection] and objection.dash?.player == :lee
+  expect game.ball == pitch.kickoff.ball
+}
+
+test "careless commentary still ends with a replay that fits it" (seed: u32) {
+  set_time_limit(120s)
+  var rng = random.new(seed), game = Game.new(seed)
+  while not game.is_over() {
+    slot = rng.below(hand_size)
+    options = game.calls(slot).filter(call => rng.chance(0.1) or game.is_in_reach(call))
+    if rng.choice(options) is some(call) { game.announce(slot, call) } else { game.waffle(slot) }
+  }
+
+  replay = game.replay()
+  expect pitch.is_legal(replay) and replay.size == last_beat + 1
+  expect pitch.fits(replay, game.glimpses)
+  for i, line in game.lines {
+    if line is :standing(call, _) { expect pitch.fits(replay, call.clues(i + 1)) }
+  }
+
+  expect game.real_match() == Game.new(seed).real.scenes
+}
+
+test "falling silent as soon as the fog parts is always safe" (seed: u32) {
+  var rng = random.new(seed), game = Game.new(seed)
+  while game.beat() < 10 {
+    slot = rng.below(hand_size)
+    options = game.calls(slot).filter(call => game.is_in_reach(call))
+    if game.coming_glimpse() is none and rng.choice(options) is some(call) {
+      game.announce(slot, call)
+    } else {
+      objections = game.objections.size
+      game.waffle(slot)
+      expect game.objections.size == objections
+    }
+  }
+}
