@@ -6,22 +6,14 @@
 // another one includes.
 import arrays
 import ./pitch { Ball, Clue, Fact, Player, Scene, Square, Team, kickoff, player_count, squares }
-
-// The squares that are at most `radius` steps from `center`.
-type Region { center: Square, radius: Size }
-
-fn Region.has(self, square: Square) -> Bool { @center.steps_to(square) <= @radius }
-
-fn Region.includes(self, other: Region) -> Bool {
-  @center.steps_to(other.center) + other.radius <= @radius
-}
+import ./region { Region }
 
 // All the scenes that have this ball, and each player anywhere in their own region.
 type Theory { ball: Ball, regions: [Region; player_count] }
 
 const kickoff_theory = Theory {
   ball: kickoff.ball,
-  regions: arrays.map(kickoff.places, center => Region { center, radius: 0 }),
+  regions: arrays.map(kickoff.places, place => Region.of(place)),
 }
 
 spec fn Theory.has(self, scene: Scene) -> Bool {
@@ -59,7 +51,7 @@ fn Theory.narrowed(self, fact: Fact) -> Theory? {
     :player(player, square) => {
       if not @regions[Int(player)].has(square) { return none }
       var theory = self
-      theory.regions[Int(player)] = Region { center: square, radius: 0 }
+      theory.regions[Int(player)] = Region.of(square)
       theory
     }
   }
@@ -73,7 +65,7 @@ fn Theory.followed_by(self, ball: Ball, facts: [Fact]) -> Theory? {
   }
 
   if not @ball.can_become(ball) { return none }
-  regions = arrays.map(@regions, region => Region { ..region, radius: region.radius + 1 })
+  regions = arrays.map(@regions, reach => reach.widened())
   var next = Theory { ball, regions }
   if ball is :held(player, square) { next = try next.narrowed(:player(player, square)) }
   for at, fact in facts {
@@ -273,26 +265,7 @@ fn scene_before(theories: [Theory], next: Scene, guide: Scene) -> Scene {
 
 fn Theory.leads_to(self, next: Scene) -> Bool {
   @ball.can_become(next.ball)
-    and every i in 0..player_count { @regions[i].is_a_step_from(next.places[i]) }
-}
-
-fn Region.is_a_step_from(self, square: Square) -> Bool { @center.steps_to(square) <= @radius + 1 }
-
-fn Region.nearest_to(self, wanted: Square) -> Square {
-  claim @has(result)
-
-  var square = wanted
-  while not @has(square) { square = square.step_toward(@center) }
-  square
-}
-
-// A square of the region that's at most a step from `next`, and nearer to `wanted` if that's
-// allowed.
-fn Region.square_before(self, next: Square, wanted: Square) -> Square {
-  claim if @is_a_step_from(next) { @has(result) and result.steps_to(next) <= 1 }
-
-  detour = next.step_toward(wanted)
-  if @has(detour) { detour } else if @has(next) { next } else { next.step_toward(@center) }
+    and every i in 0..player_count { @regions[i].widened().has(next.places[i]) }
 }
 
 // This is 0 only for the same ball. A goal is unlike anything else, so that none is made up
