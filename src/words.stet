@@ -1,0 +1,114 @@
+// What the commentator and the listeners say. A call's words give all that it claims.
+import ./cards { Call, Card }
+import ./game { Line, Objection }
+import ./listeners { Sighting }
+import ./pitch { Ball, Fact }
+
+const minutes_per_beat = 3
+
+pub fn minute(beat: Size) -> Text { "{beat * minutes_per_beat}'" }
+
+// HOLDER had the ball at FROM, and the call names PLAYER and TARGET.
+fn phrases(card: Card, from: Ball) -> [Str; 2] {
+  match card {
+    :pass => [
+      "HOLDER at FROM slips it to PLAYER at TARGET.",
+      "HOLDER, from FROM, finds PLAYER at TARGET. Tidy.",
+    ]
+    :long_ball => [
+      "HOLDER launches it from FROM... PLAYER kills it dead at TARGET!",
+      "What a ball from HOLDER at FROM, right onto PLAYER's toe at TARGET!",
+    ]
+    :dribble => [
+      "HOLDER jinks from FROM to TARGET, ball on a string.",
+      "HOLDER carries it from FROM to TARGET, head up.",
+    ]
+    :nutmeg => [
+      "Through the legs! HOLDER leaves PLAYER at FROM and skips to TARGET!",
+      "HOLDER nutmegs PLAYER at FROM and is away to TARGET! The cheek!",
+    ]
+    :run => [
+      "Away from the ball, PLAYER ghosts into TARGET.",
+      "And look at PLAYER, stealing into TARGET!",
+    ]
+    :tackle => [
+      "HOLDER has it at FROM... crunch! PLAYER takes it at TARGET!",
+      "HOLDER dwells on it at FROM, and PLAYER slides in at TARGET!",
+    ]
+    :intercept => [
+      "HOLDER plays it from FROM... cut out by PLAYER at TARGET!",
+      "Careless from HOLDER at FROM, and PLAYER pounces at TARGET!",
+    ]
+    :hoof => [
+      "HOLDER hoofs it from FROM, and it's loose at TARGET.",
+      "HOLDER, from FROM, picks out nobody at all at TARGET.",
+    ]
+    :woodwork => [
+      "HOLDER shoots from FROM... OFF THE POST! It's loose at TARGET!",
+      "HOLDER rattles the BAR from FROM! It drops loose at TARGET!",
+    ]
+    :finish => [
+      "HOLDER at FROM, must score... DOES score! GOAL!",
+      "GOAL! HOLDER tucks it away from FROM, cool as you like!",
+    ]
+    :screamer => [
+      "HOLDER, from all the way out at FROM... OH, WHAT A GOAL!",
+      "Surely not from FROM... HOLDER! GOAL! Have you EVER seen the like?",
+    ]
+    :collect if from is :goal(_) => [
+      "PLAYER gets us going again at TARGET.",
+      "A glum PLAYER kicks off at TARGET.",
+    ]
+    :collect => [
+      "It's loose at FROM, and PLAYER gathers it at TARGET.",
+      "It bobbles about at FROM until PLAYER claims it at TARGET.",
+    ]
+  }
+}
+
+const waffles = [
+  "A word, if I may, about the half-time pies.",
+  "Both sides will be wanting to win this one.",
+  "I'm told that there's a lovely view from here.",
+  "That's either the referee or a corner flag.",
+  "Hello to Mrs. Platt, who is ninety today.",
+  "You could cut the atmosphere with a knife. Or a spoon.",
+  "It's a game of two halves, and this is one of them.",
+]
+
+pub fn for_call(call: Call, beat: Size) -> Text {
+  phrases(call.card, call.from)[beat % 2]
+    .replace("HOLDER", (call.from.holder() else call.player).title)
+    .replace("PLAYER", call.player.title)
+    .replace("FROM", "{call.from.square()}")
+    .replace("TARGET", "{call.target}")
+}
+
+pub fn for_line(line: Line, beat: Size) -> Text {
+  match line {
+    :waffle => waffles[beat % waffles.size]
+    :standing(call, _) | :withdrawn(call) => for_call(call, beat)
+  }
+}
+
+pub fn for_fact(fact: Fact) -> Text {
+  match fact {
+    :player(player, square) => "{player.title} at {square}"
+    :ball(:held(player, square)) => "{player.title} with the ball at {square}"
+    :ball(:loose(square)) => "the ball loose at {square}"
+    :ball(:goal(team)) => "a goal for {team.title}"
+  }
+}
+
+pub fn for_objection(objection: Objection) -> Text {
+  dash = objection.dash
+    else return "After that, nobody could have got the ball where it had to be in time!"
+  steps = dash.from.square.steps_to(dash.to.square).with_noun("step", "steps")
+  route = "{dash.player.title} at {for_sighting(dash.from)}, and at {for_sighting(dash.to)}?"
+  match dash.to.beat - dash.from.beat {
+    0 => "{route} That's two places at once!"
+    beats => "{route} That's {steps}, with time for {beats}!"
+  }
+}
+
+fn for_sighting(sighting: Sighting) -> Text { "{sighting.square} on {minute(sighting.beat)}" }

@@ -1,0 +1,29 @@
+import ./helpers { at }
+
+test "a call's words name every player and square that it's held to" (from: Ball) {
+  beat = each(1, 2)
+  for call in Card.all.flat_map(card => card.calls(from)) {
+    said = for_call(call, beat)
+    for clue in call.clues(beat) {
+      match clue.fact {
+        :player(player, square) | :ball(:held(player, square)) => {
+          expect said.contains(player.title) and said.contains("{square}")
+        }
+        :ball(:loose(square)) => { expect said.contains("{square}") }
+        :ball(:goal(_)) => { expect said.contains("GOAL") == (clue.beat == beat) }
+      }
+    }
+  }
+}
+
+test "an objection gives the distance and the time" {
+  dash = listeners.Dash {
+    player: :lee,
+    from: Sighting { beat: 1, square: at("C1") },
+    to: Sighting { beat: 3, square: at("F2") },
+  }
+
+  culprit = Card.run.calls(pitch.kickoff.ball)[0]
+  expect for_objection(Objection { beat: 3, culprit_beat: 1, culprit, dash, cost: 11 })
+    == "Lee at C1 on 3', and at F2 on 9'? That's 4 steps, with time for 2!"
+}
