@@ -111,4 +111,4 @@ pub fn for_objection(objection: Objection) -> Text {
   }
 }
 
-fn for_sighting(sighting: Sighting) -> Text { "{sighting.square} on {minute(sighting.beat)}" }
+pub fn for_sighting(sighting: Sighting) -> Text { "{sighting.square} on {minute(sighting.beat)}" }

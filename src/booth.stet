@@ -1,0 +1,188 @@
+// The screen during the match: the field, the commentary so far, and the hand.
+import extra/term_ui as ui
+import extra/tui { Run, Style }
+import ./app { Aim, App }
+import ./cards { Call }
+import ./field { Field }
+import ./game { Game, Objection, Slot, danger_bonus, hand_size, spot_on_bonus }
+import ./pitch { Player }
+import ./words
+
+const muted = Style { dim: true }
+const good = Style { color: :green, bold: true }
+const bad = Style { color: :red, bold: true }
+const chosen = Style { color: :cyan, bold: true }
+
+pub fn show(edit app: App) {
+  _ = ui.every("fog", 250ms)
+  ui.canvas(height: :fixed(field.height), (edit frame) => {
+    frame.put_frame(0, 0, foggy_field(app, ui.elapsed()).frame)
+  })
+
+  fog_report(app.game)
+  transcript(app.game)
+  if app.screen is :objection(objection) { return objection_panel(edit app, objection) }
+
+  ui.column(height: :fixed(2), padding: (1, 0), () => prompt(app))
+  ui.row(() => {
+    for slot in 0..hand_size { card(app, slot) }
+  })
+
+  for slot in 0..hand_size {
+    if ui.is_pressed(:char(Char(u8(slot) + '1'))) { app.choose(slot) }
+  }
+
+  if app.screen is :aiming(aim) { aiming_keys(edit app, aim) }
+}
+
+fn aiming_keys(edit app: App, aim: Aim) {
+  if ui.is_pressed(:left) or ui.is_pressed(:char('h')) { app.move_aim(-1, 0) }
+  if ui.is_pressed(:right) or ui.is_pressed(:char('l')) { app.move_aim(1, 0) }
+  if ui.is_pressed(:up) or ui.is_pressed(:char('k')) { app.move_aim(0, -1) }
+  if ui.is_pressed(:down) or ui.is_pressed(:char('j')) { app.move_aim(0, 1) }
+  if ui.is_pressed(:enter, help: "say it") { app.announce() }
+  if app.players_for(aim.slot).size > 1 and ui.is_pressed(:tab, help: "other player") {
+    app.next_player()
+  }
+
+  if ui.is_pressed(:char('w'), help: "discard and waffle") { app.waffle() }
+  if ui.is_pressed(:escape) { app.carry_on() }
+}
+
+fn foggy_field(app: App, drift: Duration) -> Field {
+  glimpse = app.game.coming_glimpse()
+  gap = if glimpse is some(clue) { field.square_of(clue.fact) } else { none }
+  var picture = Field.new(:fog(drift, gap))
+  for player in Player.all {
+    seen = app.game.last_seen(player)
+    picture.add_player(player, seen.square, app.game.beat() - seen.beat)
+  }
+
+  picture.add_ball(app.game.ball)
+  if glimpse is some(clue) { picture.add_glimpse(clue.fact) }
+  if app.screen is :aiming(aim) {
+    for call in app.game.calls(aim.slot) {
+      if call.player == aim.player { picture.add_target(call.target, app.game.is_in_reach(call)) }
+    }
+
+    picture.add_cursor(aim.target)
+  }
+
+  picture
+}
+
+fn fog_report(game: Game) {
+  if game.coming_glimpse() is some(glimpse) {
+    calls = glimpse.beat - game.beat()
+    time_left = if calls == 1 { "That's this call!" } else { "{calls} calls to get there." }
+    sight = "{words.for_fact(glimpse.fact)} on {words.minute(glimpse.beat)}"
+    ui.label(" THE FOG PARTS: {sight}. {time_left} ", style: field.glimpse_style, align: :center)
+  } else if game.glimpses.last() is some(glimpse) and glimpse.beat == game.beat() {
+    sight = "The crowd saw {words.for_fact(glimpse.fact)}"
+    if game.is_spot_on(glimpse) {
+      ui.label("{sight}, just as you said. SPOT ON! +{spot_on_bonus}", style: good, align: :center)
+    } else if game.objections.last()?.beat == game.beat() {
+      ui.label("{sight}.", style: bad, align: :center)
+    } else {
+      ui.label("{sight}. Your story holds.", style: good, align: :center)
+    }
+  } else {
+    ui.label("You can't see a thing. The field shows your story.", style: muted, align: :center)
+  }
+}
+
+fn transcript(game: Game) {
+  ui.with_size((_, rows) => {
+    for beat in max(game.beat() - rows, 0) + 1..=game.beat() { transcript_line(game, beat) }
+  })
+}
+
+pub fn transcript_line(game: Game, beat: Size) {
+  line = game.lines[beat - 1]
+  (style, note) = match line {
+    :waffle => (Style { dim: true, italic: true }, Run { text: "" })
+    :standing(_, points) => (Style {}, Run { text: " +{points}", style: good })
+    :withdrawn(_) => (Style { dim: true, strike: true }, Run { text: " taken back", style: bad })
+  }
+
+  time = Run { text: "{words.minute(beat).pad_start(4)} ", style: muted }
+  ui.styled_text([time, Run { text: words.for_line(line, beat), style }, note], wraps: false)
+}
+
+fn prompt(app: App) {
+  :aiming(aim) = app.screen else return ui.label(
+    "Pick a card with 1 to {hand_size}, and aim it with the arrows.",
+    style: chosen,
+  )
+
+  if app.call_for(aim) is some(call) {
+    ui.label("Say: {words.for_call(call, app.game.beat() + 1)}", style: chosen)
+    if app.game.is_in_reach(call) {
+      points_preview(app.game, call)
+    } else {
+      reach_warning(app.game, call.player)
+    }
+  } else if app.game.calls(aim.slot).is_empty() {
+    ui.label("This card needs the ball {app.game.hand[aim.slot].hint}. Pick another, or waffle.")
+  } else {
+    ui.label("This card can't go to {aim.target}. Aim at a ◆ with the arrows.")
+  }
+}
+
+fn points_preview(game: Game, call: Call) {
+  var sum = "thrill {call.card.thrill}"
+  if call.is_dangerous() { sum.add(" + danger {danger_bonus}") }
+  if game.flow() > 0 { sum.add(" + flow {game.flow()}") }
+  var runs: List<Run> = [
+    Run { text: "     +{game.points_for(call)} ", style: good },
+    Run { text: "({sum})", style: muted },
+  ]
+  if game.coming_glimpse() is some(glimpse) and call.clues(game.beat() + 1).has(glimpse) {
+    runs.push(Run { text: " and +{spot_on_bonus} for being spot on", style: good })
+  }
+
+  ui.styled_text(runs, wraps: false)
+}
+
+fn reach_warning(game: Game, player: Player) {
+  seen = words.for_sighting(game.last_seen(player))
+  ui.label("     Too far! {player.title} was at {seen}, and takes one step a call.", style: bad)
+}
+
+fn card(app: App, slot: Slot) {
+  face = app.game.hand[slot]
+  played = face.played_on(app.game.ball)
+  is_chosen = app.screen is :aiming(aim) and aim.slot == slot
+  is_playable = app.game.calls(slot).any(call => app.game.is_in_reach(call))
+  style = if is_chosen { chosen } else { Style { dim: not is_playable } }
+  ui.panel("{slot + 1} {face.title}", width: :fill, border_style: style, () => {
+    ui.label(
+      if played == face { face.hint } else { "as {played.title}" },
+      style: style,
+      align: :center,
+    )
+    ui.label(
+      " thrill {played.thrill} ",
+      style: Style { ..style, reverse: is_chosen },
+      align: :center,
+    )
+  })
+}
+
+fn objection_panel(edit app: App, objection: Objection) {
+  ui.panel("A LISTENER RINGS IN", padding: (1, 0), border_style: bad, () => {
+    ui.label(
+      "Your story became impossible on {words.minute(objection.culprit_beat)}, when you said:"
+    )
+    ui.label("  {words.for_call(objection.culprit, objection.culprit_beat)}", style: Style {
+      bold: true,
+    })
+
+    ui.label("\"{words.for_objection(objection)}\"", style: bad)
+    ui.label(
+      "You take back that and all that you've claimed since, and lose {objection.cost} points."
+    )
+  })
+
+  if ui.is_pressed(:enter, help: "apologize") { app.carry_on() }
+}
