@@ -2,16 +2,13 @@
 import ./cards { Call }
 import ./game { Game, Objection, Slot }
 import ./pitch { Column, Player, Row, Square }
+import ./replay { Replay }
 
 pub data Aim { slot: Slot, player: Player, target: Square }
 
-pub type Screen = choosing | aiming(Aim) | objection(Objection) | whistle
+pub type Screen = choosing | aiming(Aim) | objection(Objection) | whistle(Replay)
 
-pub type App {
-  pub readonly seed: u32,
-  pub readonly game: Game,
-  pub readonly screen: Screen = :choosing,
-}
+pub type App { pub readonly seed: u32, pub readonly game: Game, pub screen: Screen = :choosing }
 
 pub fn App.new(seed: u32) -> App { App { seed, game: Game.new(seed) } }
 
@@ -78,5 +75,5 @@ fn App.hear_listeners(edit self) {
 
 // Goes back to the hand, or to the result once the match is over.
 pub fn App.carry_on(edit self) {
-  @screen = if @game.is_over() { :whistle } else { :choosing }
+  @screen = if @game.is_over() { :whistle(Replay.new(@game)) } else { :choosing }
 }

@@ -20,7 +20,7 @@ pub fn show(edit app: App) {
   })
 
   fog_report(app.game)
-  transcript(app.game)
+  transcript(app.game, app.game.beat())
   if app.screen is :objection(objection) { return objection_panel(edit app, objection) }
 
   ui.column(height: :fixed(2), padding: (1, 0), () => prompt(app))
@@ -91,13 +91,14 @@ fn fog_report(game: Game) {
   }
 }
 
-fn transcript(game: Game) {
+// The last lines up to `latest`, as many as there's room for.
+pub fn transcript(game: Game, latest: Size) {
   ui.with_size((_, rows) => {
-    for beat in max(game.beat() - rows, 0) + 1..=game.beat() { transcript_line(game, beat) }
+    for beat in max(latest - rows, 0) + 1..=latest { transcript_line(game, beat) }
   })
 }
 
-pub fn transcript_line(game: Game, beat: Size) {
+fn transcript_line(game: Game, beat: Size) {
   line = game.lines[beat - 1]
   (style, note) = match line {
     :waffle => (Style { dim: true, italic: true }, Run { text: "" })

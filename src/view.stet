@@ -4,6 +4,7 @@ import extra/tui { Style }
 import ./app { App }
 import ./booth
 import ./field
+import ./full_time
 import ./reality
 import ./words
 
@@ -20,7 +21,7 @@ pub fn show(edit app: App) {
       header(app)
       match app.screen {
         :choosing | :aiming(_) | :objection(_) => booth.show(edit app)
-        :whistle => ui.label("Full time.")
+        :whistle(_) => after_the_whistle(edit app)
       }
 
       footer()
@@ -28,9 +29,14 @@ pub fn show(edit app: App) {
   })
 }
 
+fn after_the_whistle(edit app: App) {
+  if edit app.screen is :whistle(replay) { full_time.show(app.game, edit replay) }
+  if ui.is_pressed(:char('n'), help: "new match") { app = App.new(app.seed +% 1) }
+}
+
 fn header(app: App) {
   ui.row(padding: (1, 0), style: Style { reverse: true, bold: true }, () => {
-    ui.label("COMMENTARY IN THICK FOG")
+    ui.label("COMMENTARY IN THICK FOG    Match {app.seed}")
     ui.spacer()
     ui.label(
       "{words.minute(app.game.beat())} of {words.minute(reality.last_beat)}    Points: {app.game.score()}"

@@ -59,3 +59,31 @@ test "a small window asks for more room, and takes no cards" (columns: u8, rows:
   _ = tester.press("5\r")
   expect (tester.app.game.beat() == 1) == (columns >= 80 and rows >= 24)
 }
+
+// Says each card as it's first aimed, until the whistle.
+fn Tester.play_to_the_end(edit self) {
+  while not @app.game.is_over() {
+    beat = @app.game.beat()
+    @app.choose(beat % 5)
+    @app.announce()
+    if @app.game.beat() == beat { @app.waffle() }
+    if @app.screen is :objection(_) { @app.carry_on() }
+  }
+}
+
+test "the whistle brings a rating and a replay, and then a new match" {
+  var tester = Tester.new()
+  tester.play_to_the_end()
+  expect tester.press("1w").contains("Listener rating")
+  expect tester.press("").contains("fits your words    0'  Rovers 0, Town 0")
+  for _ in 0..30 {
+    tester.session.advance(50ms)
+    _ = tester.press("")
+  }
+
+  expect tester.press("").contains("3' Kay carries it from D2 to E2")
+  expect tester.press("\x1b[D\x1b[D").contains("fits your words    0'")
+  expect tester.press("\x1b[C".repeat(40) + "\t").contains("WHAT REALLY HAPPENED   90'")
+  expect tester.press(" ").contains("WHAT REALLY HAPPENED    0'")
+  expect tester.press("n").contains("Match 3") and tester.app.game.beat() == 0
+}

@@ -1,6 +1,4 @@
 // Types into the built program, PROGRAM, on a terminal of its own, and checks what it draws.
-//
-// Keep this to starting, a key or two and quitting. Test whole screens with a ui.Session.
 import exec
 import net
 import settings
@@ -31,6 +29,11 @@ fn main() {
   wait_for(terminal, edit screen, "Pick a card")
   terminal.add("1w1w".bytes)
   wait_for(terminal, edit screen, "THE FOG PARTS")
+
+  // A whole match of waffle leaves the most open, so it's the most work for the solver.
+  terminal.add("1w".repeat(28).bytes)
+  wait_for(terminal, edit screen, "0.0 out of 10")
+  wait_for(terminal, edit screen, "fits your words    3'")
   terminal.add("Q".bytes)
 
   // Read to the end, since it can't end while the terminal's buffer is full.
