@@ -6,7 +6,7 @@ import ./replay { Replay }
 
 pub data Aim { slot: Slot, player: Player, target: Square }
 
-pub type Screen = choosing | aiming(Aim) | objection(Objection) | whistle(Replay)
+pub type Screen = rules | choosing | aiming(Aim) | objection(Objection) | whistle(Replay)
 
 pub type App { pub readonly seed: u32, pub readonly game: Game, pub screen: Screen = :choosing }
 
@@ -55,6 +55,8 @@ pub fn App.call_for(self, aim: Aim) -> Call? {
 pub fn App.announce(edit self) {
   :aiming(aim) = @screen else return
   call = @call_for(aim) else return
+
+  // allow(slow-guard): it lists a few dozen calls, once for each card that is played.
   @game.announce(aim.slot, call)
   @hear_listeners()
 }

@@ -33,6 +33,7 @@ pub fn show(edit app: App) {
   }
 
   if app.screen is :aiming(aim) { aiming_keys(edit app, aim) }
+  if ui.is_pressed(:char('?'), help: "rules") { app.screen = :rules }
 }
 
 fn aiming_keys(edit app: App, aim: Aim) {
@@ -45,7 +46,7 @@ fn aiming_keys(edit app: App, aim: Aim) {
     app.next_player()
   }
 
-  if ui.is_pressed(:char('w'), help: "discard and waffle") { app.waffle() }
+  if ui.is_pressed(:char('w'), help: "waffle") { app.waffle() }
   if ui.is_pressed(:escape) { app.carry_on() }
 }
 

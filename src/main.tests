@@ -13,10 +13,10 @@ with Env = FakeEnv.new(),
 test "Q quits, and the terminal is put back" {
   // If the Q were lost, the program would rightly keep running.
   run_as_written()
-  Stdin.after(1s, "1w")
+  Stdin.after(1s, "\r1w")
   Stdin.after(2s, "Q")
   expect main() == 0 and Terminal.mode is :normal
-  expect Stdout.out.contains("THICK FOG")
+  expect Stdout.out.contains("POINTS") and Stdout.out.contains("wanting")
 }
 
 test "Ctrl-C isn't a success" {
@@ -35,4 +35,17 @@ test "the terminal is put back after SIGTERM" {
 test "it says so if there's no terminal" {
   Terminal.attached = false
   expect main() == 1 and Log.lines.any(line => line.contains("can't use the terminal"))
+}
+
+test "--seed chooses the match" {
+  run_as_written()
+  Env.arguments = ["--seed", "1966"]
+  Stdin.after(1s, "Q")
+  expect main() == 0 and Stdout.out.contains("Match 1966")
+}
+
+test "a seed that's out of range is refused" {
+  run_as_written()
+  Env.arguments = ["--seed", "4294967296"]
+  expect main() == 2
 }

@@ -9,6 +9,7 @@ import ./reality
 import ./words
 
 const min_rows = 24
+const rules: Str = embed "rules.txt"
 
 pub fn show(edit app: App) {
   ui.with_size((columns, rows) => {
@@ -20,6 +21,7 @@ pub fn show(edit app: App) {
     ui.column(height: :fill, padding: ((columns - field.width) / 2, 0), () => {
       header(app)
       match app.screen {
+        :rules => rules_page(edit app)
         :choosing | :aiming(_) | :objection(_) => booth.show(edit app)
         :whistle(_) => after_the_whistle(edit app)
       }
@@ -27,6 +29,11 @@ pub fn show(edit app: App) {
       footer()
     })
   })
+}
+
+fn rules_page(edit app: App) {
+  ui.column(height: :fill, padding: (1, 0), () => ui.text(rules))
+  if ui.is_pressed(:enter, help: "go on air") or ui.is_pressed(:escape) { app.carry_on() }
 }
 
 fn after_the_whistle(edit app: App) {

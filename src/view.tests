@@ -87,3 +87,20 @@ test "the whistle brings a rating and a replay, and then a new match" {
   expect tester.press(" ").contains("WHAT REALLY HAPPENED    0'")
   expect tester.press("n").contains("Match 3") and tester.app.game.beat() == 0
 }
+
+test "the rules fit on one screen, and the match waits for them" {
+  expect rules.lines().all(line => screen_after("?").contains(line))
+  expect screen_after("5\r?1w\r") == screen_after("5\r")
+}
+
+test "no run of keys breaks a screen" (choices: List<u8>) {
+  var tester = Tester.new()
+  _ = tester.press("")
+  for choice in choices {
+    events = tester.session.active_events()
+    tester.session.send_event(events[choice % events.size])
+
+    // Anything that doesn't fit is cut short with an ellipsis.
+    expect not tester.press("").contains("…")
+  }
+}

@@ -26,6 +26,8 @@ fn main() {
   :started(child) = exec.start(program, options) else panic("it didn't start")
   terminal = Exec.stream(child, :input) else panic("it has no terminal")
   var screen = tui.Pane.new(80, 24, 0)
+  wait_for(terminal, edit screen, "go on air")
+  terminal.add("\r".bytes)
   wait_for(terminal, edit screen, "Pick a card")
   terminal.add("1w1w".bytes)
   wait_for(terminal, edit screen, "THE FOG PARTS")

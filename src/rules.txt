@@ -1,0 +1,20 @@
+
+You're live on the radio, and you can't see the match. So make it up! Each
+card is one call, and 30 calls take you to the final whistle.
+
+WHAT'S POSSIBLE IN ONE CALL
+  A player takes one step, never diagonally. "Lee+2" means that Lee was
+  placed two calls ago, and so could be up to two steps away by now.
+  A kick goes up to 3 steps, and a loose ball rolls 1.
+
+WHEN THE FOG PARTS
+  The broadcast runs 3 calls behind the play, so you have 3 cards to get your
+  story to what you saw. If no legal match fits by then, a listener rings in
+  and names your first impossible call. You lose it, all the calls since, and
+  10 points more. Stuck? Discard a card and waffle: it earns nothing, but
+  anything legal might happen while you talk about pies.
+
+POINTS
+  A call earns its card's thrill, +2 if it leaves the ball held in shooting
+  range, and up to +3 for calls in a row. Be spot on, by naming just what you
+  saw on the very minute that you saw it, for +12.
