@@ -126,7 +126,10 @@ fn Field.put_player(edit self, player: Player, cell: Cell) {
   @frame.put(cell.x, cell.y, player.title, shirt(player.team))
 }
 
-pub fn Field.add_ball(edit self, ball: Ball) { @write(ball_cell(ball), "●", white) }
+pub fn Field.add_ball(edit self, ball: Ball) {
+  @write(ball_cell(ball), "●", white)
+  @cheer_if_goal(ball)
+}
 
 // Shows everything `percent` of the way from one scene to the next.
 pub fn Field.add_play(edit self, from: Scene, to: Scene, percent: Int) {
@@ -136,6 +139,7 @@ pub fn Field.add_play(edit self, from: Scene, to: Scene, percent: Int) {
   }
 
   @write(ball_cell(from.ball).toward(ball_cell(to.ball), percent), "●", white)
+  if percent == 100 { @cheer_if_goal(to.ball) }
 }
 
 // The square on which a fact can be seen. A goal is off the field.
@@ -150,11 +154,24 @@ pub fn Field.add_glimpse(edit self, fact: Fact) {
   (cell, label) = match fact {
     :player(player, square) => (cell_in(square, 1, 1), "{player.title}")
     :ball(:held(player, square)) => (cell_in(square, 1, 1), "{player.title}●")
-    :ball(:loose(square)) => (cell_in(square, 1, 1), " ● ")
+    :ball(:loose(square)) => (cell_in(square, 1, 1), "ball")
     :ball(ball) => (ball_cell(ball), "●")
   }
 
   @frame.put(cell.x, cell.y, label, glimpse_style)
+}
+
+// In a replay the thing itself is in view, so its square only needs a tag.
+pub fn Field.tag_as_seen(edit self, fact: Fact) {
+  cell = cell_in(square_of(fact) else return, 1, 1)
+  @frame.put(cell.x, cell.y, "seen", glimpse_style)
+}
+
+// The shout covers the lower touchline, where it hides nothing that's in play.
+fn Field.cheer_if_goal(edit self, ball: Ball) {
+  :goal(team) = ball else return
+  shout = " G O O O O A L ! ! ! "
+  @frame.put((width - shout.size) / 2, bottom, shout, shirt(team))
 }
 
 pub fn Field.add_target(edit self, square: Square, is_in_reach: Bool) {

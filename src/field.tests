@@ -23,3 +23,17 @@ test "a long ball is drawn on its way" {
   field.add_play(pitch.kickoff, Scene { ..pitch.kickoff, ball: :loose(at("G2")) }, 40)
   expect field.rows_of(at("E2"))[0] == "      ●   "
 }
+
+test "a goal is cheered once the ball is in the net" {
+  percent = each(90, 100)
+  var field = Field.new(:clear)
+  field.add_play(pitch.kickoff, Scene { ..pitch.kickoff, ball: :goal(:rovers) }, percent)
+  expect field.frame.text().contains(each("┊●│", "O A L !")) == (percent == 100)
+}
+
+test "a glimpse of the ball doesn't put a second ball in the replay" {
+  var field = Field.new(:clear)
+  field.tag_as_seen(:ball(pitch.kickoff.ball))
+  field.add_play(pitch.kickoff, pitch.kickoff, 100)
+  expect field.frame.text().contains("seen") and field.frame.text().count("●") == 1
+}

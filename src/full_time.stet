@@ -32,7 +32,7 @@ pub fn show(game: Game, edit replay: Replay) {
 fn clear_field(game: Game, replay: Replay) -> Field {
   var picture = Field.new(:clear)
   for glimpse in game.glimpses {
-    if glimpse.beat == replay.beat { picture.add_glimpse(glimpse.fact) }
+    if glimpse.beat == replay.beat { picture.tag_as_seen(glimpse.fact) }
   }
 
   scenes = replay.scenes()
