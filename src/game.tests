@@ -66,6 +66,38 @@ test "a call that contradicts the story draws an objection at once" {
   expect game.ball == pitch.kickoff.ball
 }
 
+// The plain version of the listeners: it adds one line at a time, until no match fits.
+fn first_impossible_beat(lines: [Line], glimpses: [Clue]) -> Int? {
+  var clues = glimpses.filter(glimpse => glimpse.beat <= lines.size)
+  for i, line in lines {
+    :standing(call, _) = line else continue
+    clues.append(call.clues(i + 1))
+    if not solver.is_possible(clues, lines.size) { return i + 1 }
+  }
+
+  none
+}
+
+test "listeners object just when the story is impossible, and to its first bad call" (seed: u32) {
+  set_time_limit(120s)
+  var rng = random.new(seed), game = Game.new(seed)
+  for beat in 1..=10 {
+    slot = rng.below(hand_size)
+    options = game.calls(slot).filter(call => rng.chance(0.1) or game.is_in_reach(call))
+    var said = copy game.lines
+    if rng.choice(options) is some(call) {
+      said.push(:standing(call, 0))
+      game.announce(slot, call)
+    } else {
+      said.push(:waffle)
+      game.waffle(slot)
+    }
+
+    objection = game.objections.first_where(raised => raised.beat == beat)
+    expect objection?.culprit_beat == first_impossible_beat(said, game.glimpses)
+  }
+}
+
 test "careless commentary still ends with a replay that fits it" (seed: u32) {
   set_time_limit(120s)
   var rng = random.new(seed), game = Game.new(seed)
