@@ -16,3 +16,20 @@
 4. Every glimpse is true of the real match, and my story can still reach it when it's shown.
 5. The replay is a legal match that fits every glimpse and every claim that I didn't take back.
 6. I always have something to say, so the final whistle always comes.
+
+## Other rules
+- A call that contradicts what the listeners already know draws an objection at once. A glimpse that
+  the story hasn't reached yet plays no part in that objection.
+- A ◆ only says that the named player can get there from where the story last had them. Whether the
+  call leaves the coming glimpse in reach is for the player to work out.
+- A call about the ball also claims where the ball was a beat earlier. That's where the story last had
+  it, even after a waffle or a run, or else the nearest place that's still possible.
+- A run says nothing about the ball, and a glimpse of a player doesn't say whether they have it.
+- Any number of players may share a square. A goal is shot from within three steps of the net, and
+  there are no own goals. The next beat has the ball on the center spot, loose or with the team that
+  let it in. The players don't line up again.
+- While nobody has the ball, every card but Run is played as Collect.
+- The fog parts at most six times, on the fourth or fifth beat of each five.
+- Where the commentary left things open, the replay stays near the real match, so it may have a goal
+  that was never called.
+- The rating is a tenth for every three points, from 0 to 10. Points may go below zero.
