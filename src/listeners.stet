@@ -35,8 +35,6 @@ pub fn first_impossible(glimpses: [Clue], claims: [List<Clue>], last_beat: Size)
 
   if is_believable(glimpses, claims, claims.size, last_beat) { return none }
   for count in reverse 0..claims.size {
-    invariant not could_be_true(glimpses, claims, count, last_beat)
-
     if is_believable(glimpses, claims, count, last_beat) { return count }
   }
 

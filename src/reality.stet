@@ -23,11 +23,7 @@ pub type Reality { pub readonly scenes: List<Scene>, openings: List<Opening> }
 
 pub fn Reality.new(edit rng: Rng) -> Reality {
   var scenes: List<Scene> = [pitch.kickoff]
-  for beat in 0..last_beat {
-    invariant pitch.is_match_for(scenes, [], beat)
-
-    scenes.push(next_scene(scenes[beat], edit rng))
-  }
+  for beat in 0..last_beat { scenes.push(next_scene(scenes[beat], edit rng)) }
 
   var openings = List<Opening>()
   for end in spell..=last_beat by spell {

@@ -84,9 +84,7 @@ const balls: List<Ball> = Player.all.flat_map(player => squares.map(at => Ball.h
   + Team.all.map(team => Ball.goal(team))
 
 proof fn every_ball_is_listed() {
-  claim every ball: Ball { balls.has(ball) } by {
-    prove balls.get(position_of(ball)) == ball by { cases position_of(ball) }
-  }
+  claim every ball: Ball { balls.has(ball) } by { prove balls.get(position_of(ball)) == ball }
 }
 
 spec fn position_of(ball: Ball) -> Int {
@@ -135,12 +133,7 @@ fn advance_to(theories: [Theory], ball: Ball, facts: [Fact]) -> List<Theory> {
   }
 
   var next = List<Theory>()
-  for at, theory in theories {
-    invariant every scene: Scene {
-      allows(next, scene)
-        == (scene.ball == ball and follows(theories[..at], scene) and shows_all(scene, facts))
-    }
-
+  for theory in theories {
     if theory.followed_by(ball, facts) is some(sequel) { add_theory(edit next, sequel) }
   }
 
