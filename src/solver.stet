@@ -4,16 +4,18 @@
 // once the ball's path is chosen, each player can be anywhere within some steps of where they were
 // last needed. The solver follows those regions forward a beat at a time, and drops any theory that
 // another one includes.
-import arrays
 import ./pitch { Ball, Clue, Fact, Player, Scene, Square, Team, kickoff, player_count, squares }
 import ./region { Region }
 
 // All the scenes that have this ball, and each player anywhere in their own region.
 type Theory { ball: Ball, regions: [Region; player_count] }
 
-const kickoff_theory = Theory {
-  ball: kickoff.ball,
-  regions: arrays.map(kickoff.places, place => Region.of(place)),
+fn Theory.of(scene: Scene) -> Theory {
+  [kay, lee, orr, poe] = scene.places
+  Theory {
+    ball: scene.ball,
+    regions: [Region.of(kay), Region.of(lee), Region.of(orr), Region.of(poe)],
+  }
 }
 
 spec fn Theory.has(self, scene: Scene) -> Bool {
@@ -65,8 +67,8 @@ fn Theory.followed_by(self, ball: Ball, facts: [Fact]) -> Theory? {
   }
 
   if not @ball.can_become(ball) { return none }
-  regions = arrays.map(@regions, reach => reach.widened())
-  var next = Theory { ball, regions }
+  [kay, lee, orr, poe] = @regions
+  var next = Theory { ball, regions: [kay.widened(), lee.widened(), orr.widened(), poe.widened()] }
   if ball is :held(player, square) { next = try next.narrowed(:player(player, square)) }
   for at, fact in facts {
     invariant every scene: Scene {
@@ -182,7 +184,7 @@ fn theories_by_beat(clues: [Clue], last_beat: Size) -> List<List<Theory>> {
   claim result.size == last_beat + 1 and is_layering(result, clues)
 
   fits_kickoff = facts_at(clues, 0).all(fact => kickoff.shows(fact))
-  var layers: List<List<Theory>> = [if fits_kickoff { [kickoff_theory] } else { [] }]
+  var layers: List<List<Theory>> = [if fits_kickoff { [Theory.of(kickoff)] } else { [] }]
   for beat in 0..last_beat {
     invariant layers.size == beat + 1 and is_layering(layers, clues)
 

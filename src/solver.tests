@@ -38,7 +38,7 @@ test "a goal that nobody mentioned can explain a return to the center spot" {
 
 // The plain version: it lists every scene that can follow one, with no regions.
 fn scenes_after(scene: Scene) -> List<Scene> {
-  near = arrays.map(scene.places, place => squares.filter(square => place.steps_to(square) <= 1))
+  near = scene.places.map(place => squares.filter(square => place.steps_to(square) <= 1))
   var found = List<Scene>()
   for kay in near[0] {
     for lee in near[1] {
