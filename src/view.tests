@@ -1,4 +1,6 @@
 // A Session runs the view with no terminal.
+import ./helpers { at }
+import ./pitch { Player }
 
 // This seed deals Dribble, Pass, Pass, Run and Dribble. Its first glimpse is of Lee with the ball
 // at E1 on 12'.
@@ -14,6 +16,17 @@ fn Tester.new() -> Tester {
 fn Tester.press(edit self, keys: Str) -> Text {
   @session.send_keys(keys)
   @session.render((edit provider) => with ui.View = edit provider { show(edit @app) }).text()
+}
+
+// Picks a card by its key, and aims it with Tab and the arrows. Returns the text on the screen.
+fn Tester.aim(edit self, key: Str, player: Player, target: Str) -> Text {
+  _ = @press(key)
+  for _ in Player.all {
+    if @app.screen is :aiming(aim) and aim.player != player { _ = @press("\t") }
+  }
+
+  to_a1 = "hhhhhhkk"
+  @press(to_a1 + "l".repeat(at(target).column) + "j".repeat(at(target).row))
 }
 
 fn screen_after(keys: Str) -> Text {
@@ -42,6 +55,23 @@ test "a glimpse counts down, and can be called spot on" {
   expect tester.press("1w").contains("Lee with the ball at E1 on 12'. 3 calls to get there.")
   expect tester.press("1w1w2hk").contains("and +12 for being spot on")
   expect tester.press("\r").contains("SPOT ON! +12")
+}
+
+test "a run onto a glimpse of the ball says nothing about the ball, and earns no bonus" {
+  var tester = Tester.new()
+  _ = tester.press("1w1w1w")
+  expect not tester.aim("4", :lee, "E1").contains("spot on")
+
+  screen = tester.press("\r")
+  said =
+    screen.lines().first_where(line => line.starts_with(" 12' ")) else panic("nothing was said")
+  expect said.contains("Lee") and said.contains("E1") and not said.contains("ball")
+  expect screen.contains("The crowd saw Lee with the ball at E1. Your story holds.")
+  expect tester.app.game.score() == 1
+}
+
+test "the face of a Run says nothing about the ball" {
+  expect screen_after("").contains("4 Run") and not screen_after("").contains("ball")
 }
 
 test "an objection quotes the first impossible call, and waits for an apology" {
