@@ -1,4 +1,5 @@
 import ./helpers { at, ball_at, player_at }
+import ./reader
 
 fn call_of(game: Game, card: Card, player: Player, target: Str) -> Call {
   Call { card, from: game.ball, player, target: at(target) }
@@ -111,7 +112,9 @@ test "careless commentary still ends with a replay that fits it" (seed: u32) {
   expect pitch.is_legal(replay) and replay.size == last_beat + 1
   expect pitch.fits(replay, game.glimpses)
   for i, line in game.lines {
-    if line is :standing(call, _) { expect pitch.fits(replay, call.clues(i + 1)) }
+    :standing(call, _) = line else continue
+    expect pitch.fits(replay, call.clues(i + 1))
+    expect pitch.fits(replay, reader.meaning_of(call, i + 1).keys())
   }
 
   expect game.real_match() == Game.new(seed).real.scenes

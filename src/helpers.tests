@@ -1,4 +1,4 @@
-import ./pitch { Ball, Clue, Player, Square }
+import ./pitch { Ball, Clue, Player, Square, Team, squares }
 
 // Returns the square that has a name such as "D2".
 pub fn at(name: Str) -> Square { Square { column: name[0] - 'A', row: name[1] - '1' } }
@@ -8,3 +8,8 @@ pub fn player_at(beat: Size, player: Player, name: Str) -> Clue {
 }
 
 pub fn ball_at(beat: Size, ball: Ball) -> Clue { Clue { beat, fact: :ball(ball) } }
+
+// Every state that the ball can be in.
+pub const balls: List<Ball> = Team.all.map(team => Ball.goal(team))
+  + squares.map(square => Ball.loose(square))
+  + squares.flat_map(square => Player.all.map(player => Ball.held(player, square)))

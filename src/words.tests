@@ -1,4 +1,5 @@
-import ./helpers { at }
+import ./helpers { at, balls }
+import ./reader
 
 test "a call's words name every player and square that it's held to" (from: Ball) {
   beat = each(1, 2)
@@ -13,6 +14,13 @@ test "a call's words name every player and square that it's held to" (from: Ball
         :ball(:goal(_)) => { expect said.contains("GOAL") == (clue.beat == beat) }
       }
     }
+  }
+}
+
+test "a call's words say exactly what it's held to" {
+  (card, beat) = (each(Card.all), each(1, 2))
+  for call in balls.flat_map(from => card.calls(from)) {
+    expect reader.meaning_of(call, beat) == reader.with_holders_placed(call.clues(beat))
   }
 }
 
