@@ -8,6 +8,8 @@
   that nobody could avoid, so the fog shows another part of the same real moment, or stays down.
 - **What follows an objection?** The match goes on. The claim that it names is taken back, along
   with all that was claimed after it.
+- **May a call say that the ball hit the post?** Yes, as color. The match only has the ball's place on
+  each beat, so the replay takes it straight from the shot to where it drops.
 
 ## Rules that must always hold
 1. Listeners never object while some legal match fits my claims and the glimpses.
@@ -16,6 +18,8 @@
 4. Every glimpse is true of the real match, and my story can still reach it when it's shown.
 5. The replay is a legal match that fits every glimpse and every claim that I didn't take back.
 6. I always have something to say, so the final whistle always comes.
+7. The replay never contradicts the words of a call that stands. They say nothing about where a player
+   or the ball is, or who has it, beyond what the call claims.
 
 ## Other rules
 - A call that contradicts what the listeners already know draws an objection at once. A glimpse that
@@ -24,6 +28,7 @@
   call leaves the coming glimpse in reach is for the player to work out.
 - A call about the ball also claims where the ball was a beat earlier. That's where the story last had
   it, even after a waffle or a run, or else the nearest place that's still possible.
+- A tackle puts its victim on the square where the ball is won.
 - A run says nothing about the ball, and a glimpse of a player doesn't say whether they have it.
 - Any number of players may share a square. A goal is shot from within three steps of the net, and
   there are no own goals. The next beat has the ball on the center spot, loose or with the team that

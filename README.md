@@ -34,7 +34,8 @@ It needs a window of 80 by 24, and opens with a page of rules.
 - The fog only shows something that the story it's given can still reach.
 
 ## What's only tested
-- The laws themselves, what each card claims, and that its words say so.
+- The laws themselves, what each card claims, and that its words say that and no more. Every call is
+  read back by a hand-written list of what each wording means, in src/reader.tests.
 - That the game hands the right story to the listeners, the fog and the replay.
 - Scoring, the screens and the keys, and that a match always reaches the whistle. The proofs are
   about calls that return, and don't rule out a panic.

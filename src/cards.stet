@@ -2,19 +2,19 @@
 import ./pitch { Ball, Clue, Fact, Player, Square, kick_range }
 
 // Collect isn't in the deck. Other cards are played as it while nobody has the ball.
-pub table Card | title: Str  | hint: Str      | thrill: Size | copies: Size {
-  pass         | "Pass"      | "1-2 steps"    | 2            | 5
-  long_ball    | "Long ball" | "2-3 steps"    | 4            | 4
-  dribble      | "Dribble"   | "carry it 1"   | 2            | 4
-  nutmeg       | "Nutmeg"    | "past a rival" | 5            | 2
-  run          | "Run"       | "off the ball" | 1            | 4
-  tackle       | "Tackle"    | "win it, 0-1"  | 4            | 4
-  intercept    | "Intercept" | "win it, 1-3"  | 3            | 3
-  hoof         | "Hoof"      | "loose, 1-3"   | 1            | 3
-  woodwork     | "Woodwork"  | "1-3 from net" | 8            | 2
-  finish       | "Finish"    | "1-2 from net" | 12           | 2
-  screamer     | "Screamer"  | "3 from net"   | 12           | 2
-  collect      | "Collect"   | "loose, 0-1"   | 1            | 0
+pub table Card | title: Str  | hint: Str       | thrill: Size | copies: Size {
+  pass         | "Pass"      | "1-2 steps"     | 2            | 5
+  long_ball    | "Long ball" | "2-3 steps"     | 4            | 4
+  dribble      | "Dribble"   | "carry it 1"    | 2            | 4
+  nutmeg       | "Nutmeg"    | "past a rival"  | 5            | 2
+  run          | "Run"       | "move a player" | 1            | 4
+  tackle       | "Tackle"    | "win it, 0-1"   | 4            | 4
+  intercept    | "Intercept" | "win it, 1-3"   | 3            | 3
+  hoof         | "Hoof"      | "loose, 1-3"    | 1            | 3
+  woodwork     | "Woodwork"  | "1-3 from net"  | 8            | 2
+  finish       | "Finish"    | "1-2 from net"  | 12           | 2
+  screamer     | "Screamer"  | "3 from net"    | 12           | 2
+  collect      | "Collect"   | "loose, 0-1"    | 1            | 0
 }
 
 pub fn full_deck() -> List<Card> { Card.all.flat_map(card => List.filled(card.copies, card)) }

@@ -18,7 +18,12 @@ const color: List<Text> = [
   "Surely not",
   "Have you EVER seen the like",
   "A glum",
-  "And look at",
+  "What a ball by",
+  "That's",
+  "like a ghost in the mist",
+  "And there's",
+  "up to something",
+  "aims for the moon",
   "must score",
 ]
 
@@ -50,7 +55,8 @@ pub fn meaning_of(call: Call, beat: Size) -> Set<Clue> {
       "{h} launches it from {from}",
       "{h} jinks from {from}",
       "{h} carries it from {from}",
-      "{h} has it at {from}...",
+      "{h} had it at {from}",
+      "{h} gives it away from {from}",
       "{h} plays it from {from}",
       "{h} hoofs it from {from}",
       "{h} shoots from {from}",
@@ -80,7 +86,6 @@ pub fn meaning_of(call: Call, beat: Size) -> Set<Clue> {
       "finds {p} at {target}",
       "{p} kills it dead at {target}",
       "right onto {p}'s toe at {target}",
-      "{p} takes it at {target}",
       "cut out by {p} at {target}",
       "and {p} pounces at {target}",
       "{p} gathers it at {target}",
@@ -99,10 +104,16 @@ pub fn meaning_of(call: Call, beat: Size) -> Set<Clue> {
     [ball_at(beat, :loose(target))],
     ["and it's loose at {target}", "It's loose at {target}", "It drops loose at {target}"],
   )
+  reading.hear(
+    [gets_it, Clue { beat, fact: :player(holder, target) }],
+    ["{p} takes it off {h} at {target}", "but {p} slides in and robs {h} at {target}"],
+  )
+
   reading.hear([ball_at(beat, :goal(holder.team))], ["GOAL"])
 
   // The fog says "Kay at D2" of the minute itself, so that's what it means in a call.
   reading.hear([Clue { beat, fact: :player(holder, from) }], ["{h} at {from}"])
+  reading.hear([Clue { beat, fact: :player(player, target) }], ["{p} at {target}"])
 
   reading.hear([], color)
   if reading.unread.bytes.any(byte => byte.is_letter()) {

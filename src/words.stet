@@ -1,4 +1,5 @@
-// What the commentator and the listeners say. A call's words give all that it claims.
+// What the commentator and the listeners say. A call's words give all that it claims, and say
+// nothing more about the players or the ball.
 import ./cards { Call, Card }
 import ./game { Line, Objection }
 import ./listeners { Sighting }
@@ -8,16 +9,17 @@ const minutes_per_beat = 3
 
 pub fn minute(beat: Size) -> Text { "{beat * minutes_per_beat}'" }
 
-// HOLDER had the ball at FROM, and the call names PLAYER and TARGET.
+// HOLDER had the ball at FROM a beat ago, and may have moved since, so never say "HOLDER at FROM".
+// The call names PLAYER and TARGET.
 fn phrases(card: Card, from: Ball) -> [Str; 2] {
   match card {
     :pass => [
-      "HOLDER at FROM slips it to PLAYER at TARGET.",
+      "HOLDER, from FROM, slips it to PLAYER at TARGET.",
       "HOLDER, from FROM, finds PLAYER at TARGET. Tidy.",
     ]
     :long_ball => [
       "HOLDER launches it from FROM... PLAYER kills it dead at TARGET!",
-      "What a ball from HOLDER at FROM, right onto PLAYER's toe at TARGET!",
+      "What a ball by HOLDER, from FROM, right onto PLAYER's toe at TARGET!",
     ]
     :dribble => [
       "HOLDER jinks from FROM to TARGET, ball on a string.",
@@ -28,27 +30,27 @@ fn phrases(card: Card, from: Ball) -> [Str; 2] {
       "HOLDER nutmegs PLAYER at FROM and is away to TARGET! The cheek!",
     ]
     :run => [
-      "Away from the ball, PLAYER ghosts into TARGET.",
-      "And look at PLAYER, stealing into TARGET!",
+      "That's PLAYER at TARGET, like a ghost in the mist.",
+      "And there's PLAYER at TARGET, up to something!",
     ]
     :tackle => [
-      "HOLDER has it at FROM... crunch! PLAYER takes it at TARGET!",
-      "HOLDER dwells on it at FROM, and PLAYER slides in at TARGET!",
+      "HOLDER had it at FROM... crunch! PLAYER takes it off HOLDER at TARGET!",
+      "HOLDER had it at FROM, but PLAYER slides in and robs HOLDER at TARGET!",
     ]
     :intercept => [
       "HOLDER plays it from FROM... cut out by PLAYER at TARGET!",
-      "Careless from HOLDER at FROM, and PLAYER pounces at TARGET!",
+      "HOLDER gives it away from FROM, and PLAYER pounces at TARGET!",
     ]
     :hoof => [
       "HOLDER hoofs it from FROM, and it's loose at TARGET.",
-      "HOLDER, from FROM, picks out nobody at all at TARGET.",
+      "HOLDER, from FROM, aims for the moon. It drops loose at TARGET.",
     ]
     :woodwork => [
       "HOLDER shoots from FROM... OFF THE POST! It's loose at TARGET!",
       "HOLDER rattles the BAR from FROM! It drops loose at TARGET!",
     ]
     :finish => [
-      "HOLDER at FROM, must score... DOES score! GOAL!",
+      "HOLDER, from FROM, must score... DOES score! GOAL!",
       "GOAL! HOLDER tucks it away from FROM, cool as you like!",
     ]
     :screamer => [
