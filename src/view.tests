@@ -29,6 +29,11 @@ fn Tester.aim(edit self, key: Str, player: Player, target: Str) -> Text {
   @press(to_a1 + "l".repeat(at(target).column) + "j".repeat(at(target).row))
 }
 
+fn Tester.say(edit self, key: Str, player: Player, target: Str) -> Text {
+  _ = @aim(key, player, target)
+  @press("\r")
+}
+
 fn screen_after(keys: Str) -> Text {
   var tester = Tester.new()
   tester.press(keys)
@@ -72,6 +77,47 @@ test "a run onto a glimpse of the ball says nothing about the ball, and earns no
 
 test "the face of a Run says nothing about the ball" {
   expect screen_after("").contains("4 Run") and not screen_after("").contains("ball")
+}
+
+test "a pass that names both the glimpsed ball and its holder is spot on once" {
+  var tester = Tester.new()
+  _ = tester.press("1w1w1w")
+  expect tester.say("2", :lee, "E1").contains("SPOT ON! +12")
+  expect tester.app.game.score() == 14 and tester.app.game.spot_on_count() == 1
+}
+
+// In match 12, Lee has the ball at E1, with one call left to get to D1.
+fn Tester.with_lee_due_at_d1() -> Tester {
+  var tester = Tester { ..Tester.new(), app: App.new(12) }
+  _ = tester.say("5", :lee, "C1")
+  _ = tester.say("2", :kay, "C2")
+  screen = tester.say("2", :lee, "E1")
+  expect screen.contains("Lee at D1 on 12'. That's this call!") and screen.contains("Points: 13")
+  tester
+}
+
+test "a nutmeg onto a glimpse of its player is spot on" {
+  var tester = Tester.with_lee_due_at_d1()
+  expect tester.aim("2", :poe, "D1").contains("+8 (thrill 5 + flow 3) and +12 for being spot on")
+
+  screen = tester.press("\r")
+  expect screen.contains("SPOT ON! +12") and screen.contains("Points: 33")
+
+  full_time = tester.press("1w".repeat(26))
+  expect full_time.contains("33 points, 1 of 6 glimpses spot on, 0 objections")
+  expect full_time.contains("1.1 out of 10")
+}
+
+test "a nutmeg that misses the glimpse draws an objection, and no bonus" {
+  var tester = Tester.with_lee_due_at_d1()
+  screen = tester.say("2", :poe, "E2")
+  expect screen.contains("impossible on 12'") and not screen.contains("SPOT ON")
+  expect tester.app.game.score() == 3
+}
+
+test "putting the ball where a player was seen isn't spot on" {
+  var tester = Tester.with_lee_due_at_d1()
+  expect tester.say("1", :lee, "D1").contains("Your story holds") and tester.app.game.score() == 17
 }
 
 test "an objection quotes the first impossible call, and waits for an apology" {
