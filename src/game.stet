@@ -160,6 +160,14 @@ pub fn Game.points_for(self, call: Call) -> Size {
 
 // Returns whether the call on a glimpse's own beat said just what was seen.
 pub fn Game.is_spot_on(self, glimpse: Clue) -> Bool {
+  claim if @lines.get(glimpse.beat - 1) is some(:standing(call, _)) {
+    if pitch.has_scene(call.clues(glimpse.beat), glimpse.beat) {
+      result == pitch.leave_no_doubt(call.clues(glimpse.beat), glimpse)
+    }
+  } else {
+    not result
+  }
+
   @lines.get(glimpse.beat - 1) is some(line) and line.clues(glimpse.beat).has(glimpse)
 }
 

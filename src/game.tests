@@ -120,6 +120,31 @@ test "careless commentary still ends with a replay that fits it" (seed: u32) {
   expect game.real_match() == Game.new(seed).real.scenes
 }
 
+test "any card earns the bonus just when it stands and its words say what was seen" (seed: u32) {
+  set_time_limit(120s)
+  var rng = random.new(seed), game = Game.new(seed)
+  while game.beat() < 5 {
+    if game.coming_glimpse() is some(glimpse) and glimpse.beat == game.beat() + 1 {
+      for call in Card.all.flat_map(card => card.calls(game.ball).filter(c => c.card == card)) {
+        var next = copy game
+        next.hand[0] = call.card
+        next.announce(0, call)
+
+        stands = next.lines.last() is some(:standing(_, _))
+        is_due = stands and reader.meaning_of(call, glimpse.beat).has(glimpse)
+        expect next.spot_on_count() == if is_due { 1 } else { 0 }
+        if stands {
+          expect next.score() - game.score() - game.points_for(call) == if is_due { 12 } else { 0 }
+        }
+      }
+    }
+
+    slot = rng.below(hand_size)
+    options = game.calls(slot).filter(call => game.is_in_reach(call))
+    if rng.choice(options) is some(call) { game.announce(slot, call) } else { game.waffle(slot) }
+  }
+}
+
 test "falling silent as soon as the fog parts is always safe" (seed: u32) {
   var rng = random.new(seed), game = Game.new(seed)
   while game.beat() < 10 {

@@ -141,6 +141,24 @@ pub fn fits(scenes: [Scene], clues: [Clue]) -> Bool {
   clues.all(clue => clue.beat < scenes.size and scenes[clue.beat].shows(clue.fact))
 }
 
+pub spec fn fits_beat(scene: Scene, clues: [Clue], beat: Int) -> Bool {
+  scene.has_holder_at_ball() and every clue in clues {
+    if clue.beat == beat { scene.shows(clue.fact) }
+  }
+}
+
+// The clues about `beat` don't contradict each other.
+pub spec fn has_scene(clues: [Clue], beat: Int) -> Bool {
+  any scene: Scene { fits_beat(scene, clues, beat) }
+}
+
+// There's no way to picture the clues about the beat of `seen` that doesn't show it.
+pub spec fn leave_no_doubt(clues: [Clue], seen: Clue) -> Bool {
+  every scene: Scene {
+    if fits_beat(scene, clues, seen.beat) { scene.shows(seen.fact) }
+  }
+}
+
 // A legal match that ends at `last_beat` and fits the clues.
 pub spec fn is_match_for(scenes: [Scene], clues: [Clue], last_beat: Int) -> Bool {
   0 <= last_beat

@@ -4,7 +4,9 @@
 // once the ball's path is chosen, each player can be anywhere within some steps of where they were
 // last needed. The solver follows those regions forward a beat at a time, and drops any theory that
 // another one includes.
-import ./pitch { Ball, Clue, Fact, Player, Scene, Square, Team, kickoff, player_count, squares }
+import ./pitch {
+  Ball, Clue, Fact, Player, Scene, Square, Team, fits_beat, kickoff, player_count, squares,
+}
 import ./region { Region }
 
 // All the scenes that have this ball, and each player anywhere in their own region.
@@ -140,12 +142,6 @@ fn advance_to(theories: [Theory], ball: Ball, facts: [Fact]) -> List<Theory> {
   }
 
   next
-}
-
-spec fn fits_beat(scene: Scene, clues: [Clue], beat: Int) -> Bool {
-  scene.has_holder_at_ball() and every clue in clues {
-    if clue.beat == beat { scene.shows(clue.fact) }
-  }
 }
 
 fn facts_at(clues: [Clue], beat: Size) -> List<Fact> {
