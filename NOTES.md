@@ -10,6 +10,8 @@
   with all that was claimed after it.
 - **May a call say that the ball hit the post?** Yes, as color. The match only has the ball's place on
   each beat, so the replay takes it straight from the shot to where it drops.
+- **Is the square that a move starts from spot on?** No. "Kay, from D2" is about the beat before the
+  call, and only the call on the glimpse's own minute counts, for what it says of that minute.
 
 ## Rules that must always hold
 1. Listeners never object while some legal match fits my claims and the glimpses.
@@ -20,6 +22,8 @@
 6. I always have something to say, so the final whistle always comes.
 7. The replay never contradicts the words of a call that stands. They say nothing about where a player
    or the ball is, or who has it, beyond what the call claims.
+8. I get the spot-on bonus exactly when a standing call, on the glimpse's minute, says what was seen,
+   whichever card I used. The preview, the crowd's line, the points and the count at full time agree.
 
 ## Other rules
 - A call that contradicts what the listeners already know draws an objection at once. A glimpse that
@@ -30,6 +34,7 @@
   it, even after a waffle or a run, or else the nearest place that's still possible.
 - A tackle puts its victim on the square where the ball is won.
 - A run says nothing about the ball, and a glimpse of a player doesn't say whether they have it.
+- Each glimpse pays once at most. One of the ball needs the ball named as it was seen.
 - Any number of players may share a square. A goal is shot from within three steps of the net, and
   there are no own goals. The next beat has the ball on the center spot, loose or with the team that
   let it in. The players don't line up again.

@@ -32,10 +32,13 @@ It needs a window of 80 by 24, and opens with a page of rules.
 - The match that's found for a replay is legal, and fits all the claims and glimpses that it's given.
 - The real match is legal, no play changes it, and every glimpse is true of it.
 - The fog only shows something that the story it's given can still reach.
+- A glimpse counts as spot on exactly when the call on its minute stands, and what that call claims of
+  the minute leaves no doubt of what was seen. This assumes that the call doesn't contradict itself.
 
 ## What's only tested
 - The laws themselves, what each card claims, and that its words say that and no more. Every call is
   read back by a hand-written list of what each wording means, in src/reader.tests.
 - That the game hands the right story to the listeners, the fog and the replay.
+- That the preview and the points give the spot-on bonus just when a call's words have earned it.
 - Scoring, the screens and the keys, and that a match always reaches the whistle. The proofs are
   about calls that return, and don't rule out a panic.

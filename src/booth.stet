@@ -120,7 +120,7 @@ fn prompt(app: App) {
   if app.call_for(aim) is some(call) {
     ui.label("Say: {words.for_call(call, app.game.beat() + 1)}", style: chosen)
     if app.game.is_in_reach(call) {
-      points_preview(app.game, call)
+      points_preview(app.game, call, aim.is_spot_on)
     } else {
       reach_warning(app.game, call.player)
     }
@@ -131,7 +131,7 @@ fn prompt(app: App) {
   }
 }
 
-fn points_preview(game: Game, call: Call) {
+fn points_preview(game: Game, call: Call, is_spot_on: Bool) {
   var sum = "thrill {call.card.thrill}"
   if call.is_dangerous() { sum.add(" + danger {danger_bonus}") }
   if game.flow() > 0 { sum.add(" + flow {game.flow()}") }
@@ -139,7 +139,7 @@ fn points_preview(game: Game, call: Call) {
     Run { text: "     +{game.points_for(call)} ", style: good },
     Run { text: "({sum})", style: muted },
   ]
-  if game.coming_glimpse() is some(glimpse) and call.clues(game.beat() + 1).has(glimpse) {
+  if is_spot_on {
     runs.push(Run { text: " and +{spot_on_bonus} for being spot on", style: good })
   }
 

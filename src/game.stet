@@ -158,7 +158,7 @@ pub fn Game.points_for(self, call: Call) -> Size {
   call.card.thrill + @flow() + if call.is_dangerous() { danger_bonus } else { 0 }
 }
 
-// Returns whether the call on a glimpse's own beat said just what was seen.
+// Returns whether the call on a glimpse's own beat stands, and said what was seen.
 pub fn Game.is_spot_on(self, glimpse: Clue) -> Bool {
   claim if @lines.get(glimpse.beat - 1) is some(:standing(call, _)) {
     if pitch.has_scene(call.clues(glimpse.beat), glimpse.beat) {
@@ -168,7 +168,16 @@ pub fn Game.is_spot_on(self, glimpse: Clue) -> Bool {
     not result
   }
 
-  @lines.get(glimpse.beat - 1) is some(line) and line.clues(glimpse.beat).has(glimpse)
+  @lines.get(glimpse.beat - 1) is some(line) and pitch.say(line.clues(glimpse.beat), glimpse)
+}
+
+// Returns whether making this call now would earn the bonus. A call that's in reach can still be
+// impossible, so this asks the solver.
+pub fn Game.would_be_spot_on(self, call: Call) -> Bool {
+  clues = call.clues(@beat() + 1)
+  @coming_glimpse() is some(glimpse)
+    and pitch.say(clues, glimpse)
+    and solver.is_possible(@story() + clues, glimpse.beat)
 }
 
 pub fn Game.spot_on_count(self) -> Size { @glimpses.count(glimpse => @is_spot_on(glimpse)) }

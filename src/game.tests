@@ -132,6 +132,7 @@ test "any card earns the bonus just when it stands and its words say what was se
 
         stands = next.lines.last() is some(:standing(_, _))
         is_due = stands and reader.meaning_of(call, glimpse.beat).has(glimpse)
+        expect game.would_be_spot_on(call) == is_due
         expect next.spot_on_count() == if is_due { 1 } else { 0 }
         if stands {
           expect next.score() - game.score() - game.points_for(call) == if is_due { 12 } else { 0 }

@@ -159,6 +159,36 @@ pub spec fn leave_no_doubt(clues: [Clue], seen: Clue) -> Bool {
   }
 }
 
+// Returns whether the clues say what was seen. Giving a player the ball also says where they are.
+pub fn say(clues: [Clue], seen: Clue) -> Bool {
+  claim if has_scene(clues, seen.beat) { result == leave_no_doubt(clues, seen) }
+
+  is_said = clues.any(clue => clue.beat == seen.beat and clue.fact.implies(seen.fact))
+  prove every scene: Scene {
+    if not is_said and fits_beat(scene, clues, seen.beat) and scene.shows(seen.fact) {
+      fits_beat(scene.without(seen.fact), clues, seen.beat)
+        and not scene.without(seen.fact).shows(seen.fact)
+    }
+  }
+
+  is_said
+}
+
+fn Fact.implies(self, other: Fact) -> Bool {
+  self == other or (self is :ball(:held(player, square)) and other == :player(player, square))
+}
+
+// This scene, changed as little as it takes not to show `fact`.
+spec fn Scene.without(self, fact: Fact) -> Scene {
+  dropped = Ball.loose(@ball.square().another())
+  :player(player, square) = fact else return Scene { ..self, ball: dropped }
+  var places = @places
+  places[Int(player)] = square.another()
+  Scene { places, ball: if @ball.holder() == player { dropped } else { @ball } }
+}
+
+spec fn Square.another(self) -> Square { Square { ..self, row: (@row + 1) % row_count } }
+
 // A legal match that ends at `last_beat` and fits the clues.
 pub spec fn is_match_for(scenes: [Scene], clues: [Clue], last_beat: Int) -> Bool {
   0 <= last_beat

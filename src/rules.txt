@@ -17,4 +17,5 @@ WHEN THE FOG PARTS
 POINTS
   A call earns its card's thrill, +2 if it leaves the ball held in shooting
   range, and up to +3 for calls in a row. Be spot on, by naming just what you
-  saw on the very minute that you saw it, for +12.
+  saw on the very minute that you saw it, for +12. If you saw a player, any
+  call that puts them there will do, with or without the ball.

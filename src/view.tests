@@ -120,6 +120,32 @@ test "putting the ball where a player was seen isn't spot on" {
   expect tester.say("1", :lee, "D1").contains("Your story holds") and tester.app.game.score() == 17
 }
 
+test "naming a glimpse a call early isn't offered as spot on" {
+  var tester = Tester.new()
+  _ = tester.press("1w1w")
+  preview = tester.aim("2", :lee, "E1")
+  expect preview.contains("+2 (thrill 2)") and not preview.contains("spot on")
+}
+
+test "the preview offers no bonus for a call that's in reach but won't stand" {
+  var tester = Tester { ..Tester.new(), app: App.new(946) }
+  _ = tester.say("1", :poe, "E2")
+  _ = tester.say("5", :poe, "D1")
+  _ = tester.press("\r")
+
+  // Only Kay can have fetched this ball in time for the first glimpse, which leaves G3 too far.
+  _ = tester.say("2", :kay, "A1")
+  _ = tester.press("4w2w")
+  _ = tester.say("2", :lee, "D2")
+  _ = tester.say("3", :lee, "E2")
+  expect tester.say("2", :orr, "G3").contains("Orr at F3 on 27'. That's this call!")
+
+  preview = tester.aim("5", :kay, "F3")
+  expect preview.contains("Orr nutmegs Kay at G3 and is away to F3!")
+  expect preview.contains("(thrill 5") and not preview.contains("spot on")
+  expect tester.press("\r").contains("impossible on 27'") and tester.app.game.spot_on_count() == 0
+}
+
 test "an objection quotes the first impossible call, and waits for an apology" {
   var tester = Tester.new()
   screen = tester.press("1w1w2hhh\r1w")
