@@ -1,6 +1,8 @@
 // A Session runs the view with no terminal.
+import random
 import ./helpers { at }
 import ./pitch { Player }
+import ./reader
 
 // This seed deals Dribble, Pass, Pass, Run and Dribble. Its first glimpse is of Lee with the ball
 // at E1 on 12'.
@@ -144,6 +146,40 @@ test "the preview offers no bonus for a call that's in reach but won't stand" {
   expect preview.contains("Orr nutmegs Kay at G3 and is away to F3!")
   expect preview.contains("(thrill 5") and not preview.contains("spot on")
   expect tester.press("\r").contains("impossible on 27'") and tester.app.game.spot_on_count() == 0
+}
+
+test "the preview, the crowd, the points and the final count agree on each bonus" (deal: u32) {
+  set_time_limit(120s)
+  var rng = random.new(deal), tester = Tester { ..Tester.new(), app: App.new(deal) }, earned = 0
+  for beat in 1..=reality.last_beat {
+    game = copy tester.app.game
+    glimpse = game.glimpses.first_where(seen => seen.beat == beat)
+    options = [0, 1, 2, 3, 4].flat_map(slot => game.calls(slot).map(call => (slot, call)))
+    safe = options.filter(((_, call)) => game.is_in_reach(call))
+    apt = safe.filter(
+      ((_, call)) => glimpse is some(seen) and reader.meaning_of(call, beat).has(seen)
+    )
+    (slot, call) = rng.choice(if apt.is_empty() { safe } else { apt }) else {
+      _ = tester.press("1w\r")
+      continue
+    }
+
+    preview = tester.aim("{slot + 1}", call.player, "{call.target}")
+    screen = tester.press("\r")
+    is_due = not apt.is_empty() and not screen.contains("A LISTENER RINGS IN")
+    expect preview.contains("+12 for being spot on") == is_due
+
+    // The last call leads straight to full time.
+    if beat < reality.last_beat { expect screen.contains("SPOT ON! +12") == is_due }
+    if is_due {
+      earned += 1
+      expect screen.contains("Points: {game.score() + game.points_for(call) + 12}")
+    }
+
+    _ = tester.press("\r")
+  }
+
+  expect tester.press("").contains(", {earned} of {tester.app.game.glimpses.size} glimpses spot on")
 }
 
 test "an objection quotes the first impossible call, and waits for an apology" {
