@@ -48,3 +48,36 @@ test "every call moves the ball legally" (from: Ball) {
     if call.ball_after() is some(ball) { expect from.can_become(ball) }
   }
 }
+
+test "the more exciting the card, the more it earns" {
+  for card in Card.all {
+    thrill = match card {
+      :run | :hoof | :collect => 1
+      :pass | :dribble => 2
+      :intercept => 3
+      :long_ball | :tackle => 4
+      :nutmeg => 5
+      :woodwork => 8
+      :finish | :screamer => 12
+    }
+
+    expect card.thrill == thrill
+  }
+}
+
+// Where a call that names `player` earns the bonus for danger, if Kay had the ball.
+fn dangerous_targets(card: Card, player: Player) -> Text {
+  pitch.squares
+    .filter(target => Call { card, from: pitch.kickoff.ball, player, target }.is_dangerous())
+    .map(target => "{target}")
+    .join(" ")
+}
+
+test dangerous_targets {
+  :pass, :lee      => "E2 F1 F2 F3 G1 G2 G3"
+  :nutmeg, :orr    => "E2 F1 F2 F3 G1 G2 G3"
+  :intercept, :orr => "A1 A2 A3 B1 B2 B3 C2"
+  :run, :lee       => ""
+  :hoof, :kay      => ""
+  :finish, :kay    => ""
+}

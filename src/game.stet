@@ -150,11 +150,18 @@ pub fn Game.is_in_reach(self, call: Call) -> Bool {
 
 // The bonus for the calls in a row that have stood, with no waffle between them.
 pub fn Game.flow(self) -> Size {
+  // The numbers in the claims about points are the rules page's, so don't use the constants there.
+  claim result <= min(@lines.size, 3)
+  claim every i in @lines.size - result..@lines.size { @lines[i] is :standing(_, _) }
+  claim if result < min(@lines.size, 3) { @lines[@lines.size - 1 - result] is not :standing(_, _) }
+
   gap = @lines.find_last_where(line => line is not :standing(_, _)) else -1
   min(@lines.size - 1 - gap, max_flow_bonus)
 }
 
 pub fn Game.points_for(self, call: Call) -> Size {
+  claim result - call.card.thrill - @flow() == if call.is_dangerous() { 2 } else { 0 }
+
   call.card.thrill + @flow() + if call.is_dangerous() { danger_bonus } else { 0 }
 }
 

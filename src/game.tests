@@ -29,6 +29,22 @@ test "a call earns its thrill, with bonuses for danger and for keeping going" {
   expect game.score() == 18 and game.objections.is_empty()
 }
 
+test "the bonus for calls in a row stops at 3, and starts again after a waffle or an objection" {
+  var game = Game.new(orr_in_the_corner)
+  for _ in 0..5 { game.say(:run, :lee, "C1") }
+  if each(true, false) { game.waffle(0) } else { game.say(:run, :lee, "G3") }
+  for _ in 0..2 { game.say(:run, :lee, "C1") }
+  expect game.lines.map(line => line.points()) == [1, 2, 3, 4, 4, 0, 1, 2]
+}
+
+test "the card that's played or thrown away is replaced, and the others stay" {
+  slot = each(0..hand_size)
+  var game = Game.new(lee_on_the_ball), expected = copy game.hand
+  expected[slot] = game.deck[game.deck.size - 1]
+  if each(true, false) { game.waffle(slot) } else { game.announce(slot, game.calls(slot)[0]) }
+  expect game.hand == expected
+}
+
 test "a glimpse comes three calls early, and saying just what it shows earns a bonus" {
   var game = Game.new(lee_on_the_ball)
   game.say(:dribble, :kay, "D1")

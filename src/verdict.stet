@@ -6,7 +6,13 @@ pub type Rating = Int where 0 <= it <= 100
 // Random calls earn about 70 points, and the best that can be seen two cards ahead about 280.
 const points_per_tenth = 3
 
-pub fn rating(score: Int) -> Rating { (score / points_per_tenth).clamp(0, 100) }
+pub fn rating(score: Int) -> Rating {
+  claim if score < 0 { result == 0 }
+  claim if 0 <= score < 300 { 3 * result <= score < 3 * (result + 1) }
+  claim if score >= 300 { result == 100 }
+
+  (score / points_per_tenth).clamp(0, 100)
+}
 
 pub table review(rating: Rating) -> Str {
   90..=100 => "I was at the ground and saw nothing. Best match I've ever been to."
@@ -18,3 +24,9 @@ pub table review(rating: Rating) -> Str {
 }
 
 expect rating(-30) == 0 and rating(251) == 83 and rating(400) == 100
+
+test "each review starts at its own rating" {
+  starts = List.filled_by(100, i => i + 1).filter(tenths => review(tenths) != review(tenths - 1))
+  expect starts == [15, 35, 55, 75, 90]
+  expect review(0).contains("shipping forecast") and review(100).contains("Best match")
+}

@@ -1,5 +1,6 @@
 // A Session runs the view with no terminal.
 import random
+import ./game { danger_bonus, max_flow_bonus, objection_cost, spot_on_bonus }
 import ./helpers { at }
 import ./pitch { Player }
 import ./reader
@@ -229,6 +230,18 @@ test "the whistle brings a rating and a replay, and then a new match" {
 test "the rules fit on one screen, and the match waits for them" {
   expect rules.lines().all(line => screen_after("?").contains(line))
   expect screen_after("5\r?1w\r") == screen_after("5\r")
+}
+
+test "the rules page gives the numbers that the game uses" {
+  page = rules.words().list().join(" ")
+  expect page.contains("and {reality.last_beat} calls take you to the final whistle")
+  expect page.contains("A kick goes up to {pitch.kick_range} steps")
+  expect page.contains("runs {reality.delay} calls behind the play")
+  expect page.contains("you have {reality.delay} cards to get your story")
+  expect page.contains("and {objection_cost} points more")
+  expect page.contains("+{danger_bonus} if it leaves the ball held in shooting range")
+  expect page.contains("up to +{max_flow_bonus} for calls in a row")
+  expect page.contains("that you saw it, for +{spot_on_bonus}.")
 }
 
 test "no run of keys breaks a screen" (choices: List<u8>) {
