@@ -1,11 +1,7 @@
-import ./helpers { at }
+import ./helpers { at, balls }
+import ./viewer
 
-fn Field.rows_of(self, square: Square) -> List<Text> {
-  corner = cell_in(square, 0, 0)
-  @frame.text().lines()[corner.y..corner.y + square_height].map(line => {
-    line.char_list()[corner.x..corner.x + square_width].map(char => "{char}").join("")
-  })
-}
+fn Field.rows_of(self, square: Square) -> List<Text> { viewer.rows_of(@frame.text(), square) }
 
 test "everything fits in one square without hiding anything else" {
   square = at(each("A1", "G3"))
@@ -36,4 +32,53 @@ test "a glimpse of the ball doesn't put a second ball in the replay" {
   field.tag_as_seen(:ball(pitch.kickoff.ball))
   field.add_play(pitch.kickoff, pitch.kickoff, 100)
   expect field.frame.text().contains("seen") and field.frame.text().count("●") == 1
+}
+
+test "a glimpse is drawn on its own square, as what it is" {
+  square = each(pitch.squares)
+  facts = Player.all.map(player => Fact.player(player, square))
+    + Player.all.map(player => Fact.ball(:held(player, square)))
+    + [Fact.ball(:loose(square))]
+  for fact in facts {
+    var field = Field.new(:clear)
+    field.add_glimpse(fact)
+    expect viewer.glimpses_on(field.frame.text()) == [fact]
+    expect viewer.play_on(field.frame.text()).is_empty()
+
+    field.tag_as_seen(fact)
+    expect viewer.squares_with(field.frame.text(), "seen") == [square]
+  }
+}
+
+test "a glimpse of a goal is drawn in the net that the scorers attack, and on no square" {
+  goal = Fact.ball(:goal(each(Team.all)))
+  var field = Field.new(:clear)
+  field.add_glimpse(goal)
+  field.tag_as_seen(goal)
+  expect viewer.play_on(field.frame.text()).keys() == [goal]
+  expect not field.frame.text().contains("seen")
+}
+
+test "the players and the ball are drawn where they are, in the fog and in the replay" {
+  ball = each(balls)
+  var scene = Scene { ..pitch.kickoff, ball }
+  if ball is :held(holder, square) { scene.places[Int(holder)] = square }
+
+  var foggy = Field.new(:fog(0s, none))
+  for player in Player.all { foggy.add_player(player, scene.place_of(player)) }
+  foggy.add_ball(ball)
+  expect viewer.play_on(foggy.frame.text()) == viewer.facts_of(scene)
+
+  for (percent, shown) in [(0, pitch.kickoff), (100, scene)] {
+    var clear = Field.new(:clear)
+    clear.add_play(pitch.kickoff, scene, percent)
+    expect viewer.play_on(clear.frame.text()) == viewer.facts_of(shown)
+  }
+}
+
+test "the grass shows only where the fog has parted" {
+  gap = each(pitch.squares)
+  weather = Weather.fog(5s, gap)
+  grassy = pitch.squares.filter(square => weather.color_at(cell_in(square, 0, 0)) == :numbered(28))
+  expect grassy == [gap]
 }

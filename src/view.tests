@@ -2,8 +2,9 @@
 import random
 import ./game { danger_bonus, max_flow_bonus, objection_cost, spot_on_bonus }
 import ./helpers { at }
-import ./pitch { Player }
+import ./pitch { Player, Scene }
 import ./reader
+import ./viewer
 
 // This seed deals Dribble, Pass, Pass, Run and Dribble. Its first glimpse is of Lee with the ball
 // at E1 on 12'.
@@ -63,6 +64,34 @@ test "a glimpse counts down, and can be called spot on" {
   expect tester.press("1w").contains("Lee with the ball at E1 on 12'. 3 calls to get there.")
   expect tester.press("1w1w2hk").contains("and +12 for being spot on")
   expect tester.press("\r").contains("SPOT ON! +12")
+}
+
+test "the field marks a card's targets for the named player, and where it's aimed" {
+  var tester = Tester.new()
+  screen = tester.aim("4", :lee, "B2")
+  expect viewer.squares_with(screen, "◆") == ["B1", "C1", "C2", "D1"].map(name => at(name))
+  expect viewer.squares_with(screen, "×").size == 21 - 4
+  expect viewer.squares_with(screen, each("[", "]")) == [at("B2")]
+}
+
+test "the field shows the story, and how long ago it placed each player" {
+  var tester = Tester.new()
+  _ = tester.say("2", :lee, "D1")
+  screen = tester.say("4", :orr, "E2")
+  story = Scene { places: [at("D2"), at("D1"), at("E2"), at("F2")], ball: :held(:lee, at("D1")) }
+  expect viewer.play_on(screen) == viewer.facts_of(story)
+  expect screen.contains("Kay+2") and screen.contains("Poe+2") and not screen.contains("Orr+")
+}
+
+test "a glimpse stays on the field until the story reaches it" {
+  var tester = Tester { ..Tester.new(), app: App.new(12) }
+  expect viewer.glimpses_on(tester.press("")).is_empty()
+  for _ in 0..3 {
+    expect viewer.glimpses_on(tester.press("1w")) == [:player(:lee, at("D1"))]
+  }
+
+  screen = tester.press("1w")
+  expect viewer.glimpses_on(screen).is_empty() and viewer.squares_with(screen, "Lee") == [at("D1")]
 }
 
 test "a run onto a glimpse of the ball says nothing about the ball, and earns no bonus" {
