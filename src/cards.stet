@@ -1,5 +1,5 @@
 // The cards, the calls that can be made with each, and what a call claims about the match.
-import ./pitch { Ball, Clue, Fact, Player, Square, kick_range }
+import ./pitch { Ball, Clue, Fact, Player, Scene, Square, kick_range }
 
 // Collect isn't in the deck. Other cards are played as it while nobody has the ball.
 pub table Card | title: Str  | hint: Str       | thrill: Size | copies: Size {
@@ -31,6 +31,8 @@ pub data Call { card: Card, from: Ball, player: Player, target: Square }
 // All the calls that a card can make. They move the ball legally, but whether the players could be
 // where they're needed is for the commentator to work out.
 pub fn Card.calls(self, from: Ball) -> List<Call> {
+  claim every call in result { call.from == from and call.card == @played_on(from) }
+
   card = @played_on(from)
   Player.all
     .flat_map(player => pitch.squares.map(target => Call { card, from, player, target }))
@@ -83,9 +85,35 @@ pub fn Call.player_place(self) -> Square? {
   }
 }
 
+// What it means for a call to be true, if play went from `before` to `after` on its beat. The
+// claims about the story rest on this, so it mustn't share code with `clues`.
+pub spec fn Call.is_true_of(self, before: Scene, after: Scene) -> Bool {
+  opaque
+
+  holder = @from.holder() else @player
+  is_at_target = after.place_of(@player) == @target
+  gets_ball = is_at_target and after.ball == :held(@player, @target)
+  (@card is :run or before.ball == @from) and match @card {
+    :run => is_at_target
+    :pass | :long_ball | :dribble | :intercept | :collect => gets_ball
+    :tackle => gets_ball and after.place_of(holder) == @target
+    :nutmeg => after.ball == :held(holder, @target) and after.place_of(@player) == @from.square()
+    :hoof | :woodwork => after.ball == :loose(@target)
+    :finish | :screamer => after.ball == :goal(@player.team)
+  }
+}
+
 // All that the commentator is held to by making this call at `beat`.
 pub fn Call.clues(self, beat: Size) -> List<Clue> {
   require beat > 0
+
+  claim every clue in result { beat - 1 <= clue.beat <= beat }
+  claim every scenes: List<Scene> {
+    if beat < scenes.size {
+      @is_true_of(scenes[beat - 1], scenes[beat])
+        == every clue in result { scenes[clue.beat].shows(clue.fact) }
+    }
+  }
 
   var clues = List<Clue>()
   if @ball_after() is some(ball) {
