@@ -1,6 +1,9 @@
 // One broadcast: the hand, the story so far, the glimpses and the score. Each card takes a beat.
+part proofs/game
+
 import random
 import ./cards { Call, Card }
+import ./fairness
 import ./listeners { Dash, Sighting }
 import ./pitch { Ball, Clue, Player, Scene }
 import ./reality { Reality, last_beat }
@@ -34,6 +37,9 @@ pub type Game {
   // The real match never changes, and every glimpse is true of it.
   claim every method { @real == old @real }
   claim pitch.is_match_for(@real.scenes, @glimpses, last_beat)
+  // The story that stands is always possible, even after an objection.
+  claim fairness.is_possible(@glimpses, @lines, @lines.size)
+  claim @lines.size <= last_beat
 
 pub fn Game.new(seed: u32) -> Game {
   var rng = random.new(seed), deck = cards.full_deck()
@@ -53,6 +59,8 @@ pub fn Game.calls(self, slot: Slot) -> List<Call> { @hand[slot].calls(@ball) }
 pub fn Game.announce(edit self, slot: Slot, call: Call) {
   require not @is_over(), @calls(slot).has(call)
 
+  claim fairness.is_judged_fairly(old self, :standing(call, (old self).points_for(call)), self)
+
   @play(slot, :standing(call, @points_for(call)))
 }
 
@@ -60,31 +68,50 @@ pub fn Game.announce(edit self, slot: Slot, call: Call) {
 pub fn Game.waffle(edit self, slot: Slot) {
   require not @is_over()
 
+  claim fairness.is_judged_fairly(old self, :waffle, self)
+
   @play(slot, :waffle)
 }
 
 fn Game.play(edit self, slot: Slot, line: Line) {
+  proved require not @is_over()
+  claim fairness.is_judged_fairly(old self, line, self)
+
   @hand[slot] = @deck.pop() else panic("the deck has a card for every beat")
-  @lines.push(line)
-  @face_listeners()
+  @face_listeners(line)
   @ball = @find_ball()
   if @real.glimpse(@story(), @beat()) is some(glimpse) { @glimpses.push(glimpse) }
 }
 
-fn Game.face_listeners(edit self) {
-  heard = @heard_glimpses()
+// Adds a line to the story, and takes back whatever the listeners then object to.
+fn Game.face_listeners(edit self, line: Line) {
+  proved require not @is_over()
+  claim fairness.is_judged_fairly(old self, line, self)
+
+  @lines.push(line)
+  beat = @lines.size
+  heard = heard_by(beat, @glimpses)
   claims = claims_in(@lines)
-  first = listeners.first_impossible(heard, claims, @beat()) else return
+  proof listeners_hear_the_story(heard, claims, @glimpses, @lines, beat)
+  first = listeners.first_impossible(heard, claims, beat) else return
+  proof listeners_hear_the_story(heard, claims, @glimpses, @lines, first)
+  proof listeners_hear_the_story(heard, claims, @glimpses, @lines, first + 1)
   :standing(culprit, _) = @lines[first] else panic("only a call that stands claims anything")
   @objections.push(Objection {
-    beat: @beat(),
+    beat,
     culprit_beat: first + 1,
     culprit,
     dash: listeners.impossible_dash(listeners.gather(heard, claims, first) + lineup, claims[first]),
-    cost: objection_cost + @lines[first..].sum(line => line.points()),
+    cost: objection_cost + @lines[first..].sum(lost => lost.points()),
   })
 
-  for edit line in @lines[first..] {
+  take_back(edit @lines, first)
+}
+
+fn take_back(edit lines: List<Line>, first: Size) {
+  claim fairness.is_taken_back(old lines, first, lines)
+
+  for edit line in lines[first..] {
     if line is :standing(call, _) { line = :withdrawn(call) }
   }
 }
@@ -94,15 +121,21 @@ fn Line.points(self) -> Int {
 }
 
 fn Line.clues(self, beat: Size) -> List<Clue> {
+  claim are_clues_of(result, self, beat)
+
   if self is :standing(call, _) { call.clues(beat) } else { [] }
 }
 
 fn claims_in(lines: [Line]) -> List<List<Clue>> {
+  claim are_claims_of(result, lines)
+
   List.filled_by(lines.size, i => lines[i].clues(i + 1))
 }
 
 // The glimpses that the story has caught up with, which the listeners know about.
-fn Game.heard_glimpses(self) -> List<Clue> { @glimpses.filter(glimpse => glimpse.beat <= @beat()) }
+fn heard_by(beat: Size, glimpses: [Clue]) -> List<Clue> {
+  glimpses.filter(glimpse => glimpse.beat <= beat)
+}
 
 // The glimpse that the story has yet to reach.
 pub fn Game.coming_glimpse(self) -> Clue? {
@@ -115,7 +148,14 @@ const lineup: List<Clue> = Player.all.map(player => {
 
 // All that the listeners take to be true.
 fn Game.story(self) -> List<Clue> {
-  listeners.gather(@heard_glimpses(), claims_in(@lines), @beat())
+  claim every scenes: List<Scene> {
+    pitch.is_match_for(scenes, result, @beat()) == fairness.fits(scenes, @glimpses, @lines, @beat())
+  }
+
+  heard = heard_by(@beat(), @glimpses)
+  claims = claims_in(@lines)
+  proof listeners_hear_the_story(heard, claims, @glimpses, @lines, @beat())
+  listeners.gather(heard, claims, @beat())
 }
 
 // The ball stays where the story last had it. If a glimpse or a run has since ruled that out, it's
@@ -197,6 +237,8 @@ pub fn Game.score(self) -> Int {
 
 // A match that fits the commentary. Where that left things open, it leans on the real one.
 pub fn Game.replay(self) -> List<Scene> {
+  claim fairness.fits(result, @glimpses, @lines, last_beat)
+
   solver.find_match(@story(), @real_match()) else panic("the story that stands is possible")
 }
 

@@ -1,0 +1,54 @@
+// What a fair broadcast is, in the terms that the game's claims use. None of this is built. It goes
+// straight from the lines and glimpses to the laws, and mustn't share the game's way of gathering
+// clues, since that's what it checks.
+import ./game { Game, Line, Objection }
+import ./pitch { Clue, Scene }
+
+// A legal match that ends at `beat`, and fits the glimpses up to then and every call that stands.
+pub spec fn fits(scenes: [Scene], glimpses: [Clue], lines: [Line], beat: Int) -> Bool {
+  lines.size <= beat
+    and pitch.is_match_for(scenes, [], beat)
+    and every glimpse in glimpses {
+      if glimpse.beat <= beat { scenes[glimpse.beat].shows(glimpse.fact) }
+    }
+    and every i, line in lines {
+      if line is :standing(call, _) { call.is_true_of(scenes[i], scenes[i + 1]) }
+    }
+}
+
+pub spec fn is_possible(glimpses: [Clue], lines: [Line], beat: Int) -> Bool {
+  any scenes: List<Scene> { fits(scenes, glimpses, lines, beat) }
+}
+
+// The listeners let `line` pass if the story is still possible, and otherwise object once.
+pub spec fn is_judged_fairly(before: Game, line: Line, after: Game) -> Bool {
+  said = before.lines + [line]
+  if is_possible(before.glimpses, said, said.size) {
+    after.lines == said and after.objections == before.objections
+  } else {
+    after.objections.last() is some(objection)
+      and after.objections == before.objections + [objection]
+      and names_first_impossible(objection, before.glimpses, said)
+      and is_taken_back(said, objection.culprit_beat - 1, after.lines)
+  }
+}
+
+pub spec fn names_first_impossible(objection: Objection, glimpses: [Clue], said: [Line]) -> Bool {
+  first = objection.culprit_beat - 1
+  objection.beat == said.size
+    and said.get(first) is some(:standing(call, _))
+    and call == objection.culprit
+    and is_possible(glimpses, said[..first], said.size)
+    and not is_possible(glimpses, said[..first + 1], said.size)
+}
+
+// The calls from position `first` on are withdrawn, and nothing else has changed.
+pub spec fn is_taken_back(said: [Line], first: Int, left: [Line]) -> Bool {
+  left.size == said.size and every i, line in said {
+    if i >= first and line is :standing(call, _) {
+      left[i] == :withdrawn(call)
+    } else {
+      left[i] == line
+    }
+  }
+}
