@@ -245,5 +245,7 @@ pub fn Game.replay(self) -> List<Scene> {
 pub fn Game.real_match(self) -> [Scene] {
   require @is_over()
 
+  claim result == @real.scenes
+
   @real.scenes
 }

@@ -1,4 +1,5 @@
 // The replay after the whistle, of either a match that fits the commentary or the real one.
+import ./fairness
 import ./game { Game }
 import ./pitch { Scene, Team }
 import ./reality { last_beat }
@@ -15,8 +16,17 @@ pub type Replay {
   pub readonly beat: Size = 0,
   ticks: Size = moving_ticks,
 }
+  // No key changes either match, or runs off its end.
+  claim every method { @told == old @told and @real == old @real }
+  claim @told.size == last_beat + 1 and @real.size == last_beat + 1 and @beat <= last_beat
 
-pub fn Replay.new(game: Game) -> Replay { Replay { told: game.replay(), real: game.real_match() } }
+pub fn Replay.new(game: Game) -> Replay {
+  claim fairness.fits(result.told, game.glimpses, game.lines, last_beat)
+  claim result.real == game.real_match()
+  claim not result.shows_real and result.beat == 0
+
+  Replay { told: game.replay(), real: game.real_match() }
+}
 
 pub fn Replay.tick(edit self) {
   if @ticks < ticks_per_beat {
@@ -47,6 +57,8 @@ pub fn Replay.step_back(edit self) {
 pub fn Replay.switch_match(edit self) { @shows_real = not @shows_real }
 
 pub fn Replay.scenes(self) -> [Scene] {
+  claim result == if @shows_real { @real } else { @told }
+
   if @shows_real { @real } else { @told }
 }
 

@@ -256,6 +256,54 @@ test "the whistle brings a rating and a replay, and then a new match" {
   expect tester.press("n").contains("Match 3") and tester.app.game.beat() == 0
 }
 
+// Lets some of the replay's ticks go by, and returns the text on the screen.
+fn Tester.watch(edit self, ticks: Size) -> Text {
+  for _ in 0..ticks {
+    _ = @press("")
+    @session.advance(50ms)
+  }
+
+  @press("")
+}
+
+fn goals_in(scenes: [Scene]) -> Text {
+  rovers = scenes.count(scene => scene.ball is :goal(:rovers))
+  town = scenes.count(scene => scene.ball is :goal(:town))
+  "Rovers {rovers}, Town {town}"
+}
+
+test "the replay on screen fits my words, and Tab shows the real match" {
+  set_time_limit(120s)
+  var tester = Tester { ..Tester.new(), app: App.new(each(2, 7, 12)) }
+  tester.play_to_the_end()
+  game = copy tester.app.game
+  (told, real) = (game.replay(), game.real_match())
+  var heard = copy game.glimpses
+  for i, line in game.lines {
+    if line is :standing(call, _) { heard.extend(reader.meaning_of(call, i + 1).keys()) }
+  }
+
+  // Otherwise the two matches could be swapped unnoticed.
+  expect not pitch.fits(real, heard)
+
+  for beat in 0..=reality.last_beat {
+    minute = "{3 * beat}'".pad_start(3)
+    mine = tester.watch(10)
+    expect mine.contains("fits your words   {minute}  {goals_in(told[..=beat])}")
+    drawn = viewer.play_on(mine)
+    expect drawn == viewer.facts_of(told[beat])
+    expect heard.all(clue => clue.beat != beat or drawn.has(clue.fact))
+
+    seen = game.glimpses.filter(glimpse => glimpse.beat == beat)
+    expect viewer.squares_with(mine, "seen") == seen.filter_map(clue => field.square_of(clue.fact))
+
+    other = tester.press("\t")
+    expect other.contains("WHAT REALLY HAPPENED   {minute}  {goals_in(real[..=beat])}")
+    expect viewer.play_on(other) == viewer.facts_of(real[beat])
+    _ = tester.press("\t\x1b[C")
+  }
+}
+
 test "the rules fit on one screen, and the match waits for them" {
   expect rules.lines().all(line => screen_after("?").contains(line))
   expect screen_after("5\r?1w\r") == screen_after("5\r")
