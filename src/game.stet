@@ -238,6 +238,7 @@ pub fn Game.score(self) -> Int {
 // A match that fits the commentary. Where that left things open, it leans on the real one.
 pub fn Game.replay(self) -> List<Scene> {
   claim fairness.fits(result, @glimpses, @lines, last_beat)
+  claim if fairness.fits(@real.scenes, @glimpses, @lines, last_beat) { result == @real.scenes }
 
   solver.find_match(@story(), @real_match()) else panic("the story that stands is possible")
 }

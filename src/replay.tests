@@ -4,6 +4,11 @@ fn silent_replay() -> Replay {
   Replay.new(game)
 }
 
+test "the replay of a silent broadcast is the real match" {
+  replay = silent_replay()
+  expect replay.told == replay.real
+}
+
 test "a replay rests on every beat in turn, and stops at the whistle" {
   var replay = silent_replay(), rests = List<Int>()
   for _ in 0..(last_beat + 2) * (ticks_per_beat + 1) {

@@ -208,6 +208,10 @@ pub fn find_match(clues: [Clue], guide: [Scene]) -> List<Scene>? {
     not pitch.has_match(clues, guide.size - 1)
   }
 
+  claim if pitch.is_match_for(guide, clues, guide.size - 1) {
+    result is some(found) and found == guide
+  }
+
   last_beat = guide.size - 1
   if clues.any(clue => clue.beat > last_beat) { return none }
   layers = theories_by_beat(clues, last_beat)
@@ -217,12 +221,19 @@ pub fn find_match(clues: [Clue], guide: [Scene]) -> List<Scene>? {
     match_is_allowed(layers, clues, other, last_beat)
   }
 
+  prove every beat in 0..=last_beat {
+    if pitch.is_match_for(guide, clues, last_beat) { allows(layers[beat], guide[beat]) }
+  } by {
+    match_is_allowed(layers, clues, guide, beat)
+  }
+
   // Every scene in a layer has a past, but it may have no future. So the match is built backward.
   var scenes = copy guide
   scenes[last_beat] = try last_scene(layers[last_beat], guide[last_beat])
   for beat in reverse 0..last_beat {
     invariant every later in beat..=last_beat { allows(layers[later], scenes[later]) }
     invariant every later in beat + 1..=last_beat { scenes[later - 1].can_become(scenes[later]) }
+    invariant if pitch.is_match_for(guide, clues, last_beat) { scenes == guide }
 
     scenes[beat] = scene_before(layers[beat], scenes[beat + 1], guide[beat])
   }
@@ -232,8 +243,9 @@ pub fn find_match(clues: [Clue], guide: [Scene]) -> List<Scene>? {
 
 fn last_scene(theories: [Theory], guide: Scene) -> Scene? {
   claim if result is some(scene) { allows(theories, scene) } else { theories.is_empty() }
+  claim if allows(theories, guide) { result == guide }
 
-  theory = try theories.min_by(theory => difference(theory.ball, guide.ball))
+  theory = try nearest_theory(theories, guide)
   var places = guide.places
   for i in 0..player_count { places[i] = theory.regions[i].nearest_to(guide.places[i]) }
   Scene { places, ball: theory.ball }
@@ -242,9 +254,10 @@ fn last_scene(theories: [Theory], guide: Scene) -> Scene? {
 fn scene_before(theories: [Theory], next: Scene, guide: Scene) -> Scene {
   proved require follows(theories, next) and next.has_holder_at_ball()
   claim allows(theories, result) and result.can_become(next)
+  claim if allows(theories, guide) and guide.can_become(next) { result == guide }
 
   options = theories.filter(theory => theory.leads_to(next))
-  theory = options.min_by(option => difference(option.ball, guide.ball))
+  theory = nearest_theory(options, guide)
     else panic("every scene in a layer follows one in the layer before")
   var places = guide.places
   for i in 0..player_count {
@@ -252,6 +265,25 @@ fn scene_before(theories: [Theory], next: Scene, guide: Scene) -> Scene {
   }
 
   Scene { places, ball: theory.ball }
+}
+
+// The ball matters most. Several theories may have the same one, and then the players decide.
+fn nearest_theory(theories: [Theory], guide: Scene) -> Theory? {
+  claim if result is some(theory) { theories.has(theory) } else { theories.is_empty() }
+  claim if allows(theories, guide) { result is some(theory) and theory.has(guide) }
+
+  best = try theories.min_by(theory => difference(theory.ball, guide.ball))
+  theories.filter(theory => theory.ball == best.ball).min_by(theory => theory.steps_from(guide))
+}
+
+// How far the players have to be from their places in `scene`, in all.
+fn Theory.steps_from(self, scene: Scene) -> Int {
+  claim result >= 0
+  claim (result == 0) == every i in 0..player_count { @regions[i].has(scene.places[i]) }
+
+  var steps = 0
+  for i, place in scene.places { steps += @regions[i].nearest_to(place).steps_to(place) }
+  steps
 }
 
 fn Theory.leads_to(self, next: Scene) -> Bool {
