@@ -52,3 +52,18 @@ pub spec fn is_taken_back(said: [Line], first: Int, left: [Line]) -> Bool {
     }
   }
 }
+
+// The story could still get to a glimpse from where it was three calls before it.
+pub spec fn was_in_reach(glimpse: Clue, glimpses: [Clue], lines: [Line]) -> Bool {
+  shown_at = glimpse.beat - 3
+  0 <= shown_at <= lines.size and is_possible(glimpses, lines[..shown_at], glimpse.beat)
+}
+
+// A glimpse that's new at `beat` is three calls ahead, and the story is past all the others.
+pub spec fn gives_full_warning(before: [Clue], after: [Clue], beat: Int) -> Bool {
+  after == before
+    or (after.last() is some(glimpse)
+      and after == before + [glimpse]
+      and glimpse.beat == beat + 3
+      and every earlier in before { earlier.beat < beat })
+}

@@ -6,7 +6,7 @@ import ./cards { Call, Card }
 import ./fairness
 import ./listeners { Dash, Sighting }
 import ./pitch { Ball, Clue, Player, Scene }
-import ./reality { Reality, last_beat }
+import ./reality { Reality, delay, last_beat }
 import ./solver
 
 pub const hand_size = 5
@@ -40,6 +40,13 @@ pub type Game {
   // The story that stands is always possible, even after an objection.
   claim fairness.is_possible(@glimpses, @lines, @lines.size)
   claim @lines.size <= last_beat
+  // The story could reach each glimpse when it was shown, and none is ever taken away.
+  claim every glimpse in @glimpses {
+    @real.parts_at(glimpse.beat) and fairness.was_in_reach(glimpse, @glimpses, @lines)
+  }
+  claim every method {
+    fairness.gives_full_warning(old @glimpses, @glimpses, @lines.size)
+  }
 
 pub fn Game.new(seed: u32) -> Game {
   var rng = random.new(seed), deck = cards.full_deck()
@@ -80,7 +87,22 @@ fn Game.play(edit self, slot: Slot, line: Line) {
   @hand[slot] = @deck.pop() else panic("the deck has a card for every beat")
   @face_listeners(line)
   @ball = @find_ball()
-  if @real.glimpse(@story(), @beat()) is some(glimpse) { @glimpses.push(glimpse) }
+  @watch_the_fog()
+}
+
+fn Game.watch_the_fog(edit self) {
+  proved require every glimpse in @glimpses { glimpse.beat < @beat() + delay }
+
+  story = @story()
+  glimpse = @real.glimpse(story, @beat()) else return
+  prove every earlier in @glimpses { earlier.beat < @beat() }
+  prove every scenes: List<Scene> {
+    if pitch.is_match_for(scenes, story + [glimpse], glimpse.beat) {
+      fairness.fits(scenes, @glimpses + [glimpse], @lines, glimpse.beat)
+    }
+  }
+
+  @glimpses.push(glimpse)
 }
 
 // Adds a line to the story, and takes back whatever the listeners then object to.

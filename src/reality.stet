@@ -20,6 +20,16 @@ type Opening { beat: Size, subjects: List<Subject> }
 
 pub type Reality { pub readonly scenes: List<Scene>, openings: List<Opening> }
   claim pitch.is_match_for(@scenes, [], last_beat)
+  // The story reaches each glimpse before the next is shown.
+  claim every one in @openings {
+    every other in @openings {
+      if one.beat < other.beat { one.beat + delay < other.beat }
+    }
+  }
+
+pub spec fn Reality.parts_at(self, beat: Int) -> Bool {
+  any opening in @openings { opening.beat == beat }
+}
 
 pub fn Reality.new(edit rng: Rng) -> Reality {
   var scenes: List<Scene> = [pitch.kickoff]
@@ -27,6 +37,8 @@ pub fn Reality.new(edit rng: Rng) -> Reality {
 
   var openings = List<Opening>()
   for end in spell..=last_beat by spell {
+    invariant every opening in openings { opening.beat <= end - spell }
+
     var subjects = Player.all.map(player => Subject.player(player))
     rng.shuffle(edit subjects)
     subjects.insert(rng.below(2), :ball)
@@ -41,6 +53,7 @@ pub fn Reality.new(edit rng: Rng) -> Reality {
 pub fn Reality.glimpse(self, story: [Clue], beat: Size) -> Clue? {
   claim if result is some(seen) {
     seen.beat == beat + delay
+      and @parts_at(seen.beat)
       and pitch.is_match_for(@scenes, [seen], last_beat)
       and pitch.has_match(story + [seen], seen.beat)
   }
