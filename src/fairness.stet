@@ -67,3 +67,10 @@ pub spec fn gives_full_warning(before: [Clue], after: [Clue], beat: Int) -> Bool
       and glimpse.beat == beat + 3
       and every earlier in before { earlier.beat < beat })
 }
+
+// It names the call that was just made, or one made while the glimpse that's now due was in view.
+pub spec fn was_avoidable(objection: Objection, glimpses: [Clue]) -> Bool {
+  is_glimpse_due = any glimpse in glimpses { glimpse.beat == objection.beat }
+  calls_since = objection.beat - objection.culprit_beat
+  calls_since == 0 or (is_glimpse_due and 0 < calls_since < 3)
+}

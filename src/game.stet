@@ -47,6 +47,8 @@ pub type Game {
   claim every method {
     fairness.gives_full_warning(old @glimpses, @glimpses, @lines.size)
   }
+  // Nobody is caught out by something that they couldn't have known.
+  claim every objection in @objections { fairness.was_avoidable(objection, @glimpses) }
 
 pub fn Game.new(seed: u32) -> Game {
   var rng = random.new(seed), deck = cards.full_deck()
@@ -118,6 +120,7 @@ fn Game.face_listeners(edit self, line: Line) {
   first = listeners.first_impossible(heard, claims, beat) else return
   proof listeners_hear_the_story(heard, claims, @glimpses, @lines, first)
   proof listeners_hear_the_story(heard, claims, @glimpses, @lines, first + 1)
+  proof only_a_new_glimpse_reaches_back(old self, first)
   :standing(culprit, _) = @lines[first] else panic("only a call that stands claims anything")
   @objections.push(Objection {
     beat,

@@ -101,8 +101,9 @@ test "listeners object just when the story is impossible, and to its first bad c
   for beat in 1..=10 {
     slot = rng.below(hand_size)
     options = game.calls(slot).filter(call => rng.chance(0.1) or game.is_in_reach(call))
-    var said = copy game.lines
+    var said = copy game.lines, score = game.score()
     if rng.choice(options) is some(call) {
+      score += game.points_for(call)
       said.push(:standing(call, 0))
       game.announce(slot, call)
     } else {
@@ -112,6 +113,17 @@ test "listeners object just when the story is impossible, and to its first bad c
 
     objection = game.objections.first_where(raised => raised.beat == beat)
     expect objection?.culprit_beat == first_impossible_beat(said, game.glimpses)
+
+    // An objection costs just what the listener says, and its reason is one that they've heard.
+    is_spot_on = game.glimpses.any(glimpse => glimpse.beat == beat and game.is_spot_on(glimpse))
+    expect game.score() - score == (if is_spot_on { 12 } else { 0 }) - (objection?.cost else 0)
+    if objection is some(raised) and raised.dash is some(dash) {
+      known = game.glimpses.filter(glimpse => glimpse.beat <= beat)
+        + claims_in(said[..raised.culprit_beat]).flat_map(clues => clues)
+        + lineup
+      placed = listeners.sightings(known, dash.player)
+      expect placed.has(dash.from) and placed.has(dash.to)
+    }
   }
 }
 

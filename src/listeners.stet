@@ -66,6 +66,12 @@ pub data Dash { player: Player, from: Sighting, to: Sighting }
 // Looks for the simplest reason why `culprit` can't join the `accepted` clues. There may be none
 // that's this simple, as when the ball couldn't have been passed along in time.
 pub fn impossible_dash(accepted: [Clue], culprit: [Clue]) -> Dash? {
+  claim if result is some(dash) {
+    0 <= dash.to.beat - dash.from.beat < dash.from.square.steps_to(dash.to.square)
+      and ((puts(accepted, dash.player, dash.from) and puts(culprit, dash.player, dash.to))
+        or (puts(culprit, dash.player, dash.from) and puts(accepted, dash.player, dash.to)))
+  }
+
   for player in Player.all {
     for here in sightings(culprit, player) {
       for there in sightings(accepted, player) {
@@ -80,8 +86,17 @@ pub fn impossible_dash(accepted: [Clue], culprit: [Clue]) -> Dash? {
   none
 }
 
+// One of the clues has the player there and then, with or without the ball.
+pub spec fn puts(clues: [Clue], player: Player, sighting: Sighting) -> Bool {
+  Sighting { beat, square } = sighting
+  clues.has(Clue { beat, fact: :player(player, square) })
+    or clues.has(Clue { beat, fact: :ball(:held(player, square)) })
+}
+
 // Every time and place that the clues give for `player`.
 pub fn sightings(clues: [Clue], player: Player) -> List<Sighting> {
+  claim every sighting: Sighting { result.has(sighting) == puts(clues, player, sighting) }
+
   clues.filter_map(clue => match clue.fact {
     :player(who, square) | :ball(:held(who, square)) if who == player =>
       some(Sighting { beat: clue.beat, square })

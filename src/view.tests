@@ -218,8 +218,20 @@ test "an objection quotes the first impossible call, and waits for an apology" {
   expect screen.contains("impossible on 9', when you said:")
   expect screen.contains("finds Lee at B2. Tidy. taken back")
   expect screen.contains("Lee at B2 on 9', and at E1 on 12'? That's 4 steps, with time for 1!")
+  expect screen.contains("and lose 12 points") and screen.contains("Points: -10")
+  expect screen.contains("The crowd saw Lee with the ball at E1.") and not screen.contains("holds")
+  expect screen.count("finds Lee at B2. Tidy.") == 2
   expect tester.press("1w") == screen
   expect tester.press("\r").contains("Pick a card")
+}
+
+test "an objection to the last call is heard before the whistle" {
+  var tester = Tester { ..Tester.new(), app: App.new(0) }
+  expect tester.press("1w".repeat(29)).contains("Kay at B2 on 90'. That's this call!")
+
+  screen = tester.say("3", :kay, "C2")
+  expect screen.contains("impossible on 90'") and not screen.contains("FULL TIME")
+  expect tester.press("\r").contains("-10 points, 0 of 6 glimpses spot on, 1 objection")
 }
 
 test "a small window asks for more room, and takes no cards" (columns: u8, rows: u8) {

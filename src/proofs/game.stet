@@ -42,3 +42,28 @@ proof fn listeners_hear_the_story(
   claim listeners.could_be_true(heard, claims, count, lines.size)
     == fairness.is_possible(glimpses, lines[..count], lines.size)
 }
+
+// The story up to the line at `position` is still possible a beat later, unless a glimpse then
+// falls due that was in view when that line was said.
+proof fn only_a_new_glimpse_reaches_back(game: Game, position: Int) {
+  require position >= 0
+
+  spec next = game.lines.size + 1
+  spec is_glimpse_due = any glimpse in game.glimpses { glimpse.beat == next }
+  claim if position < next - if is_glimpse_due { delay } else { 1 } {
+    fairness.is_possible(game.glimpses, game.lines[..position + 1], next)
+  }
+
+  prove every scenes: List<Scene> {
+    if position < next - 1
+        and not is_glimpse_due
+        and fairness.fits(scenes, game.glimpses, game.lines, next - 1) {
+      fairness.is_possible(game.glimpses, game.lines[..position + 1], next)
+    }
+  } by {
+    // Any match can go on for another beat, with the ball loose and everyone standing still.
+    spec last = scenes[next - 1]
+    spec still = Scene { ..last, ball: :loose(last.ball.square()) }
+    prove fairness.fits(scenes + [still], game.glimpses, game.lines[..position + 1], next)
+  }
+}
