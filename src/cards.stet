@@ -27,6 +27,7 @@ pub fn Card.played_on(self, ball: Ball) -> Card {
 // out, which is the holder if the card involves nobody else. A goal's `target` is where it's shot
 // from.
 pub data Call { card: Card, from: Ball, player: Player, target: Square }
+  where card is not :nutmeg or from is :held(_, _)
 
 // All the calls that a card can make. They move the ball legally, but whether the players could be
 // where they're needed is for the commentator to work out.

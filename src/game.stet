@@ -17,8 +17,13 @@ pub const objection_cost = 10
 
 pub type Slot = Int where 0 <= it < hand_size
 
+const max_thrill: Size = Card.all.map(card => card.thrill).max() else panic("there are cards")
+
+// What one call can earn, apart from being spot on.
+pub type Points = Int where 0 <= it <= max_thrill + danger_bonus + max_flow_bonus
+
 // What was said on one beat. A call that stands holds the points that it earned.
-pub type Line = waffle | standing(Call, Size) | withdrawn(Call)
+pub type Line = waffle | standing(Call, Points) | withdrawn(Call)
 
 // At `beat`, the listeners objected to the call that was made at `culprit_beat`.
 pub data Objection { beat: Size, culprit_beat: Size, culprit: Call, dash: Dash?, cost: Int }
@@ -39,7 +44,8 @@ pub type Game {
   claim pitch.is_match_for(@real.scenes, @glimpses, last_beat)
   // The story that stands is always possible, even after an objection.
   claim fairness.is_possible(@glimpses, @lines, @lines.size)
-  claim @lines.size <= last_beat
+  // There's a card for every beat that's left.
+  claim @hand.size == hand_size and 0 <= last_beat - @lines.size <= @deck.size
   // The story could reach each glimpse when it was shown, and none is ever taken away.
   claim every glimpse in @glimpses {
     @real.parts_at(glimpse.beat) and fairness.was_in_reach(glimpse, @glimpses, @lines)
@@ -69,6 +75,8 @@ pub fn Game.announce(edit self, slot: Slot, call: Call) {
   require not @is_over(), @calls(slot).has(call)
 
   claim fairness.is_judged_fairly(old self, :standing(call, (old self).points_for(call)), self)
+  claim never panics
+  claim terminates
 
   @play(slot, :standing(call, @points_for(call)))
 }
@@ -78,6 +86,8 @@ pub fn Game.waffle(edit self, slot: Slot) {
   require not @is_over()
 
   claim fairness.is_judged_fairly(old self, :waffle, self)
+  claim never panics
+  claim terminates
 
   @play(slot, :waffle)
 }
@@ -86,8 +96,8 @@ fn Game.play(edit self, slot: Slot, line: Line) {
   proved require not @is_over()
   claim fairness.is_judged_fairly(old self, line, self)
 
-  @hand[slot] = @deck.pop() else panic("the deck has a card for every beat")
   @face_listeners(line)
+  @hand[slot] = @deck.pop() else panic("the deck has a card for every beat")
   @ball = @find_ball()
   @watch_the_fog()
 }
@@ -117,6 +127,7 @@ fn Game.face_listeners(edit self, line: Line) {
   heard = heard_by(beat, @glimpses)
   claims = claims_in(@lines)
   proof listeners_hear_the_story(heard, claims, @glimpses, @lines, beat)
+  prove listeners.fits_story(@real.scenes[..=beat], heard, claims, 0, beat)
   first = listeners.first_impossible(heard, claims, beat) else return
   proof listeners_hear_the_story(heard, claims, @glimpses, @lines, first)
   proof listeners_hear_the_story(heard, claims, @glimpses, @lines, first + 1)
@@ -224,7 +235,7 @@ pub fn Game.flow(self) -> Size {
   min(@lines.size - 1 - gap, max_flow_bonus)
 }
 
-pub fn Game.points_for(self, call: Call) -> Size {
+pub fn Game.points_for(self, call: Call) -> Points {
   claim result - call.card.thrill - @flow() == if call.is_dangerous() { 2 } else { 0 }
 
   call.card.thrill + @flow() + if call.is_dangerous() { danger_bonus } else { 0 }
@@ -262,8 +273,12 @@ pub fn Game.score(self) -> Int {
 
 // A match that fits the commentary. Where that left things open, it leans on the real one.
 pub fn Game.replay(self) -> List<Scene> {
+  require @is_over()
+
   claim fairness.fits(result, @glimpses, @lines, last_beat)
   claim if fairness.fits(@real.scenes, @glimpses, @lines, last_beat) { result == @real.scenes }
+  claim never panics
+  claim terminates
 
   solver.find_match(@story(), @real_match()) else panic("the story that stands is possible")
 }

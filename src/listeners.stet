@@ -26,6 +26,7 @@ pub spec fn fits_story(
 
 // Returns the position of the first claim that made the story impossible, if it is.
 pub fn first_impossible(glimpses: [Clue], claims: [List<Clue>], last_beat: Size) -> Size? {
+  proved require could_be_true(glimpses, claims, 0, last_beat)
   claim (result is none) == could_be_true(glimpses, claims, claims.size, last_beat)
   claim if result is some(culprit) {
     culprit < claims.size
@@ -42,6 +43,8 @@ pub fn first_impossible(glimpses: [Clue], claims: [List<Clue>], last_beat: Size)
 }
 
 fn is_believable(glimpses: [Clue], claims: [List<Clue>], count: Size, last_beat: Size) -> Bool {
+  require count <= claims.size
+
   claim result == could_be_true(glimpses, claims, count, last_beat)
 
   solver.is_possible(gather(glimpses, claims, count), last_beat)

@@ -20,6 +20,7 @@ type Opening { beat: Size, subjects: List<Subject> }
 
 pub type Reality { pub readonly scenes: List<Scene>, openings: List<Opening> }
   claim pitch.is_match_for(@scenes, [], last_beat)
+  claim every opening in @openings { opening.beat <= last_beat }
   // The story reaches each glimpse before the next is shown.
   claim every one in @openings {
     every other in @openings {

@@ -2,6 +2,7 @@
 import ./pitch { Square, row_count, squares }
 
 pub type Region { bits: u32 } where bits <= whole_field
+  claim @bits != 0
 
 const top_row: u32 = 0b001_001_001_001_001_001_001
 const bottom_row: u32 = 0b100_100_100_100_100_100_100
@@ -47,14 +48,17 @@ pub fn Region.widened(self) -> Region {
 pub fn Region.nearest_to(self, wanted: Square) -> Square {
   claim @has(result)
   claim if @has(wanted) { result == wanted }
+  claim never panics
 
   proof pitch.every_square_is_listed()
   squares.filter(square => @has(square)).min_by(square => square.steps_to(wanted))
     else panic("a region is never empty")
 }
 
-// The square nearest to `wanted` from which `next` is at most a step. There has to be one.
+// The square nearest to `wanted` from which `next` is at most a step.
 pub fn Region.square_before(self, next: Square, wanted: Square) -> Square {
+  proved require @widened().has(next)
+  claim never panics
   claim @has(result) and result.steps_to(next) <= 1
   claim if @has(wanted) and wanted.steps_to(next) <= 1 { result == wanted }
 

@@ -212,6 +212,8 @@ pub fn find_match(clues: [Clue], guide: [Scene]) -> List<Scene>? {
     result is some(found) and found == guide
   }
 
+  claim never panics
+
   last_beat = guide.size - 1
   if clues.any(clue => clue.beat > last_beat) { return none }
   layers = theories_by_beat(clues, last_beat)
@@ -255,16 +257,31 @@ fn scene_before(theories: [Theory], next: Scene, guide: Scene) -> Scene {
   proved require follows(theories, next) and next.has_holder_at_ball()
   claim allows(theories, result) and result.can_become(next)
   claim if allows(theories, guide) and guide.can_become(next) { result == guide }
+  claim never panics
 
   options = theories.filter(theory => theory.leads_to(next))
-  theory = nearest_theory(options, guide)
-    else panic("every scene in a layer follows one in the layer before")
-  var places = guide.places
-  for i in 0..player_count {
-    places[i] = theory.regions[i].square_before(next.places[i], guide.places[i])
+  prove every theory in theories {
+    if theory.has(guide) and guide.can_become(next) { theory.leads_to(next) }
   }
 
-  Scene { places, ball: theory.ball }
+  prove if allows(theories, guide) and guide.can_become(next) { allows(options, guide) }
+  theory = nearest_theory(options, guide)
+    else panic("every scene in a layer follows one in the layer before")
+  theory.scene_before(next, guide)
+}
+
+fn Theory.scene_before(self, next: Scene, guide: Scene) -> Scene {
+  proved require @leads_to(next) and next.has_holder_at_ball()
+  claim @has(result) and result.can_become(next)
+  claim if @has(guide) and guide.can_become(next) { result == guide }
+  claim never panics
+
+  var places = guide.places
+  for i in 0..player_count {
+    places[i] = @regions[i].square_before(next.places[i], guide.places[i])
+  }
+
+  Scene { places, ball: @ball }
 }
 
 // The ball matters most. Several theories may have the same one, and then the players decide.
