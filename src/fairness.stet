@@ -2,7 +2,7 @@
 // straight from the lines and glimpses to the laws, and mustn't share the game's way of gathering
 // clues, since that's what it checks.
 import ./game { Game, Line, Objection }
-import ./pitch { Clue, Scene }
+import ./pitch { Ball, Clue, Scene }
 
 // A legal match that ends at `beat`, and fits the glimpses up to then and every call that stands.
 pub spec fn fits(scenes: [Scene], glimpses: [Clue], lines: [Line], beat: Int) -> Bool {
@@ -73,4 +73,12 @@ pub spec fn was_avoidable(objection: Objection, glimpses: [Clue]) -> Bool {
   is_glimpse_due = any glimpse in glimpses { glimpse.beat == objection.beat }
   calls_since = objection.beat - objection.culprit_beat
   calls_since == 0 or (is_glimpse_due and 0 < calls_since < 3)
+}
+
+// Some match that fits the story ends with this ball, so a call isn't impossible for starting
+// there.
+pub spec fn could_be_the_ball(ball: Ball, glimpses: [Clue], lines: [Line]) -> Bool {
+  any scenes: List<Scene> {
+    fits(scenes, glimpses, lines, lines.size) and scenes[lines.size].ball == ball
+  }
 }

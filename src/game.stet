@@ -53,6 +53,10 @@ pub type Game {
   claim every method {
     fairness.gives_full_warning(old @glimpses, @glimpses, @lines.size)
   }
+  // They're shown one at a time, and none is listed twice.
+  claim every i, glimpse in @glimpses {
+    every j in 0..i { @glimpses[j].beat + delay < glimpse.beat }
+  }
   // Nobody is caught out by something that they couldn't have known.
   claim every objection in @objections { fairness.was_avoidable(objection, @glimpses) }
 
@@ -75,6 +79,7 @@ pub fn Game.announce(edit self, slot: Slot, call: Call) {
   require not @is_over(), @calls(slot).has(call)
 
   claim fairness.is_judged_fairly(old self, :standing(call, (old self).points_for(call)), self)
+  claim fairness.could_be_the_ball(@ball, @glimpses, @lines)
   claim never panics
   claim terminates
 
@@ -86,6 +91,7 @@ pub fn Game.waffle(edit self, slot: Slot) {
   require not @is_over()
 
   claim fairness.is_judged_fairly(old self, :waffle, self)
+  claim fairness.could_be_the_ball(@ball, @glimpses, @lines)
   claim never panics
   claim terminates
 
@@ -95,6 +101,7 @@ pub fn Game.waffle(edit self, slot: Slot) {
 fn Game.play(edit self, slot: Slot, line: Line) {
   proved require not @is_over()
   claim fairness.is_judged_fairly(old self, line, self)
+  claim fairness.could_be_the_ball(@ball, @glimpses, @lines)
 
   @face_listeners(line)
   @hand[slot] = @deck.pop() else panic("the deck has a card for every beat")
@@ -175,6 +182,10 @@ fn heard_by(beat: Size, glimpses: [Clue]) -> List<Clue> {
 
 // The glimpse that the story has yet to reach.
 pub fn Game.coming_glimpse(self) -> Clue? {
+  claim every glimpse: Clue {
+    (result == glimpse) == (@glimpses.has(glimpse) and glimpse.beat > @lines.size)
+  }
+
   @glimpses.first_where(glimpse => glimpse.beat > @beat())
 }
 
@@ -183,23 +194,34 @@ const lineup: List<Clue> = Player.all.map(player => {
 })
 
 // All that the listeners take to be true.
-fn Game.story(self) -> List<Clue> {
+fn Game.story(self) -> List<Clue> { story_of(@glimpses, @lines) }
+
+fn story_of(glimpses: [Clue], lines: [Line]) -> List<Clue> {
   claim every scenes: List<Scene> {
-    pitch.is_match_for(scenes, result, @beat()) == fairness.fits(scenes, @glimpses, @lines, @beat())
+    pitch.is_match_for(scenes, result, lines.size)
+      == fairness.fits(scenes, glimpses, lines, lines.size)
   }
 
-  heard = heard_by(@beat(), @glimpses)
-  claims = claims_in(@lines)
-  proof listeners_hear_the_story(heard, claims, @glimpses, @lines, @beat())
-  listeners.gather(heard, claims, @beat())
+  heard = heard_by(lines.size, glimpses)
+  claims = claims_in(lines)
+  proof listeners_hear_the_story(heard, claims, glimpses, lines, lines.size)
+  listeners.gather(heard, claims, lines.size)
 }
 
 // The ball stays where the story last had it. If a glimpse or a run has since ruled that out, it's
 // the nearest one that's possible.
 fn Game.find_ball(self) -> Ball {
+  claim fairness.could_be_the_ball(result, @glimpses, @lines)
+
   story = @story()
   var ball = pitch.kickoff.ball, told_at = 0
   for clue in story {
+    invariant if told_at == 0 {
+      ball == pitch.kickoff.ball
+    } else {
+      any told in story { told.beat == told_at and told.fact == :ball(ball) }
+    }
+
     if clue.fact is :ball(told) and clue.beat > told_at { (ball, told_at) = (told, clue.beat) }
   }
 
@@ -257,10 +279,20 @@ pub fn Game.is_spot_on(self, glimpse: Clue) -> Bool {
 // Returns whether making this call now would earn the bonus. A call that's in reach can still be
 // impossible, so this asks the solver.
 pub fn Game.would_be_spot_on(self, call: Call) -> Bool {
-  clues = call.clues(@beat() + 1)
+  claim result
+    == (@would_stand(call) and any glimpse in @glimpses {
+      glimpse.beat == @beat() + 1 and pitch.say(call.clues(@beat() + 1), glimpse)
+    })
+
   @coming_glimpse() is some(glimpse)
-    and pitch.say(clues, glimpse)
-    and solver.is_possible(@story() + clues, glimpse.beat)
+    and pitch.say(call.clues(@beat() + 1), glimpse)
+    and @would_stand(call)
+}
+
+fn Game.would_stand(self, call: Call) -> Bool {
+  claim result == fairness.is_possible(@glimpses, @lines + [Line.standing(call, 0)], @beat() + 1)
+
+  solver.is_possible(story_of(@glimpses, @lines + [Line.standing(call, 0)]), @beat() + 1)
 }
 
 pub fn Game.spot_on_count(self) -> Size { @glimpses.count(glimpse => @is_spot_on(glimpse)) }

@@ -61,6 +61,29 @@ test "a glimpse that's reached in silence moves the story's ball, and earns noth
   expect game.ball == :held(:lee, at("E1")) and game.score() == 0
 }
 
+test "the ball stays where the story last had it, through a waffle or a run" {
+  var game = Game.new(orr_in_the_corner)
+  game.say(:dribble, :kay, "C2")
+  game.say(:pass, :lee, "B1")
+  if each(true, false) { game.waffle(0) } else { game.say(:run, :poe, "F1") }
+  expect game.ball == :held(:lee, at("B1"))
+}
+
+test "a glimpse of the holder elsewhere takes the ball to the nearest place that's possible" {
+  var game = Game.new(orr_in_the_corner)
+  game.say(:intercept, :orr, "F3")
+  for _ in 0..3 { game.waffle(0) }
+  expect game.ball != :held(:orr, at("F3")) and game.ball.square() == at("F3")
+}
+
+test "a goal that's followed by a waffle leaves the ball loose on the center spot" {
+  var game = Game.new(orr_in_the_corner)
+  game.say(:dribble, :kay, "E2")
+  game.say(:screamer, :kay, "E2")
+  for _ in 0..each(1, 6) { game.waffle(0) }
+  expect game.ball == :loose(at("D2"))
+}
+
 test "a missed glimpse takes back the first impossible call and those after it" {
   var game = Game.new(orr_in_the_corner)
   game.say(:intercept, :orr, "E2")
