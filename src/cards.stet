@@ -33,6 +33,15 @@ pub data Call { card: Card, from: Ball, player: Player, target: Square }
 // where they're needed is for the commentator to work out.
 pub fn Card.calls(self, from: Ball) -> List<Call> {
   claim every call in result { call.from == from and call.card == @played_on(from) }
+  claim every call in result {
+    if call.ball_after() is some(ball) { from.can_become(ball) }
+  }
+
+  claim every call in result {
+    if call.card is :dribble | :hoof | :woodwork | :finish | :screamer {
+      from.holder() == call.player
+    }
+  }
 
   card = @played_on(from)
   Player.all

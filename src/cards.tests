@@ -1,4 +1,4 @@
-import ./helpers { at, ball_at, player_at }
+import ./helpers { at, ball_at, balls, player_at }
 
 fn targets(card: Card, from: Ball) -> Text {
   card.calls(from).map(call => "{call.player.title} {call.target}").join(", ")
@@ -13,6 +13,21 @@ test "each card reaches the squares that it says" {
   expect targets(:tackle, corner) == "Orr A1, Orr A2, Orr B1, Poe A1, Poe A2, Poe B1"
   expect Card.hoof.calls(corner).size == 8 and Card.intercept.calls(corner).size == 16
   expect Card.run.calls(corner).size == 3 * 21
+}
+
+test "the numbers on a card's face are the distances that it can go" {
+  card = each(Card.all.filter(other => other is not :run | :nutmeg))
+  distances = balls
+    .flat_map(from => card.calls(from))
+    .filter(call => call.card == card)
+    .map(call => {
+      from = call.from.square()
+      is_shot = card.hint.ends_with("from net")
+      if is_shot { call.player.team.steps_to_net(from) } else { from.steps_to(call.target) }
+    })
+
+  numbers = card.hint.bytes.filter(byte => byte.is_digit()).map(digit => Int(digit - '0'))
+  expect numbers.first() == distances.min() and numbers.last() == distances.max()
 }
 
 test "a shot needs the right range" {
