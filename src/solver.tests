@@ -121,3 +121,10 @@ test "with no clues, the match that's found is the guide" (seed: u32) {
 test "no match is found for impossible clues" {
   expect find_match([player_at(each(1, 9), :lee, "G3")], [kickoff, kickoff]) is none
 }
+
+test "no goal is made up while something else will do" {
+  // The ball can't be loose on the center spot, and a goal is no nearer for restarting there.
+  clues = [ball_at(4, :held(:kay, at("G1")))]
+  guide = List.filled(6, Scene { ..kickoff, ball: :loose(at("D2")) })
+  expect find_match(clues, guide) is some(found) and found[5].ball is :loose(_)
+}
