@@ -4,6 +4,7 @@ import ./game { danger_bonus, max_flow_bonus, objection_cost, spot_on_bonus }
 import ./helpers { at }
 import ./pitch { Player, Scene }
 import ./reader
+import ./verdict
 import ./viewer
 
 // This seed deals Dribble, Pass, Pass, Run and Dribble. Its first glimpse is of Lee with the ball
@@ -47,6 +48,35 @@ test "a card is aimed, previewed and said" {
   expect screen_after("5").contains("Say: Kay carries it from D2 to E2")
   expect screen_after("5").contains("+4 (thrill 2 + danger 2)")
   expect screen_after("5h\x1b[A\r").contains("3' Kay carries it from D2 to D1, head up. +2")
+}
+
+test "the arrows and h, j, k and l move the aim a square" {
+  (keys, target) = each(
+    (["\x1b[D", "h"], "B2"),
+    (["\x1b[C", "l"], "D2"),
+    (["\x1b[A", "k"], "C1"),
+    (["\x1b[B", "j"], "C3"),
+  )
+
+  var tester = Tester.new()
+  _ = tester.aim("4", :lee, "C2")
+  expect viewer.squares_with(tester.press(keys[each(0, 1)]), "[") == [at(target)]
+}
+
+test "Escape puts a card back, and takes no time" {
+  var tester = Tester.new()
+  _ = tester.press("5\x1b")
+  expect tester.press("") == screen_after("")
+}
+
+test "a card that's played as Collect shows Collect's thrill" {
+  var tester = Tester.with_lee_due_at_d1()
+  screen = tester.say("1", :lee, "D1")
+  expect screen.contains("as Collect") and screen.count(" thrill 1 ") == 5
+}
+
+test "the transcript gives the points that each call earned" {
+  expect screen_after("5\r").contains("Kay carries it from D2 to E2, head up. +4")
 }
 
 test "nothing is said with no card, or at a square that the card can't reach" {
@@ -225,6 +255,14 @@ test "an objection quotes the first impossible call, and waits for an apology" {
   expect tester.press("\r").contains("Pick a card")
 }
 
+test "each objection is shown once, when it's raised" {
+  var tester = Tester.new()
+  expect tester.say("4", :lee, "G3").contains("impossible on 3'")
+  _ = tester.press("\r")
+  expect tester.say("2", :lee, "F2").contains("impossible on 6'")
+  expect not tester.press("\r1w").contains("A LISTENER RINGS IN")
+}
+
 test "an objection to the last call is heard before the whistle" {
   var tester = Tester { ..Tester.new(), app: App.new(0) }
   expect tester.press("1w".repeat(29)).contains("Kay at B2 on 90'. That's this call!")
@@ -266,6 +304,17 @@ test "the whistle brings a rating and a replay, and then a new match" {
   expect tester.press("\x1b[C".repeat(40) + "\t").contains("WHAT REALLY HAPPENED   90'")
   expect tester.press(" ").contains("WHAT REALLY HAPPENED    0'")
   expect tester.press("n").contains("Match 3") and tester.app.game.beat() == 0
+}
+
+test "the stars and the review go with the rating" {
+  var tester = Tester { ..Tester.new(), app: App.new(each(2, 7, 12)) }
+  tester.play_to_the_end()
+  tenths = tester.app.game.score() / 3
+  screen = tester.press("")
+  expect tenths > 10 and screen.contains(" {(F64(tenths) / 10.0).to_fixed(1)} out of 10")
+  expect F64(screen.count("★")) == (F64(tenths) / 10.0).round()
+  expect screen.count("★") + screen.count("☆") == 10
+  expect screen.contains(verdict.review(tenths))
 }
 
 // Lets some of the replay's ticks go by, and returns the text on the screen.
@@ -312,7 +361,9 @@ test "the replay on screen fits my words, and Tab shows the real match" {
     other = tester.press("\t")
     expect other.contains("WHAT REALLY HAPPENED   {minute}  {goals_in(real[..=beat])}")
     expect viewer.play_on(other) == viewer.facts_of(real[beat])
-    _ = tester.press("\t\x1b[C")
+
+    // The next beat moves on from this one.
+    expect viewer.play_on(tester.press("\t\x1b[C")) == drawn
   }
 }
 
