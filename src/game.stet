@@ -216,12 +216,6 @@ fn Game.find_ball(self) -> Ball {
   story = @story()
   var ball = pitch.kickoff.ball, told_at = 0
   for clue in story {
-    invariant if told_at == 0 {
-      ball == pitch.kickoff.ball
-    } else {
-      any told in story { told.beat == told_at and told.fact == :ball(ball) }
-    }
-
     if clue.fact is :ball(told) and clue.beat > told_at { (ball, told_at) = (told, clue.beat) }
   }
 

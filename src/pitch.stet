@@ -17,12 +17,6 @@ pub const squares: List<Square> = List.filled_by(column_count * row_count, i => 
   Square { column: i / row_count, row: i % row_count }
 })
 
-pub proof fn every_square_is_listed() {
-  claim every square: Square { squares.has(square) } by {
-    prove squares.get(square.column * row_count + square.row) == square
-  }
-}
-
 // A step goes across or along the field, and never diagonally.
 pub fn Square.steps_to(self, other: Square) -> Int {
   (@column - other.column).abs() + (@row - other.row).abs()

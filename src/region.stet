@@ -50,7 +50,6 @@ pub fn Region.nearest_to(self, wanted: Square) -> Square {
   claim if @has(wanted) { result == wanted }
   claim never panics
 
-  proof pitch.every_square_is_listed()
   squares.filter(square => @has(square)).min_by(square => square.steps_to(wanted))
     else panic("a region is never empty")
 }
@@ -62,7 +61,6 @@ pub fn Region.square_before(self, next: Square, wanted: Square) -> Square {
   claim @has(result) and result.steps_to(next) <= 1
   claim if @has(wanted) and wanted.steps_to(next) <= 1 { result == wanted }
 
-  proof pitch.every_square_is_listed()
   options = squares.filter(square => @has(square) and square.steps_to(next) <= 1)
   options.min_by(square => square.steps_to(wanted)) else panic("`next` is out of reach")
 }

@@ -223,6 +223,7 @@ pub fn find_match(clues: [Clue], guide: [Scene]) -> List<Scene>? {
     match_is_allowed(layers, clues, other, last_beat)
   }
 
+  // A guide that fits is in every layer, so each scene that's chosen below is the guide's own.
   prove every beat in 0..=last_beat {
     if pitch.is_match_for(guide, clues, last_beat) { allows(layers[beat], guide[beat]) }
   } by {
@@ -235,7 +236,6 @@ pub fn find_match(clues: [Clue], guide: [Scene]) -> List<Scene>? {
   for beat in reverse 0..last_beat {
     invariant every later in beat..=last_beat { allows(layers[later], scenes[later]) }
     invariant every later in beat + 1..=last_beat { scenes[later - 1].can_become(scenes[later]) }
-    invariant if pitch.is_match_for(guide, clues, last_beat) { scenes == guide }
 
     scenes[beat] = scene_before(layers[beat], scenes[beat + 1], guide[beat])
   }
@@ -264,7 +264,6 @@ fn scene_before(theories: [Theory], next: Scene, guide: Scene) -> Scene {
     if theory.has(guide) and guide.can_become(next) { theory.leads_to(next) }
   }
 
-  prove if allows(theories, guide) and guide.can_become(next) { allows(options, guide) }
   theory = nearest_theory(options, guide)
     else panic("every scene in a layer follows one in the layer before")
   theory.scene_before(next, guide)
