@@ -41,5 +41,5 @@
 - While nobody has the ball, every card but Run is played as Collect.
 - The fog parts at most six times, on the fourth or fifth beat of each five.
 - Where the commentary left things open, the replay stays near the real match, so it may have a goal
-  that was never called.
+  that was never called. If the real match fits all my words, it's the replay.
 - The rating is a tenth for every three points, from 0 to 10. Points may go below zero.

@@ -25,20 +25,41 @@ It needs a window of 80 by 24, and opens with a page of rules.
 | Shift-Q | quit | quit |
 
 ## What's proved
-"Legal" means by the laws in src/pitch.stet.
+"Legal" means by the laws in src/pitch.stet, and what makes a call true is `Call.is_true_of` in
+src/cards.stet. Your story is the calls that stand and the glimpses that you've reached, and it's
+possible if a legal match fits it. src/fairness.stet has the exact terms.
 
-- Given a list of claims and glimpses, the listeners object exactly when no legal match fits them.
-  The story was possible before the claim that they name, and impossible with it.
-- The match that's found for a replay is legal, and fits all the claims and glimpses that it's given.
-- The real match is legal, no play changes it, and every glimpse is true of it.
-- The fog only shows something that the story it's given can still reach.
-- A glimpse counts as spot on exactly when the call on its minute stands, and what that call claims of
-  the minute leaves no doubt of what was seen. This assumes that the call doesn't contradict itself.
+- **Objections.** After each call or waffle, the listeners object exactly when your story is
+  impossible. It was possible before the call that they name, and impossible with it. That call and
+  those after it are taken back, no others are, and the story that's left is possible.
+- **No traps.** They name the call that you've just made, or one of the three that you had to reach
+  the glimpse that's now due. After each call or waffle, the ball that your next call starts from
+  fits your story. Every card moves the ball legally.
+- **The real match** is legal, no play changes it, and every glimpse is true of it.
+- **The fog** shows one glimpse at a time, three calls ahead, and your story can then still reach it.
+- **The replay** holds a legal match that fits every glimpse and every call that stands, and starts
+  on that one. The other that it holds is the real match. If that fits your words, the two are the same.
+- **The whistle.** Until it blows, any card can be waffled away, and any call that it offers can be
+  made. Each takes one beat, and can't panic or loop forever. Nor can the search for the replay.
+- **Spot on.** A glimpse counts exactly when the call on its minute stands, and what that call claims
+  of the minute leaves no doubt of what was seen. This assumes that the call doesn't contradict
+  itself. The check behind the preview goes by the same test, and is right about whether the call
+  will stand.
+- **Points.** A call earns its thrill, 2 if it's dangerous, and 1 for each standing call in a row
+  before it, up to 3. The rating is a tenth for every three points, from 0 to 10.
 
 ## What's only tested
-- The laws themselves, what each card claims, and that its words say that and no more. Every call is
-  read back by a hand-written list of what each wording means, in src/reader.tests.
-- That the game hands the right story to the listeners, the fog and the replay.
-- That the preview and the points give the spot-on bonus just when a call's words have earned it.
-- Scoring, the screens and the keys, and that a match always reaches the whistle. The proofs are
-  about calls that return, and don't rule out a panic.
+- The laws themselves, which calls each card offers, its thrill, and which calls are dangerous.
+- That a call's words say what it claims and no more. Every call is read back by a hand-written list
+  of what each wording means, in src/reader.tests.
+- That the fog parts at all, and how often.
+- That a listener's reason comes from your story. It's proved that the two places in a reason are in
+  the clues that were searched, and too far apart for the time.
+- Which squares get a ◆, which of the possible balls a call starts from, and how near the replay stays
+  to a real match that doesn't fit.
+- The total score, what an objection costs, and that the rules page has the game's numbers.
+- That the preview, the crowd's line, the points and the final count agree on the spot-on bonus.
+- The keys and all that's on screen, since the proofs stop at the game's state. The tests read the
+  field back by its letters and numbers (src/viewer.tests), for every glimpse and for whole replays.
+- That dealing a new match, the keys and the screens never panic. Apart from "The whistle", the
+  proofs are about calls that return.
