@@ -255,6 +255,15 @@ test "an objection quotes the first impossible call, and waits for an apology" {
   expect tester.press("\r").contains("Pick a card")
 }
 
+test "the call that draws an objection never earned anything, so its points aren't lost" {
+  var tester = Tester.new()
+  expect tester.press("5\r").contains("Points: 4")
+
+  screen = tester.say("2", :lee, "G2")
+  expect screen.contains("impossible on 6'") and screen.contains("Points: -6")
+  expect screen.contains("and lose 10 points")
+}
+
 test "each objection is shown once, when it's raised" {
   var tester = Tester.new()
   expect tester.say("4", :lee, "G3").contains("impossible on 3'")
