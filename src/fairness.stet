@@ -42,6 +42,13 @@ pub spec fn names_first_impossible(objection: Objection, glimpses: [Clue], said:
     and not is_possible(glimpses, said[..first + 1], said.size)
 }
 
+// If there's a new objection, the score has dropped by just what it's said to cost.
+pub spec fn costs_what_is_said(before: Game, after: Game) -> Bool {
+  if after.objections.get(before.objections.size) is some(objection) {
+    after.score() == before.score() - objection.cost
+  }
+}
+
 // The calls from position `first` on are withdrawn, and nothing else has changed.
 pub spec fn is_taken_back(said: [Line], first: Int, left: [Line]) -> Bool {
   left.size == said.size and every i, line in said {

@@ -79,6 +79,7 @@ pub fn Game.announce(edit self, slot: Slot, call: Call) {
   require not @is_over(), @calls(slot).has(call)
 
   claim fairness.is_judged_fairly(old self, :standing(call, (old self).points_for(call)), self)
+  claim fairness.costs_what_is_said(old self, self)
   claim fairness.could_be_the_ball(@ball, @glimpses, @lines)
   claim never panics
   claim terminates
@@ -91,6 +92,7 @@ pub fn Game.waffle(edit self, slot: Slot) {
   require not @is_over()
 
   claim fairness.is_judged_fairly(old self, :waffle, self)
+  claim fairness.costs_what_is_said(old self, self)
   claim fairness.could_be_the_ball(@ball, @glimpses, @lines)
   claim never panics
   claim terminates
@@ -101,6 +103,7 @@ pub fn Game.waffle(edit self, slot: Slot) {
 fn Game.play(edit self, slot: Slot, line: Line) {
   proved require not @is_over()
   claim fairness.is_judged_fairly(old self, line, self)
+  claim fairness.costs_what_is_said(old self, self)
   claim fairness.could_be_the_ball(@ball, @glimpses, @lines)
 
   @face_listeners(line)
@@ -128,6 +131,7 @@ fn Game.watch_the_fog(edit self) {
 fn Game.face_listeners(edit self, line: Line) {
   proved require not @is_over()
   claim fairness.is_judged_fairly(old self, line, self)
+  claim fairness.costs_what_is_said(old self, self)
 
   @lines.push(line)
   beat = @lines.size

@@ -158,9 +158,10 @@ test "listeners object just when the story is impossible, and to its first bad c
   for beat in 1..=10 {
     slot = rng.below(hand_size)
     options = game.calls(slot).filter(call => rng.chance(0.1) or game.is_in_reach(call))
-    var said = copy game.lines, score = game.score()
+    score = game.score()
+    var said = copy game.lines, earned = 0
     if rng.choice(options) is some(call) {
-      score += game.points_for(call)
+      earned += game.points_for(call)
       said.push(:standing(call, 0))
       game.announce(slot, call)
     } else {
@@ -173,7 +174,8 @@ test "listeners object just when the story is impossible, and to its first bad c
 
     // An objection costs just what the listener says, and its reason is one that they've heard.
     is_spot_on = game.glimpses.any(glimpse => glimpse.beat == beat and game.is_spot_on(glimpse))
-    expect game.score() - score == (if is_spot_on { 12 } else { 0 }) - (objection?.cost else 0)
+    if is_spot_on { earned += 12 }
+    expect game.score() - score == if objection is some(raised) { -raised.cost } else { earned }
     if objection is some(raised) and raised.dash is some(dash) {
       known = game.glimpses.filter(glimpse => glimpse.beat <= beat)
         + claims_in(said[..raised.culprit_beat]).flat_map(clues => clues)
