@@ -31,7 +31,8 @@ possible if a legal match fits it. src/fairness.stet has the exact terms.
 
 - **Objections.** After each call or waffle, the listeners object exactly when your story is
   impossible. It was possible before the call that they name, and impossible with it. That call and
-  those after it are taken back, no others are, and the story that's left is possible.
+  those after it are taken back, no others are, and the story that's left is possible. The score
+  drops by just what the objection is said to cost.
 - **No traps.** They name the call that you've just made, or one of the three that you had to reach
   the glimpse that's now due. After each call or waffle, the ball that your next call starts from
   fits your story. Every card moves the ball legally.
@@ -57,7 +58,8 @@ possible if a legal match fits it. src/fairness.stet has the exact terms.
   the clues that were searched, and too far apart for the time.
 - Which squares get a ◆, which of the possible balls a call starts from, and how near the replay stays
   to a real match that doesn't fit.
-- The total score, what an objection costs, and that the rules page has the game's numbers.
+- The total score, that an objection costs 10 on top of the lost calls, and that the rules page has
+  the game's numbers.
 - That the preview, the crowd's line, the points and the final count agree on the spot-on bonus.
 - The keys and all that's on screen, since the proofs stop at the game's state. The tests read the
   field back by its letters and numbers (src/viewer.tests), for every glimpse and for whole replays.

@@ -149,10 +149,14 @@ fn Game.face_listeners(edit self, line: Line) {
     culprit_beat: first + 1,
     culprit,
     dash: listeners.impossible_dash(listeners.gather(heard, claims, first) + lineup, claims[first]),
-    cost: objection_cost + @lines[first..].sum(lost => lost.points()),
+    // The line that has just been added hasn't been paid.
+    cost: objection_cost + points_in(@lines[first..beat - 1]),
   })
 
   take_back(edit @lines, first)
+  proof only_withdrawn_points_are_lost((old self).lines, @lines, first)
+  prove every glimpse in @glimpses { glimpse.beat <= first or glimpse.beat >= beat }
+  proof no_bonus_is_lost(old self, self, first)
 }
 
 fn take_back(edit lines: List<Line>, first: Size) {
@@ -166,6 +170,8 @@ fn take_back(edit lines: List<Line>, first: Size) {
 fn Line.points(self) -> Int {
   if self is :standing(_, points) { points } else { 0 }
 }
+
+fn points_in(lines: [Line]) -> Int { lines.sum(line => line.points()) }
 
 fn Line.clues(self, beat: Size) -> List<Clue> {
   claim are_clues_of(result, self, beat)
@@ -296,9 +302,7 @@ fn Game.would_stand(self, call: Call) -> Bool {
 pub fn Game.spot_on_count(self) -> Size { @glimpses.count(glimpse => @is_spot_on(glimpse)) }
 
 pub fn Game.score(self) -> Int {
-  @lines.sum(line => line.points())
-    + spot_on_bonus * @spot_on_count()
-    - objection_cost * @objections.size
+  points_in(@lines) + spot_on_bonus * @spot_on_count() - objection_cost * @objections.size
 }
 
 // A match that fits the commentary. Where that left things open, it leans on the real one.

@@ -67,3 +67,37 @@ proof fn only_a_new_glimpse_reaches_back(game: Game, position: Int) {
     prove fairness.fits(scenes + [still], game.glimpses, game.lines[..position + 1], next)
   }
 }
+
+// Nothing from position `first` on still stands, and the lines before it are as they were.
+spec fn stands_up_to(before: [Line], first: Int, after: [Line]) -> Bool {
+  0 <= first <= before.size <= after.size
+    and every i in 0..first { after[i] == before[i] }
+    and every i in first..after.size { after[i] is not :standing(_, _) }
+}
+
+proof fn only_withdrawn_points_are_lost(before: [Line], after: [Line], first: Int) {
+  require stands_up_to(before, first, after)
+  claim points_in(after) == points_in(before) - points_in(before[first..])
+
+  prove before == before[..first] + before[first..]
+  prove after == before[..first] + after[first..]
+
+  sum_join(before[..first], before[first..], line => line.points())
+  sum_join(before[..first], after[first..], line => line.points())
+  prove points_in(after[first..]) == 0
+}
+
+proof fn no_bonus_is_lost(before: Game, after: Game, first: Int) {
+  require stands_up_to(before.lines, first, after.lines), before.glimpses == after.glimpses
+  require every glimpse in before.glimpses {
+    glimpse.beat <= first or glimpse.beat > before.lines.size
+  }
+
+  claim after.spot_on_count() == before.spot_on_count()
+
+  count_same(
+    before.glimpses,
+    glimpse => before.is_spot_on(glimpse),
+    glimpse => after.is_spot_on(glimpse),
+  )
+}
