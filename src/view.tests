@@ -124,6 +124,15 @@ test "a glimpse stays on the field until the story reaches it" {
   expect viewer.glimpses_on(screen).is_empty() and viewer.squares_with(screen, "Lee") == [at("D1")]
 }
 
+test "the fog doesn't show what's out of reach of the ball that's on the field" {
+  // Kay really gets to G3 by 15', which is four steps from where two waffles have left the ball.
+  var tester = Tester { ..Tester.new(), app: App.new(83) }
+  screen = tester.press("3w2w")
+  expect viewer.play_on(screen).has(:ball(:held(:kay, at("D2"))))
+  expect screen.contains("on 15'. 3 calls to get there.")
+  expect not screen.contains("Kay at G3")
+}
+
 test "a run onto a glimpse of the ball says nothing about the ball, and earns no bonus" {
   var tester = Tester.new()
   _ = tester.press("1w1w1w")
