@@ -66,6 +66,13 @@ pub spec fn was_in_reach(glimpse: Clue, glimpses: [Clue], lines: [Line]) -> Bool
   0 <= shown_at <= lines.size and is_possible(glimpses, lines[..shown_at], glimpse.beat)
 }
 
+// The story could get to a glimpse even if it's held to this ball, as any call about the ball is.
+pub spec fn is_in_reach_from(ball: Ball, glimpse: Clue, glimpses: [Clue], lines: [Line]) -> Bool {
+  any scenes: List<Scene> {
+    fits(scenes, glimpses, lines, glimpse.beat) and scenes[lines.size].ball == ball
+  }
+}
+
 // A glimpse that's new at `beat` is three calls ahead, and the story is past all the others.
 pub spec fn gives_full_warning(before: [Clue], after: [Clue], beat: Int) -> Bool {
   after == before

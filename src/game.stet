@@ -50,6 +50,12 @@ pub type Game {
   claim every glimpse in @glimpses {
     @real.parts_at(glimpse.beat) and fairness.was_in_reach(glimpse, @glimpses, @lines)
   }
+  // A glimpse that has just been shown is in reach of the ball that's on the field too.
+  claim every glimpse in @glimpses {
+    if glimpse.beat == @lines.size + delay {
+      fairness.is_in_reach_from(@ball, glimpse, @glimpses, @lines)
+    }
+  }
   claim every method {
     fairness.gives_full_warning(old @glimpses, @glimpses, @lines.size)
   }
