@@ -17,7 +17,8 @@
 1. Listeners never object while some legal match fits my claims and the glimpses.
 2. When none fits they do object, and they name the first claim that made my story impossible.
 3. The real match is settled before kickoff, and nothing I say changes it.
-4. Every glimpse is true of the real match, and my story can still reach it when it's shown.
+4. Every glimpse is true of the real match, and my story can still reach it when it's shown, from
+   where the field then has the ball.
 5. The replay is a legal match that fits every glimpse and every claim that I didn't take back.
 6. I always have something to say, so the final whistle always comes.
 7. The replay never contradicts the words of a call that stands. They say nothing about where a player

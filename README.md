@@ -37,7 +37,8 @@ possible if a legal match fits it. src/fairness.stet has the exact terms.
   the glimpse that's now due. After each call or waffle, the ball that your next call starts from
   fits your story. Every card moves the ball legally.
 - **The real match** is legal, no play changes it, and every glimpse is true of it.
-- **The fog** shows one glimpse at a time, three calls ahead, and your story can then still reach it.
+- **The fog** shows one glimpse at a time, three calls ahead, and your story can then still reach it,
+  even from the ball that your next call starts from. Whether your cards can is left to luck.
 - **The replay** holds a legal match that fits every glimpse and every call that stands, and starts
   on that one. The other that it holds is the real match. If that fits your words, the two are the same.
 - **The whistle.** Until it blows, any card can be waffled away, and any call that it offers can be

@@ -121,13 +121,18 @@ fn Game.play(edit self, slot: Slot, line: Line) {
 fn Game.watch_the_fog(edit self) {
   proved require every glimpse in @glimpses { glimpse.beat < @beat() + delay }
 
-  story = @story()
+  // The story may have left the ball open, but a call about it has to start from the one on show.
+  story = @story() + [@ball_on_show()]
   glimpse = @real.glimpse(story, @beat()) else return
   prove every earlier in @glimpses { earlier.beat < @beat() }
   prove every scenes: List<Scene> {
     if pitch.is_match_for(scenes, story + [glimpse], glimpse.beat) {
       fairness.fits(scenes, @glimpses + [glimpse], @lines, glimpse.beat)
+        and scenes[@beat()].ball == @ball
     }
+  } by {
+    // The match begins with one that fits the story so far. Without this, the search is slow.
+    prove fairness.fits(scenes[..=@beat()], @glimpses, @lines, @beat())
   }
 
   @glimpses.push(glimpse)
@@ -242,10 +247,12 @@ fn Game.find_ball(self) -> Ball {
   scenes[@beat()].ball
 }
 
+fn Game.ball_on_show(self) -> Clue { Clue { beat: @beat(), fact: :ball(@ball) } }
+
 // Where and when the story last placed a player.
 pub fn Game.last_seen(self, player: Player) -> Sighting {
-  now = Clue { beat: @beat(), fact: :ball(@ball) }
-  listeners.sightings(@story() + lineup + [now], player).max_by(sighting => sighting.beat)
+  clues = @story() + lineup + [@ball_on_show()]
+  listeners.sightings(clues, player).max_by(sighting => sighting.beat)
     else panic("every player is in the lineup")
 }
 
