@@ -273,6 +273,21 @@ test "the call that draws an objection never earned anything, so its points aren
   expect screen.contains("and lose 10 points")
 }
 
+test "a listener doesn't blame what came after a call for what came before it" {
+  var tester = Tester { ..Tester.new(), app: App.new(159) }
+  _ = tester.say("1", :kay, "A2")
+  _ = tester.say("3", :kay, "C2")
+  _ = tester.say("3", :kay, "B2")
+  _ = tester.say("2", :kay, "B1")
+  expect tester.press("\r").contains("The crowd saw the ball loose at F3.")
+  _ = tester.say("4", :orr, "G3")
+
+  // Only Lee can have sent the ball on from A2 in time for that glimpse, which leaves G3 too far.
+  screen = tester.say("1", :lee, "G2")
+  expect screen.contains("Orr leaves Lee at G3") and screen.contains("impossible on 18'")
+  expect screen.contains("nobody could have got the ball") and not screen.contains("After that")
+}
+
 test "each objection is shown once, when it's raised" {
   var tester = Tester.new()
   expect tester.say("4", :lee, "G3").contains("impossible on 3'")
