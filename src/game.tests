@@ -176,12 +176,17 @@ test "listeners object just when the story is impossible, and to its first bad c
     is_spot_on = game.glimpses.any(glimpse => glimpse.beat == beat and game.is_spot_on(glimpse))
     if is_spot_on { earned += 12 }
     expect game.score() - score == if objection is some(raised) { -raised.cost } else { earned }
-    if objection is some(raised) and raised.dash is some(dash) {
-      known = game.glimpses.filter(glimpse => glimpse.beat <= beat)
-        + claims_in(said[..raised.culprit_beat]).flat_map(clues => clues)
-        + lineup
+    raised = objection else continue
+    known = game.glimpses.filter(glimpse => glimpse.beat <= beat)
+      + claims_in(said[..raised.culprit_beat]).flat_map(clues => clues)
+      + lineup
+    if raised.dash is some(dash) {
       placed = listeners.sightings(known, dash.player)
       expect placed.has(dash.from) and placed.has(dash.to)
+    } else {
+      // The listener blames the ball, so the players alone could have done all that's known.
+      places = reader.with_holders_placed(known).keys().filter(clue => clue.fact is :player(_, _))
+      expect solver.is_possible(places, beat)
     }
   }
 }

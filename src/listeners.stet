@@ -75,9 +75,22 @@ pub fn impossible_dash(accepted: [Clue], culprit: [Clue]) -> Dash? {
         or (puts(culprit, dash.player, dash.from) and puts(accepted, dash.player, dash.to)))
   }
 
-  for player in Player.all {
-    for here in sightings(culprit, player) {
-      for there in sightings(accepted, player) {
+  claim if result is none {
+    every player: Player { has_time(player, accepted, culprit) }
+  }
+
+  for at, player in Player.all {
+    invariant every earlier in Player.all[..at] { has_time(earlier, accepted, culprit) }
+
+    (claimed, known) = (sightings(culprit, player), sightings(accepted, player))
+    for i, here in claimed {
+      invariant every one in claimed[..i] {
+        every other in known { is_in_time(one, other) }
+      }
+
+      for j, there in known {
+        invariant every other in known[..j] { is_in_time(here, other) }
+
         (from, to) = if here.beat < there.beat { (here, there) } else { (there, here) }
         if from.square.steps_to(to.square) > to.beat - from.beat {
           return Dash { player, from, to }
@@ -87,6 +100,19 @@ pub fn impossible_dash(accepted: [Clue], culprit: [Clue]) -> Dash? {
   }
 
   none
+}
+
+// The player could get between any place that `these` give and any that `those` do.
+spec fn has_time(player: Player, these: [Clue], those: [Clue]) -> Bool {
+  every here: Sighting {
+    every there: Sighting {
+      if puts(these, player, here) and puts(those, player, there) { is_in_time(there, here) }
+    }
+  }
+}
+
+spec fn is_in_time(one: Sighting, other: Sighting) -> Bool {
+  one.square.steps_to(other.square) <= (one.beat - other.beat).abs()
 }
 
 // One of the clues has the player there and then, with or without the ball.
