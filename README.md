@@ -55,8 +55,9 @@ possible if a legal match fits it. src/fairness.stet has the exact terms.
 - That a call's words say what it claims and no more. Every call is read back by a hand-written list
   of what each wording means, in src/reader.tests.
 - That the fog parts at all, and how often.
-- That a listener's reason comes from your story. It's proved that the two places in a reason are in
-  the clues that were searched, and too far apart for the time.
+- That a listener's reason comes from your story, and only blames the ball when it's to blame. It's
+  proved that the two places in a reason are in the clues that were searched, and too far apart for
+  the time, and that the search misses no such pair.
 - Which squares get a ◆, which of the possible balls a call starts from, and how near the replay stays
   to a real match that doesn't fit.
 - The total score, that an objection costs 10 on top of the lost calls, and that the rules page has

@@ -285,7 +285,8 @@ test "a listener doesn't blame what came after a call for what came before it" {
   // Only Lee can have sent the ball on from A2 in time for that glimpse, which leaves G3 too far.
   screen = tester.say("1", :lee, "G2")
   expect screen.contains("Orr leaves Lee at G3") and screen.contains("impossible on 18'")
-  expect screen.contains("nobody could have got the ball") and not screen.contains("After that")
+  expect screen.contains("If so, nobody could have got the ball everywhere it had to be in time!")
+  expect not screen.contains("After that")
 }
 
 test "each objection is shown once, when it's raised" {

@@ -103,8 +103,9 @@ pub fn for_fact(fact: Fact) -> Text {
 }
 
 pub fn for_objection(objection: Objection) -> Text {
+  // With no dash the ball is to blame, but that may be before the call or after it.
   dash = objection.dash
-    else return "After that, nobody could have got the ball where it had to be in time!"
+    else return "If so, nobody could have got the ball everywhere it had to be in time!"
   steps = dash.from.square.steps_to(dash.to.square).with_noun("step", "steps")
   route = "{dash.player.title} at {for_sighting(dash.from)}, and at {for_sighting(dash.to)}?"
   match dash.to.beat - dash.from.beat {
