@@ -44,9 +44,8 @@ possible if a legal match fits it. src/fairness.stet has the exact terms.
 - **The whistle.** Until it blows, any card can be waffled away, and any call that it offers can be
   made. Each takes one beat, and can't panic or loop forever. Nor can the search for the replay.
 - **Spot on.** A glimpse counts exactly when the call on its minute stands, and what that call claims
-  of the minute leaves no doubt of what was seen. This assumes that the call doesn't contradict
-  itself. The check behind the preview goes by the same test, and is right about whether the call
-  will stand.
+  of the minute leaves no doubt of what was seen. The check behind the preview's bonus goes by the
+  same test, and is right about whether the call will stand.
 - **Points.** A call earns its thrill, 2 if it's dangerous, and 1 for each standing call in a row
   before it, up to 3. The rating is a tenth for every three points, from 0 to 10.
 

@@ -79,7 +79,13 @@ pub fn Game.beat(self) -> Size { @lines.size }
 
 pub fn Game.is_over(self) -> Bool { @beat() >= last_beat }
 
-pub fn Game.calls(self, slot: Slot) -> List<Call> { @hand[slot].calls(@ball) }
+pub fn Game.calls(self, slot: Slot) -> List<Call> {
+  claim every call in result {
+    call.from == @ball and call.card == @hand[slot].played_on(@ball)
+  }
+
+  @hand[slot].calls(@ball)
+}
 
 pub fn Game.announce(edit self, slot: Slot, call: Call) {
   require not @is_over(), @calls(slot).has(call)
@@ -283,9 +289,8 @@ pub fn Game.points_for(self, call: Call) -> Points {
 // Returns whether the call on a glimpse's own beat stands, and said what was seen.
 pub fn Game.is_spot_on(self, glimpse: Clue) -> Bool {
   claim if @lines.get(glimpse.beat - 1) is some(:standing(call, _)) {
-    if pitch.has_scene(call.clues(glimpse.beat), glimpse.beat) {
-      result == pitch.leave_no_doubt(call.clues(glimpse.beat), glimpse)
-    }
+    pitch.has_scene(call.clues(glimpse.beat), glimpse.beat)
+      and result == pitch.leave_no_doubt(call.clues(glimpse.beat), glimpse)
   } else {
     not result
   }
