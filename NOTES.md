@@ -12,6 +12,15 @@
   each beat, so the replay takes it straight from the shot to where it drops.
 - **Is the square that a move starts from spot on?** No. "Kay, from D2" is about the beat before the
   call, and only the call on the glimpse's own minute counts, for what it says of that minute.
+- **May a ◆ draw an objection at once?** Yes, though rarely. An earlier glimpse of the ball can need a
+  player to have kicked it, which their "+N" and the ◆ don't allow for. Asking the solver about the
+  call that's aimed would give a warning, at the cost of a search for each key.
+- **Does the ball move while I waffle?** For the listeners it may, but my next call about it starts
+  from where it was. So after a waffle or a run, every call about the ball may miss a glimpse that more
+  waffle would reach. The ball could drift toward the glimpse, which would make the bonus easier.
+- **Is a glimpse that's still ahead part of an objection?** No. If one call loses the glimpse and the
+  next is impossible in itself, the listeners name the second at once, and the first when the glimpse
+  is due, for 10 points each. Counting the glimpse at once would give one objection, to the first.
 
 ## Rules that must always hold
 1. Listeners never object while some legal match fits my claims and the glimpses.
@@ -27,12 +36,14 @@
    whichever card I used. The preview, the crowd's line, the points and the count at full time agree.
 
 ## Other rules
-- A call that contradicts what the listeners already know draws an objection at once. A glimpse that
-  the story hasn't reached yet plays no part in that objection.
+- A call that contradicts what the listeners already know draws an objection at once.
+- The points that a listener says I lose are what my score drops by. The call that I've just made was
+  never paid, so it isn't counted.
 - A ◆ only says that the named player can get there from where the story last had them. Whether the
   call leaves the coming glimpse in reach is for the player to work out.
 - A call about the ball also claims where the ball was a beat earlier. That's where the story last had
-  it, even after a waffle or a run, or else the nearest place that's still possible.
+  it, even after a waffle or a run, or else the nearest place that's still possible. That may be with
+  another player, and may change again with the next waffle or run.
 - A tackle puts its victim on the square where the ball is won.
 - A run says nothing about the ball, and a glimpse of a player doesn't say whether they have it.
 - Each glimpse pays once at most. One of the ball needs the ball named as it was seen.
@@ -43,4 +54,6 @@
 - The fog parts at most six times, on the fourth or fifth beat of each five.
 - Where the commentary left things open, the replay stays near the real match, so it may have a goal
   that was never called. If the real match fits all my words, it's the replay.
+- The last call leads straight to full time, unless it draws an objection. So a glimpse on 90' that's
+  spot on is paid and counted, but gets no line from the crowd.
 - The rating is a tenth for every three points, from 0 to 10. Points may go below zero.

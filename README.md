@@ -19,6 +19,7 @@ It needs a window of 80 by 24, and opens with a page of rules.
 | Tab | name another player | switch between your match and the real one |
 | Enter | say it | |
 | w | discard it and waffle | |
+| Esc | put it back | |
 | ? | read the rules | |
 | Space | | play or pause |
 | n | | start a new match |
@@ -33,9 +34,10 @@ possible if a legal match fits it. src/fairness.stet has the exact terms.
   impossible. It was possible before the call that they name, and impossible with it. That call and
   those after it are taken back, no others are, and the story that's left is possible. The score
   drops by just what the objection is said to cost.
-- **No traps.** They name the call that you've just made, or one of the three that you had to reach
+- **Fair warning.** They name the call that you've just made, or one of the three that you had to reach
   the glimpse that's now due. After each call or waffle, the ball that your next call starts from
-  fits your story. Every card moves the ball legally.
+  fits your story. Every card moves the ball legally. That doesn't make a ◆ safe, since it only says
+  that the named player is near enough.
 - **The real match** is legal, no play changes it, and every glimpse is true of it.
 - **The fog** shows one glimpse at a time, three calls ahead, and your story can then still reach it,
   even from the ball that your next call starts from. Whether your cards can is left to luck.
