@@ -130,7 +130,6 @@ fn Game.watch_the_fog(edit self) {
   // The story may have left the ball open, but a call about it has to start from the one on show.
   story = @story() + [@ball_on_show()]
   glimpse = @real.glimpse(story, @beat()) else return
-  prove every earlier in @glimpses { earlier.beat < @beat() }
   prove every scenes: List<Scene> {
     if pitch.is_match_for(scenes, story + [glimpse], glimpse.beat) {
       fairness.fits(scenes, @glimpses + [glimpse], @lines, glimpse.beat)

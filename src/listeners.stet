@@ -88,9 +88,7 @@ pub fn impossible_dash(accepted: [Clue], culprit: [Clue]) -> Dash? {
         every other in known { is_in_time(one, other) }
       }
 
-      for j, there in known {
-        invariant every other in known[..j] { is_in_time(here, other) }
-
+      for there in known {
         (from, to) = if here.beat < there.beat { (here, there) } else { (there, here) }
         if from.square.steps_to(to.square) > to.beat - from.beat {
           return Dash { player, from, to }

@@ -227,6 +227,7 @@ pub fn find_match(clues: [Clue], guide: [Scene]) -> List<Scene>? {
   prove every beat in 0..=last_beat {
     if pitch.is_match_for(guide, clues, last_beat) { allows(layers[beat], guide[beat]) }
   } by {
+    // It's a match like any other.
     match_is_allowed(layers, clues, guide, beat)
   }
 
