@@ -106,6 +106,15 @@ test "a call that contradicts the story draws an objection at once" {
   expect game.ball == pitch.kickoff.ball
 }
 
+test "a glimpse that's still ahead plays no part in an objection, so it may bring a second" {
+  var game = Game.new(orr_in_the_corner)
+  game.say(:intercept, :orr, "E2")
+  game.say(:dribble, :orr, "D2")
+  game.say(:run, :lee, "G3")
+  game.waffle(0)
+  expect game.objections.map(raised => (raised.beat, raised.culprit_beat)) == [(3, 3), (4, 2)]
+}
+
 test "a player's reach counts from where the story last had them, and so does a listener" {
   var game = Game.new(orr_in_the_corner)
   game.say(:run, :lee, "B1")
