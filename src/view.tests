@@ -133,6 +133,41 @@ test "the fog doesn't show what's out of reach of the ball that's on the field" 
   expect not screen.contains("Kay at G3")
 }
 
+fn has_ball(screen: Str, player: Player, square: Str) -> Bool {
+  viewer.play_on(screen).has(:ball(:held(player, at(square))))
+}
+
+test "the ball moves toward a glimpse when it must, so a call can still get there" {
+  var tester = Tester { ..Tester.new(), app: App.new(24) }
+  screen = tester.press("1w1w")
+  expect screen.contains("Kay with the ball at F2 on 12'") and has_ball(screen, :kay, "D2")
+  expect has_ball(tester.press("1w"), :kay, "E2")
+  expect tester.say("2", :kay, "F2").contains("SPOT ON! +12") and tester.app.game.score() == 16
+}
+
+test "waffle doesn't take the ball off a player who could keep it" {
+  var tester = Tester { ..Tester.new(), app: App.new(21) }
+  for square in ["D2", "D2", "D2", "E2", "F2", "F2"] {
+    expect has_ball(tester.press("1w"), :kay, square)
+  }
+}
+
+test "the ball changes hands if that's the only way to a glimpse" {
+  var tester = Tester { ..Tester.new(), app: App.new(19) }
+  before = tester.press("1w1w1w")
+  expect before.contains("a goal for Town on 15'") and has_ball(before, :kay, "D2")
+
+  after = tester.press("1w")
+  expect has_ball(after, :orr, "C2") or has_ball(after, :poe, "C2")
+  expect tester.press("2\r").contains("SPOT ON! +12") and tester.app.game.score() == 24
+}
+
+test "a loose ball is picked up during a run, if that's the only way to a glimpse" {
+  var tester = Tester { ..Tester.new(), app: App.new(159) }
+  expect tester.say("1", :kay, "A2").contains("the ball loose at F3 on 12'")
+  expect has_ball(tester.say("3", :kay, "C2"), :lee, "B2") and tester.app.game.score() == 3
+}
+
 test "a run onto a glimpse of the ball says nothing about the ball, and earns no bonus" {
   var tester = Tester.new()
   _ = tester.press("1w1w1w")
