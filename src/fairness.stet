@@ -96,3 +96,46 @@ pub spec fn could_be_the_ball(ball: Ball, glimpses: [Clue], lines: [Line]) -> Bo
     fits(scenes, glimpses, lines, lines.size) and scenes[lines.size].ball == ball
   }
 }
+
+// One match fits this ball, the story and the coming glimpse, unless the story has lost that.
+pub spec fn will_do(ball: Ball, glimpses: [Clue], lines: [Line]) -> Bool {
+  could_be_the_ball(ball, glimpses, lines) and every glimpse in glimpses {
+    if glimpse.beat > lines.size and is_possible(glimpses, lines, glimpse.beat) {
+      is_in_reach_from(ball, glimpse, glimpses, lines)
+    }
+  }
+}
+
+// A glimpse or a standing call gives this ball for the story's latest beat.
+pub spec fn is_given(ball: Ball, glimpses: [Clue], lines: [Line]) -> Bool {
+  (lines.last() is some(:standing(call, _)) and call.ball_after() == ball)
+    or any glimpse in glimpses { glimpse.beat == lines.size and glimpse.fact == :ball(ball) }
+}
+
+// The ball starts from where the field had it before this line, or before the call that a new
+// objection names. A glimpse that's only now shown has no say.
+pub spec fn moves_the_ball_least(before: Game, after: Game) -> Bool {
+  had = after.objections.get(before.objections.size)?.culprit.from else before.ball
+  is_nearest_that_will_do(after.ball, had, before.glimpses, after.lines)
+}
+
+// The ball stays with its player, or stays loose, if any square allows that. Then steps decide.
+pub spec fn is_nearest_that_will_do(
+  ball: Ball,
+  had: Ball,
+  glimpses: [Clue],
+  lines: [Line],
+) -> Bool {
+  start = if had is :goal(_) { Ball.loose(pitch.center_spot) } else { had }
+  is_kept = ball.holder() == start.holder()
+  will_do(ball, glimpses, lines) and every other: Ball {
+    if other is not :goal(_) and will_do(other, glimpses, lines) {
+      ball is not :goal(_)
+        and if is_kept == (other.holder() == start.holder()) {
+          start.square().steps_to(ball.square()) <= start.square().steps_to(other.square())
+        } else {
+          is_kept
+        }
+    }
+  }
+}

@@ -50,12 +50,10 @@ pub type Game {
   claim every glimpse in @glimpses {
     @real.parts_at(glimpse.beat) and fairness.was_in_reach(glimpse, @glimpses, @lines)
   }
-  // A glimpse that has just been shown is in reach of the ball that's on the field too.
-  claim every glimpse in @glimpses {
-    if glimpse.beat == @lines.size + delay {
-      fairness.is_in_reach_from(@ball, glimpse, @glimpses, @lines)
-    }
-  }
+  // While the story can reach a glimpse, it can do so from the ball that's on the field.
+  claim fairness.will_do(@ball, @glimpses, @lines)
+  // The field never makes up a goal.
+  claim if @ball is :goal(_) { fairness.is_given(@ball, @glimpses, @lines) }
   claim every method {
     fairness.gives_full_warning(old @glimpses, @glimpses, @lines.size)
   }
@@ -93,6 +91,7 @@ pub fn Game.announce(edit self, slot: Slot, call: Call) {
   claim fairness.is_judged_fairly(old self, :standing(call, (old self).points_for(call)), self)
   claim fairness.costs_what_is_said(old self, self)
   claim fairness.could_be_the_ball(@ball, @glimpses, @lines)
+  claim fairness.moves_the_ball_least(old self, self)
   claim never panics
   claim terminates
 
@@ -106,6 +105,7 @@ pub fn Game.waffle(edit self, slot: Slot) {
   claim fairness.is_judged_fairly(old self, :waffle, self)
   claim fairness.costs_what_is_said(old self, self)
   claim fairness.could_be_the_ball(@ball, @glimpses, @lines)
+  claim fairness.moves_the_ball_least(old self, self)
   claim never panics
   claim terminates
 
@@ -117,6 +117,7 @@ fn Game.play(edit self, slot: Slot, line: Line) {
   claim fairness.is_judged_fairly(old self, line, self)
   claim fairness.costs_what_is_said(old self, self)
   claim fairness.could_be_the_ball(@ball, @glimpses, @lines)
+  claim fairness.moves_the_ball_least(old self, self)
 
   @face_listeners(line)
   @hand[slot] = @deck.pop() else panic("the deck has a card for every beat")
