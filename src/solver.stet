@@ -4,6 +4,8 @@
 // once the ball's path is chosen, each player can be anywhere within some steps of where they were
 // last needed. The solver follows those regions forward a beat at a time, and drops any theory that
 // another one includes.
+part checkpoint, proofs/solver
+
 import ./pitch {
   Ball, Clue, Fact, Player, Scene, Square, Team, fits_beat, kickoff, player_count, squares,
 }

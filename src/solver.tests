@@ -128,3 +128,23 @@ test "no goal is made up while something else will do" {
   guide = List.filled(6, Scene { ..kickoff, ball: :loose(at("D2")) })
   expect find_match(clues, guide) is some(found) and found[5].ball is :loose(_)
 }
+
+test "a checkpoint answers as a search from the kickoff does" (seed: u32) {
+  var rng = random.new(seed)
+  scenes = random_match(edit rng, 4)
+  clues: List<Clue> = [ball_at(2, scenes[2].ball), ball_at(3, scenes[3].ball)]
+  checkpoint = Checkpoint.new(clues, 4)
+  for last_beat in 4..=6 {
+    runner = Fact.player(Player.all[rng.below(player_count)], squares[rng.below(squares.size)])
+    for fact in [runner, Fact.ball(balls[rng.below(balls.size)])] {
+      more: List<Clue> = [ball_at(4, scenes[4].ball), Clue { beat: last_beat, fact }]
+      expect checkpoint.is_possible(more, last_beat) == is_possible(clues + more, last_beat)
+    }
+  }
+}
+
+test "a checkpoint lists the balls that can lead to a later clue" {
+  checkpoint = Checkpoint.new([], 1)
+  expect checkpoint.possible_balls([ball_at(2, :goal(:rovers))], 2) == [:held(:kay, at("E2"))]
+  expect checkpoint.possible_balls([ball_at(2, :goal(:town))], 2).is_empty()
+}

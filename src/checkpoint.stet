@@ -1,0 +1,87 @@
+// Answers many questions about how some clues could go on, without starting each from the kickoff.
+part of solver
+
+// The scenes that a legal match can have at `beat`, if it fits the clues.
+pub type Checkpoint {
+  pub readonly clues: List<Clue>,
+  pub readonly beat: Size,
+  theories: List<Theory>,
+}
+  claim every clue in @clues { clue.beat <= @beat }
+  claim is_layer(@theories, @clues, @beat)
+
+pub fn Checkpoint.new(take clues: List<Clue>, beat: Size) -> Checkpoint {
+  proved require every clue in clues { clue.beat <= beat }
+  claim result.clues == clues and result.beat == beat
+
+  layers = theories_by_beat(clues, beat)
+  proof layering_has_layers(layers, clues, beat)
+  Checkpoint { clues, beat, theories: layers[beat] }
+}
+
+// Returns whether some legal match that ends at `last_beat` fits `more` clues as well.
+pub fn Checkpoint.is_possible(self, more: [Clue], last_beat: Size) -> Bool {
+  proved require @beat <= last_beat < Size.max_items()
+  proved require every clue in more { @beat <= clue.beat <= last_beat }
+  claim result == pitch.has_match(@clues + more, last_beat)
+
+  clues = @clues + more
+  var theories = narrow(@theories, facts_at(more, @beat))
+  proof later_clues_only_narrow(@clues, more, @beat)
+  for beat in @beat..last_beat {
+    invariant is_layer(theories, clues, beat)
+
+    proof next_layer_follows(theories, clues, beat)
+    theories = advance(theories, facts_at(more, beat + 1))
+  }
+
+  proof last_layer_decides(theories, clues, last_beat)
+  not theories.is_empty()
+}
+
+// The balls that such a match can have at the checkpoint's own beat.
+pub fn Checkpoint.possible_balls(self, more: [Clue], last_beat: Size) -> List<Ball> {
+  proved require @beat <= last_beat < Size.max_items()
+  proved require every clue in more { @beat <= clue.beat <= last_beat }
+  claim every ball: Ball { result.has(ball) == @can_have(ball, more, last_beat) }
+
+  var found = List<Ball>()
+  for at, ball in balls {
+    invariant every other: Ball {
+      found.has(other) == (balls[..at].has(other) and @can_have(other, more, last_beat))
+    }
+
+    clue = Clue { beat: @beat, fact: :ball(ball) }
+    is_found = @is_possible(more + [clue], last_beat)
+    prove is_found == @can_have(ball, more, last_beat)
+    if is_found { found.push(ball) }
+  }
+
+  proof every_ball_is_listed()
+  found
+}
+
+pub spec fn Checkpoint.can_have(self, ball: Ball, more: [Clue], last_beat: Int) -> Bool {
+  any scenes: List<Scene> {
+    pitch.is_match_for(scenes, @clues + more, last_beat) and scenes.get(@beat)?.ball == ball
+  }
+}
+
+// Leaves only the scenes that show all of `facts`.
+fn narrow(theories: [Theory], facts: [Fact]) -> List<Theory> {
+  claim every scene: Scene {
+    allows(result, scene) == (allows(theories, scene) and every fact in facts { scene.shows(fact) })
+  }
+
+  var left = copy theories
+  for at, fact in facts {
+    invariant every scene: Scene {
+      allows(left, scene)
+        == (allows(theories, scene) and every shown in facts[..at] { scene.shows(shown) })
+    }
+
+    left = left.filter_map(theory => theory.narrowed(fact))
+  }
+
+  left
+}
