@@ -15,9 +15,6 @@
 - **May a ◆ draw an objection at once?** Yes, though rarely. An earlier glimpse of the ball can need a
   player to have kicked it, which their "+N" and the ◆ don't allow for. Asking the solver about the
   call that's aimed would give a warning, at the cost of a search for each key.
-- **Does the ball move while I waffle?** For the listeners it may, but my next call about it starts
-  from where it was. So after a waffle or a run, every call about the ball may miss a glimpse that more
-  waffle would reach. The ball could drift toward the glimpse, which would make the bonus easier.
 - **Is a glimpse that's still ahead part of an objection?** No. If one call loses the glimpse and the
   next is impossible in itself, the listeners name the second at once, and the first when the glimpse
   is due, for 10 points each. Counting the glimpse at once would give one objection, to the first.
@@ -26,8 +23,8 @@
 1. Listeners never object while some legal match fits my claims and the glimpses.
 2. When none fits they do object, and they name the first claim that made my story impossible.
 3. The real match is settled before kickoff, and nothing I say changes it.
-4. Every glimpse is true of the real match, and my story can still reach it when it's shown, from
-   where the field then has the ball.
+4. Every glimpse is true of the real match, and my story can still reach it when it's shown. While my
+   story can reach it, it can do so from the ball on the field.
 5. The replay is a legal match that fits every glimpse and every claim that I didn't take back.
 6. I always have something to say, so the final whistle always comes.
 7. The replay never contradicts the words of a call that stands. They say nothing about where a player
@@ -41,9 +38,17 @@
   never paid, so it isn't counted.
 - A ◆ only says that the named player can get there from where the story last had them. Whether the
   call leaves the coming glimpse in reach is for the player to work out.
-- A call about the ball also claims where the ball was a beat earlier. That's where the story last had
-  it, even after a waffle or a run, or else the nearest place that's still possible. That may be with
-  another player, and may change again with the next waffle or run.
+- A call about the ball also claims that it was where the field had it a beat earlier. Until then, the
+  field's ball claims nothing and earns nothing.
+- If no standing call or glimpse gives the ball for this minute, the field picks one that *will do*: a
+  legal match fits it, my story and any glimpse that was already in view, unless my story has lost
+  that glimpse. A new glimpse is chosen afterwards.
+- The field starts from the ball that it had before this call or waffle, or before the call that an
+  objection names. A goal counts as loose on the center spot. The ball stays with its player, or stays
+  loose, on the nearest square that will do. Only if there's none does it change hands, come loose or
+  get picked up, again on the nearest square. It's never a goal.
+- Between balls that are equally near, the order is Kay's, Lee's, Orr's, Poe's and loose, and then
+  the square whose name sorts first.
 - A tackle puts its victim on the square where the ball is won.
 - A run says nothing about the ball, and a glimpse of a player doesn't say whether they have it.
 - Each glimpse pays once at most. One of the ball needs the ball named as it was seen.

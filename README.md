@@ -35,12 +35,14 @@ possible if a legal match fits it. src/fairness.stet has the exact terms.
   those after it are taken back, no others are, and the story that's left is possible. The score
   drops by just what the objection is said to cost.
 - **Fair warning.** They name the call that you've just made, or one of the three that you had to reach
-  the glimpse that's now due. After each call or waffle, the ball that your next call starts from
-  fits your story. Every card moves the ball legally. That doesn't make a ◆ safe, since it only says
-  that the named player is near enough.
+  the glimpse that's now due. Every card moves the ball legally. That doesn't make a ◆ safe, since it
+  only says that the named player is near enough.
 - **The real match** is legal, no play changes it, and every glimpse is true of it.
-- **The fog** shows one glimpse at a time, three calls ahead, and your story can then still reach it,
-  even from the ball that your next call starts from. Whether your cards can is left to luck.
+- **The fog** shows one glimpse at a time, three calls ahead, and your story can then still reach it.
+  Whether your cards can is left to luck.
+- **The ball** that your next call starts from always fits your story. While your story can reach the
+  coming glimpse, it can do so from that ball. Within those limits it stays with the same player, or
+  stays loose, if it can, and then moves as few steps as it can. It's only a goal if you called or saw one.
 - **The replay** holds a legal match that fits every glimpse and every call that stands, and starts
   on that one. The other that it holds is the real match. If that fits your words, the two are the same.
 - **The whistle.** Until it blows, any card can be waffled away, and any call that it offers can be
@@ -59,8 +61,7 @@ possible if a legal match fits it. src/fairness.stet has the exact terms.
 - That a listener's reason comes from your story, and only blames the ball when it's to blame. It's
   proved that the two places in a reason are in the clues that were searched, and too far apart for
   the time, and that the search misses no such pair.
-- Which squares get a ◆, which of the possible balls a call starts from, and how near the replay stays
-  to a real match that doesn't fit.
+- Which squares get a ◆, and how near the replay stays to a real match that doesn't fit.
 - The total score, that an objection costs 10 on top of the lost calls, and that the rules page has
   the game's numbers.
 - That the preview, the crowd's line, the points and the final count agree on the spot-on bonus.

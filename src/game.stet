@@ -7,7 +7,7 @@ import ./fairness
 import ./listeners { Dash, Sighting }
 import ./pitch { Ball, Clue, Player, Scene }
 import ./reality { Reality, delay, last_beat }
-import ./solver
+import ./solver { Checkpoint }
 
 pub const hand_size = 5
 pub const danger_bonus = 2
@@ -121,7 +121,6 @@ fn Game.play(edit self, slot: Slot, line: Line) {
 
   @face_listeners(line)
   @hand[slot] = @deck.pop() else panic("the deck has a card for every beat")
-  @ball = @find_ball()
   @watch_the_fog()
 }
 
@@ -144,36 +143,57 @@ fn Game.watch_the_fog(edit self) {
   @glimpses.push(glimpse)
 }
 
-// Adds a line to the story, and takes back whatever the listeners then object to.
+// Adds a line to the story, takes back whatever the listeners object to, and places the ball.
 fn Game.face_listeners(edit self, line: Line) {
   proved require not @is_over()
   claim fairness.is_judged_fairly(old self, line, self)
   claim fairness.costs_what_is_said(old self, self)
+  claim fairness.moves_the_ball_least(old self, self)
 
+  raised = @objection_to(line)
   @lines.push(line)
-  beat = @lines.size
+  objection = raised else {
+    @ball = find_ball(@ball, @glimpses, @lines)
+    return
+  }
+
+  first = objection.culprit_beat - 1
+  @objections.push(objection)
+  take_back(edit @lines, first)
+  @ball = find_ball(objection.culprit.from, @glimpses, @lines)
+  proof only_withdrawn_points_are_lost((old self).lines, @lines, first)
+  prove every glimpse in @glimpses { glimpse.beat <= first or glimpse.beat >= @lines.size }
+  proof no_bonus_is_lost(old self, self, first)
+}
+
+// What the listeners would have against this line, if it came next.
+fn Game.objection_to(self, line: Line) -> Objection? {
+  proved require not @is_over()
+  claim (result is none) == fairness.is_possible(@glimpses, @lines + [line], @lines.size + 1)
+  claim if result is some(objection) {
+    fairness.names_first_impossible(objection, @glimpses, @lines + [line])
+      and fairness.was_avoidable(objection, @glimpses)
+  }
+
+  said = @lines + [line]
+  beat = said.size
   heard = heard_by(beat, @glimpses)
-  claims = claims_in(@lines)
-  proof listeners_hear_the_story(heard, claims, @glimpses, @lines, beat)
+  claims = claims_in(said)
+  proof listeners_hear_the_story(heard, claims, @glimpses, said, beat)
   prove listeners.fits_story(@real.scenes[..=beat], heard, claims, 0, beat)
-  first = listeners.first_impossible(heard, claims, beat) else return
-  proof listeners_hear_the_story(heard, claims, @glimpses, @lines, first)
-  proof listeners_hear_the_story(heard, claims, @glimpses, @lines, first + 1)
-  proof only_a_new_glimpse_reaches_back(old self, first)
-  :standing(culprit, _) = @lines[first] else panic("only a call that stands claims anything")
-  @objections.push(Objection {
+  first = try listeners.first_impossible(heard, claims, beat)
+  proof listeners_hear_the_story(heard, claims, @glimpses, said, first)
+  proof listeners_hear_the_story(heard, claims, @glimpses, said, first + 1)
+  proof only_a_new_glimpse_reaches_back(self, first)
+  :standing(culprit, _) = said[first] else panic("only a call that stands claims anything")
+  Objection {
     beat,
     culprit_beat: first + 1,
     culprit,
     dash: listeners.impossible_dash(listeners.gather(heard, claims, first) + lineup, claims[first]),
-    // The line that has just been added hasn't been paid.
-    cost: objection_cost + points_in(@lines[first..beat - 1]),
-  })
-
-  take_back(edit @lines, first)
-  proof only_withdrawn_points_are_lost((old self).lines, @lines, first)
-  prove every glimpse in @glimpses { glimpse.beat <= first or glimpse.beat >= beat }
-  proof no_bonus_is_lost(old self, self, first)
+    // The new line hasn't been paid.
+    cost: objection_cost + points_in(@lines[first..]),
+  }
 }
 
 fn take_back(edit lines: List<Line>, first: Size) {
@@ -224,6 +244,7 @@ const lineup: List<Clue> = Player.all.map(player => {
 fn Game.story(self) -> List<Clue> { story_of(@glimpses, @lines) }
 
 fn story_of(glimpses: [Clue], lines: [Line]) -> List<Clue> {
+  claim every clue in result { clue.beat <= lines.size }
   claim every scenes: List<Scene> {
     pitch.is_match_for(scenes, result, lines.size)
       == fairness.fits(scenes, glimpses, lines, lines.size)
@@ -235,22 +256,37 @@ fn story_of(glimpses: [Clue], lines: [Line]) -> List<Clue> {
   listeners.gather(heard, claims, lines.size)
 }
 
-// The ball stays where the story last had it. If a glimpse or a run has since ruled that out, it's
-// the nearest one that's possible.
-fn Game.find_ball(self) -> Ball {
-  claim fairness.could_be_the_ball(result, @glimpses, @lines)
+// The ball that's most like the one that the field `had`, of those that will do. If a call or a
+// glimpse gives the ball, no other will.
+fn find_ball(had: Ball, glimpses: [Clue], lines: [Line]) -> Ball {
+  proved require is_under_way(glimpses, lines)
+  claim fairness.is_nearest_that_will_do(result, had, glimpses, lines)
+  claim if result is :goal(_) { fairness.is_given(result, glimpses, lines) }
 
-  story = @story()
-  var ball = pitch.kickoff.ball, told_at = 0
-  for clue in story {
-    if clue.fact is :ball(told) and clue.beat > told_at { (ball, told_at) = (told, clue.beat) }
+  start = if had is :goal(_) { Ball.loose(pitch.center_spot) } else { had }
+  nearest = balls_that_will_do(glimpses, lines).min_by(ball => {
+    (ball is :goal(_), ball.holder() != start.holder(), start.square().steps_to(ball.square()))
+  }) else panic("the story that stands is possible")
+
+  proof only_a_given_goal_is_needed(nearest, glimpses, lines)
+  nearest
+}
+
+fn balls_that_will_do(glimpses: [Clue], lines: [Line]) -> List<Ball> {
+  proved require is_under_way(glimpses, lines)
+  claim every ball: Ball { result.has(ball) == fairness.will_do(ball, glimpses, lines) }
+  claim not result.is_empty()
+
+  story = Checkpoint.new(story_of(glimpses, lines), lines.size)
+  if glimpses.first_where(glimpse => glimpse.beat > lines.size) is some(coming) {
+    proof story_leads_to(coming, story, glimpses, lines)
+    on_the_way = story.possible_balls([coming], coming.beat)
+    if not on_the_way.is_empty() { return on_the_way }
+    prove not fairness.is_possible(glimpses, lines, coming.beat)
   }
 
-  if told_at == @beat() { return ball }
-  if ball is :goal(_) { ball = :loose(pitch.center_spot) }
-  guide = List.filled(@beat() + 1, Scene { ..pitch.kickoff, ball })
-  scenes = solver.find_match(story, guide) else panic("the story that stands is possible")
-  scenes[@beat()].ball
+  proof story_has_a_ball(story, glimpses, lines)
+  story.possible_balls([], lines.size)
 }
 
 fn Game.ball_on_show(self) -> Clue { Clue { beat: @beat(), fact: :ball(@ball) } }

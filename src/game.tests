@@ -69,19 +69,33 @@ test "the ball stays where the story last had it, through a waffle or a run" {
   expect game.ball == :held(:lee, at("B1"))
 }
 
-test "a glimpse of the holder elsewhere takes the ball to the nearest place that's possible" {
+test "a glimpse of the holder elsewhere takes the ball there too" {
   var game = Game.new(orr_in_the_corner)
   game.say(:intercept, :orr, "F3")
   for _ in 0..3 { game.waffle(0) }
-  expect game.ball != :held(:orr, at("F3")) and game.ball.square() == at("F3")
+  expect game.ball == :held(:orr, at("G3"))
 }
 
-test "a goal that's followed by a waffle leaves the ball loose on the center spot" {
+test "after a goal, waffle leaves the ball loose on the center spot until it has to roll" {
   var game = Game.new(orr_in_the_corner)
   game.say(:dribble, :kay, "E2")
   game.say(:screamer, :kay, "E2")
-  for _ in 0..each(1, 6) { game.waffle(0) }
-  expect game.ball == :loose(at("D2"))
+  for square in ["D2", "D2", "D2", "D2", "D2", "D1"] {
+    game.waffle(0)
+    expect game.ball == :loose(at(square))
+  }
+
+  expect game.coming_glimpse() == ball_at(game.beat() + 1, :held(:poe, at("E1")))
+}
+
+test "an objection puts the ball back where the field had it before the call that's named" {
+  var game = Game.new(orr_in_the_corner)
+  game.waffle(0)
+  game.say(:run, :orr, "C3")
+  game.say(:pass, :lee, "C1")
+  game.waffle(0)
+  expect game.objections is [objection] and objection.culprit_beat == 2
+  expect game.ball == :held(:kay, at("D2"))
 }
 
 test "a missed glimpse takes back the first impossible call and those after it" {

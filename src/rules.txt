@@ -12,7 +12,8 @@ WHEN THE FOG PARTS
   story to what you saw. If no legal match fits by then, a listener rings in
   and names your first impossible call. You lose it, all the calls since, and
   10 points more. Stuck? Discard a card and waffle: it earns nothing, but
-  anything legal might happen while you talk about pies.
+  anything legal might happen while you talk about pies. If you don't call
+  the ball, it moves toward a glimpse when it must.
 
 POINTS
   A call earns its card's thrill, +2 if it leaves the ball held in shooting

@@ -312,9 +312,7 @@ test "a listener doesn't blame what came after a call for what came before it" {
   var tester = Tester { ..Tester.new(), app: App.new(159) }
   _ = tester.say("1", :kay, "A2")
   _ = tester.say("3", :kay, "C2")
-  _ = tester.say("3", :kay, "B2")
-  _ = tester.say("2", :kay, "B1")
-  expect tester.press("\r").contains("The crowd saw the ball loose at F3.")
+  expect tester.press("3w2w").contains("The crowd saw the ball loose at F3.")
   _ = tester.say("4", :orr, "G3")
 
   // Only Lee can have sent the ball on from A2 in time for that glimpse, which leaves G3 too far.

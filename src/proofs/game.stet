@@ -91,3 +91,103 @@ proof fn no_bonus_is_lost(before: Game, after: Game, first: Int) {
 
   claim after.spot_on_count() == before.spot_on_count()
 }
+
+// The story is possible, and has at most one glimpse ahead of it before the whistle.
+spec fn is_under_way(glimpses: [Clue], lines: [Line]) -> Bool {
+  fairness.is_possible(glimpses, lines, lines.size)
+    and lines.size <= last_beat
+    and every one in glimpses {
+      one.beat <= last_beat and every other in glimpses {
+        if one.beat > lines.size and other.beat > lines.size { one == other }
+      }
+    }
+}
+
+// `story` has the clues of all that's been said, and of the glimpses that it has reached.
+spec fn is_story_of(story: Checkpoint, glimpses: [Clue], lines: [Line]) -> Bool {
+  story.beat == lines.size and every scenes: List<Scene> {
+    pitch.is_match_for(scenes, story.clues, lines.size)
+      == fairness.fits(scenes, glimpses, lines, lines.size)
+  }
+}
+
+proof fn story_has_a_ball(story: Checkpoint, glimpses: [Clue], lines: [Line]) {
+  require is_under_way(glimpses, lines), is_story_of(story, glimpses, lines)
+  claim every ball: Ball {
+    story.can_have(ball, [], lines.size) == fairness.could_be_the_ball(ball, glimpses, lines)
+  }
+
+  claim any ball: Ball { story.can_have(ball, [], lines.size) }
+
+  prove every scenes: List<Scene> {
+    if fairness.fits(scenes, glimpses, lines, lines.size) {
+      story.can_have(scenes[lines.size].ball, [], lines.size)
+    }
+  }
+}
+
+// The story's clues mean the same for a match that goes on to the coming glimpse.
+proof fn story_leads_to(coming: Clue, story: Checkpoint, glimpses: [Clue], lines: [Line]) {
+  require is_under_way(glimpses, lines), is_story_of(story, glimpses, lines)
+  require glimpses.has(coming), coming.beat > lines.size
+  claim fairness.is_possible(glimpses, lines, coming.beat)
+    == any ball: Ball { story.can_have(ball, [coming], coming.beat) }
+  claim every ball: Ball {
+    if fairness.is_possible(glimpses, lines, coming.beat) {
+      story.can_have(ball, [coming], coming.beat) == fairness.will_do(ball, glimpses, lines)
+    }
+  }
+
+  spec now = lines.size
+  prove every scenes: List<Scene> {
+    pitch.is_match_for(scenes, story.clues + [coming], coming.beat)
+      == fairness.fits(scenes, glimpses, lines, coming.beat)
+  } by {
+    prove if scenes.size > now {
+      pitch.is_match_for(scenes[..=now], story.clues, now)
+        == fairness.fits(scenes[..=now], glimpses, lines, now)
+    }
+  }
+
+  prove every scenes: List<Scene> {
+    if fairness.fits(scenes, glimpses, lines, coming.beat) {
+      fairness.fits(scenes[..=now], glimpses, lines, now)
+        and story.can_have(scenes[now].ball, [coming], coming.beat)
+    }
+  }
+}
+
+// A shot that nobody called or saw could as well have dropped a step from the center spot.
+proof fn only_a_given_goal_is_needed(ball: Ball, glimpses: [Clue], lines: [Line]) {
+  require fairness.will_do(ball, glimpses, lines)
+  claim if ball is :goal(team) and not fairness.is_given(ball, glimpses, lines) {
+    fairness.will_do(miss_by(team), glimpses, lines)
+  }
+
+  :goal(team) = ball else return
+  if fairness.is_given(ball, glimpses, lines) { return }
+  prove every scenes: List<Scene> {
+    if fairness.fits(scenes, glimpses, lines, scenes.size - 1) and scenes[lines.size].ball == ball {
+      any other: List<Scene> {
+        fairness.fits(other, glimpses, lines, scenes.size - 1)
+          and other[lines.size].ball == miss_by(team)
+      }
+    }
+  } by {
+    spec now = lines.size
+    spec missed = Scene { ..scenes[now], ball: miss_by(team) }
+    spec other = scenes[..now] + [missed] + scenes[now + 1..]
+    prove now > 0 and scenes[now - 1].can_become(missed)
+    prove if now + 1 < scenes.size { missed.can_become(scenes[now + 1]) }
+    prove if lines[now - 1] is :standing(call, _) { call.is_true_of(scenes[now - 1], missed) }
+    prove pitch.is_match_for(other, [], scenes.size - 1)
+    prove fairness.fits(other, glimpses, lines, scenes.size - 1)
+  }
+}
+
+spec fn miss_by(team: pitch.Team) -> Ball {
+  :loose(pitch.Square {
+    ..pitch.center_spot,
+    column: pitch.center_spot.column + team.net_column.sign(),
+  })
+}
