@@ -322,6 +322,42 @@ test "a listener doesn't blame what came after a call for what came before it" {
   expect not screen.contains("After that")
 }
 
+// In match 0, Orr has dribbled too far from the glimpse, and there are two calls left before it.
+fn Tester.with_the_glimpse_lost() -> Tester {
+  var tester = Tester { ..Tester.new(), app: App.new(0) }
+  expect tester.say("3", :orr, "E2").contains("Orr at G3 on 12'")
+  expect viewer.squares_with(tester.aim("4", :orr, "D2"), "◆").has(at("D2"))
+
+  screen = tester.press("\r")
+  expect screen.contains("Points: 6") and not screen.contains("A LISTENER RINGS IN")
+  tester
+}
+
+test "once a listener rings, the coming glimpse counts too, and I pay once" {
+  var tester = Tester.with_the_glimpse_lost()
+  expect viewer.squares_with(tester.aim("2", :poe, "A2"), "×").has(at("A2"))
+
+  screen = tester.press("\r")
+  expect screen.contains("impossible on 6'")
+    and screen.contains("Orr at D2 on 6', and at G3 on 12'?")
+  expect screen.contains("and lose 13 points") and screen.contains("Points: -7")
+  expect has_ball(screen, :orr, "F3") or has_ball(screen, :orr, "G2")
+
+  later = tester.press("\r1w")
+  expect later.contains("Your story holds") and later.contains("Points: -7")
+  expect tester.app.game.objections.size == 1
+}
+
+test "nobody rings about a lost glimpse until it's due" {
+  var tester = Tester.with_the_glimpse_lost()
+  early = tester.press("1w")
+  expect not early.contains("A LISTENER RINGS IN") and has_ball(early, :orr, "D2")
+
+  screen = tester.press("1w")
+  expect screen.contains("impossible on 6'") and screen.contains("Points: -7")
+  expect has_ball(screen, :orr, "G3")
+}
+
 test "each objection is shown once, when it's raised" {
   var tester = Tester.new()
   expect tester.say("4", :lee, "G3").contains("impossible on 3'")
