@@ -3,6 +3,7 @@
 // clues, since that's what it checks.
 import ./game { Game, Line, Objection }
 import ./pitch { Ball, Clue, Scene }
+import ./reality { last_beat }
 
 // A legal match that ends at `beat`, and fits the glimpses up to then and every call that stands.
 pub spec fn fits(scenes: [Scene], glimpses: [Clue], lines: [Line], beat: Int) -> Bool {
@@ -20,7 +21,8 @@ pub spec fn is_possible(glimpses: [Clue], lines: [Line], beat: Int) -> Bool {
   any scenes: List<Scene> { fits(scenes, glimpses, lines, beat) }
 }
 
-// The listeners let `line` pass if the story is still possible, and otherwise object once.
+// The listeners let `line` pass if the story is still possible, and otherwise object once, in a way
+// that leaves every glimpse in reach.
 pub spec fn is_judged_fairly(before: Game, line: Line, after: Game) -> Bool {
   said = before.lines + [line]
   if is_possible(before.glimpses, said, said.size) {
@@ -30,16 +32,18 @@ pub spec fn is_judged_fairly(before: Game, line: Line, after: Game) -> Bool {
       and after.objections == before.objections + [objection]
       and names_first_impossible(objection, before.glimpses, said)
       and is_taken_back(said, objection.culprit_beat - 1, after.lines)
+      and is_possible(after.glimpses, after.lines, last_beat)
   }
 }
 
+// This goes by whole matches, so every glimpse counts, even one that's still ahead.
 pub spec fn names_first_impossible(objection: Objection, glimpses: [Clue], said: [Line]) -> Bool {
   first = objection.culprit_beat - 1
   objection.beat == said.size
     and said.get(first) is some(:standing(call, _))
     and call == objection.culprit
-    and is_possible(glimpses, said[..first], said.size)
-    and not is_possible(glimpses, said[..first + 1], said.size)
+    and is_possible(glimpses, said[..first], last_beat)
+    and not is_possible(glimpses, said[..first + 1], last_beat)
 }
 
 // If there's a new objection, the score has dropped by just what it's said to cost.

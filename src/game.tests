@@ -163,13 +163,21 @@ test "a call that's marked as too far never stands" {
   }
 }
 
-// The plain version of the listeners: it adds one line at a time, until no match fits.
+// The plain version of the listeners. Only the glimpses that are due make them ring, but then they
+// count them all.
+fn beat_objected_to(lines: [Line], glimpses: [Clue]) -> Int? {
+  _ = try first_impossible_beat(lines, glimpses.filter(glimpse => glimpse.beat <= lines.size))
+  first_impossible_beat(lines, glimpses)
+}
+
+// Adds one line at a time, until no match fits.
 fn first_impossible_beat(lines: [Line], glimpses: [Clue]) -> Int? {
-  var clues = glimpses.filter(glimpse => glimpse.beat <= lines.size)
+  var clues = copy glimpses
   for i, line in lines {
     :standing(call, _) = line else continue
     clues.append(call.clues(i + 1))
-    if not solver.is_possible(clues, lines.size) { return i + 1 }
+    latest = try clues.max_by(clue => clue.beat)
+    if not solver.is_possible(clues, latest.beat) { return i + 1 }
   }
 
   none
@@ -181,7 +189,7 @@ test "listeners object just when the story is impossible, and to its first bad c
   for beat in 1..=10 {
     slot = rng.below(hand_size)
     options = game.calls(slot).filter(call => rng.chance(0.1) or game.is_in_reach(call))
-    score = game.score()
+    (score, shown) = (game.score(), game.glimpses)
     var said = copy game.lines, earned = 0
     if rng.choice(options) is some(call) {
       earned += game.points_for(call)
@@ -193,23 +201,21 @@ test "listeners object just when the story is impossible, and to its first bad c
     }
 
     objection = game.objections.first_where(raised => raised.beat == beat)
-    expect objection?.culprit_beat == first_impossible_beat(said, game.glimpses)
+    expect objection?.culprit_beat == beat_objected_to(said, shown)
 
-    // An objection costs just what the listener says, and its reason is one that they've heard.
+    // An objection costs just what the listener says, and its reason was said or seen.
     is_spot_on = game.glimpses.any(glimpse => glimpse.beat == beat and game.is_spot_on(glimpse))
     if is_spot_on { earned += 12 }
     expect game.score() - score == if objection is some(raised) { -raised.cost } else { earned }
     raised = objection else continue
-    known = game.glimpses.filter(glimpse => glimpse.beat <= beat)
-      + claims_in(said[..raised.culprit_beat]).flat_map(clues => clues)
-      + lineup
+    known = shown + claims_in(said[..raised.culprit_beat]).flat_map(clues => clues) + lineup
     if raised.dash is some(dash) {
       placed = listeners.sightings(known, dash.player)
       expect placed.has(dash.from) and placed.has(dash.to)
     } else {
       // The listener blames the ball, so the players alone could have done all that's known.
       places = reader.with_holders_placed(known).keys().filter(clue => clue.fact is :player(_, _))
-      expect solver.is_possible(places, beat)
+      expect solver.is_possible(places, beat + delay)
     }
   }
 }
