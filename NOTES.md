@@ -2,8 +2,8 @@
 
 ## Open questions
 - **How can there be time to reach something that's already been seen?** The broadcast runs behind
-  the play. A glimpse shows the real match three calls ahead of the story, and the listeners learn
-  of it when the story reaches that minute.
+  the play. A glimpse shows the real match three calls ahead of the story, and it can't make a listener
+  ring until the story reaches that minute.
 - **May the fog show something that the story can no longer reach?** No. That would be an objection
   that nobody could avoid, so the fog shows another part of the same real moment, or stays down.
 - **What follows an objection?** The match goes on. The claim that it names is taken back, along
@@ -15,13 +15,11 @@
 - **May a ◆ draw an objection at once?** Yes, though rarely. An earlier glimpse of the ball can need a
   player to have kicked it, which their "+N" and the ◆ don't allow for. Asking the solver about the
   call that's aimed would give a warning, at the cost of a search for each key.
-- **Is a glimpse that's still ahead part of an objection?** No. If one call loses the glimpse and the
-  next is impossible in itself, the listeners name the second at once, and the first when the glimpse
-  is due, for 10 points each. Counting the glimpse at once would give one objection, to the first.
 
 ## Rules that must always hold
 1. Listeners never object while some legal match fits my claims and the glimpses.
-2. When none fits they do object, and they name the first claim that made my story impossible.
+2. When none fits they do object, and they name the first claim that made my story impossible, given
+   every glimpse that I've been shown, even one that's ahead. That leaves them all in reach.
 3. The real match is settled before kickoff, and nothing I say changes it.
 4. Every glimpse is true of the real match, and my story can still reach it when it's shown. While my
    story can reach it, it can do so from the ball on the field.
@@ -33,7 +31,8 @@
    whichever card I used. The preview, the crowd's line, the points and the count at full time agree.
 
 ## Other rules
-- A call that contradicts what the listeners already know draws an objection at once.
+- A call that contradicts what the listeners already know draws an objection at once. Its reason may
+  cite the coming glimpse. However many calls it takes back, there's one penalty of 10.
 - The points that a listener says I lose are what my score drops by. The call that I've just made was
   never paid, so it isn't counted.
 - A ◆ only says that the named player can get there from where the story last had them. Whether the

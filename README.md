@@ -31,11 +31,12 @@ src/cards.stet. Your story is the calls that stand and the glimpses that you've 
 possible if a legal match fits it. src/fairness.stet has the exact terms.
 
 - **Objections.** After each call or waffle, the listeners object exactly when your story is
-  impossible. It was possible before the call that they name, and impossible with it. That call and
-  those after it are taken back, no others are, and the story that's left is possible. The score
-  drops by just what the objection is said to cost.
-- **Fair warning.** They name the call that you've just made, or one of the three that you had to reach
-  the glimpse that's now due. Every card moves the ball legally. That doesn't make a ◆ safe, since it
+  impossible. They then count every glimpse that you've been shown, even one that's ahead: a match
+  fits those and your calls before the one that they name, and none fits that call too. That call and
+  those after it are taken back, no others are, and the story that's left can reach every glimpse.
+  The score drops by just what the objection is said to cost.
+- **Fair warning.** They name the call that you've just made, or one that you made in view of a glimpse
+  that's now due or still ahead. Every card moves the ball legally. That doesn't make a ◆ safe, since it
   only says that the named player is near enough.
 - **The real match** is legal, no play changes it, and every glimpse is true of it.
 - **The fog** shows one glimpse at a time, three calls ahead, and your story can then still reach it.

@@ -86,11 +86,11 @@ pub spec fn gives_full_warning(before: [Clue], after: [Clue], beat: Int) -> Bool
       and every earlier in before { earlier.beat < beat })
 }
 
-// It names the call that was just made, or one made while the glimpse that's now due was in view.
+// It names the call that was just made, or one made in view of a glimpse that's due or still ahead.
 pub spec fn was_avoidable(objection: Objection, glimpses: [Clue]) -> Bool {
-  is_glimpse_due = any glimpse in glimpses { glimpse.beat == objection.beat }
-  calls_since = objection.beat - objection.culprit_beat
-  calls_since == 0 or (is_glimpse_due and 0 < calls_since < 3)
+  objection.culprit_beat == objection.beat or any glimpse in glimpses {
+    glimpse.beat - 3 < objection.culprit_beat < objection.beat <= glimpse.beat
+  }
 }
 
 // Some match that fits the story ends with this ball, so a call isn't impossible for starting

@@ -126,6 +126,7 @@ fn Game.play(edit self, slot: Slot, line: Line) {
 
 fn Game.watch_the_fog(edit self) {
   proved require every glimpse in @glimpses { glimpse.beat < @beat() + delay }
+  claim @glimpses == old @glimpses or fairness.is_possible(@glimpses, @lines, last_beat)
 
   // The story may have left the ball open, but a call about it has to start from the one on show.
   story = @story() + [@ball_on_show()]
@@ -141,6 +142,7 @@ fn Game.watch_the_fog(edit self) {
   }
 
   @glimpses.push(glimpse)
+  proof story_can_go_on(@glimpses, @lines, glimpse.beat, last_beat)
 }
 
 // Adds a line to the story, takes back whatever the listeners object to, and places the ball.
@@ -160,6 +162,8 @@ fn Game.face_listeners(edit self, line: Line) {
   first = objection.culprit_beat - 1
   @objections.push(objection)
   take_back(edit @lines, first)
+  proof only_standing_calls_bind(@glimpses, (old self).lines + [line], first, @lines)
+  proof story_can_stop(@glimpses, @lines, @lines.size)
   @ball = find_ball(objection.culprit.from, @glimpses, @lines)
   proof only_withdrawn_points_are_lost((old self).lines, @lines, first)
   prove every glimpse in @glimpses { glimpse.beat <= first or glimpse.beat >= @lines.size }
@@ -173,24 +177,33 @@ fn Game.objection_to(self, line: Line) -> Objection? {
   claim if result is some(objection) {
     fairness.names_first_impossible(objection, @glimpses, @lines + [line])
       and fairness.was_avoidable(objection, @glimpses)
+      and objection.cost == objection_cost + points_in(@lines[objection.culprit_beat - 1..])
   }
 
+  if @would_stand(line) { return none }
+
+  // A glimpse that's still ahead never makes them ring, but it counts once they have.
   said = @lines + [line]
   beat = said.size
-  heard = heard_by(beat, @glimpses)
+  horizon = @coming_glimpse()?.beat else beat
   claims = claims_in(said)
-  proof listeners_hear_the_story(heard, claims, @glimpses, said, beat)
-  prove listeners.fits_story(@real.scenes[..=beat], heard, claims, 0, beat)
-  first = try listeners.first_impossible(heard, claims, beat)
-  proof listeners_hear_the_story(heard, claims, @glimpses, said, first)
-  proof listeners_hear_the_story(heard, claims, @glimpses, said, first + 1)
-  proof only_a_new_glimpse_reaches_back(self, first)
+  proof listeners_know_every_glimpse(claims, @glimpses, said, beat, horizon)
+  proof story_can_stop(@glimpses, said, beat)
+  prove listeners.fits_story(@real.scenes[..=horizon], @glimpses, claims, 0, horizon)
+  first = listeners.first_impossible(@glimpses, claims, horizon)
+    else panic("another glimpse can't make a story possible")
+  proof listeners_know_every_glimpse(claims, @glimpses, said, first, horizon)
+  proof listeners_know_every_glimpse(claims, @glimpses, said, first + 1, horizon)
+  proof only_a_coming_glimpse_reaches_back(self, first)
   :standing(culprit, _) = said[first] else panic("only a call that stands claims anything")
   Objection {
     beat,
     culprit_beat: first + 1,
     culprit,
-    dash: listeners.impossible_dash(listeners.gather(heard, claims, first) + lineup, claims[first]),
+    dash: listeners.impossible_dash(
+      listeners.gather(@glimpses, claims, first) + lineup,
+      claims[first],
+    ),
     // The new line hasn't been paid.
     cost: objection_cost + points_in(@lines[first..]),
   }
@@ -252,7 +265,7 @@ fn story_of(glimpses: [Clue], lines: [Line]) -> List<Clue> {
 
   heard = heard_by(lines.size, glimpses)
   claims = claims_in(lines)
-  proof listeners_hear_the_story(heard, claims, glimpses, lines, lines.size)
+  proof listeners_hear_the_story(heard, claims, glimpses, lines, lines.size, lines.size)
   listeners.gather(heard, claims, lines.size)
 }
 
@@ -338,19 +351,19 @@ pub fn Game.is_spot_on(self, glimpse: Clue) -> Bool {
 // impossible, so this asks the solver.
 pub fn Game.would_be_spot_on(self, call: Call) -> Bool {
   claim result
-    == (@would_stand(call) and any glimpse in @glimpses {
+    == (@would_stand(:standing(call, 0)) and any glimpse in @glimpses {
       glimpse.beat == @beat() + 1 and pitch.say(call.clues(@beat() + 1), glimpse)
     })
 
   @coming_glimpse() is some(glimpse)
     and pitch.say(call.clues(@beat() + 1), glimpse)
-    and @would_stand(call)
+    and @would_stand(:standing(call, 0))
 }
 
-fn Game.would_stand(self, call: Call) -> Bool {
-  claim result == fairness.is_possible(@glimpses, @lines + [Line.standing(call, 0)], @beat() + 1)
+fn Game.would_stand(self, line: Line) -> Bool {
+  claim result == fairness.is_possible(@glimpses, @lines + [line], @beat() + 1)
 
-  solver.is_possible(story_of(@glimpses, @lines + [Line.standing(call, 0)]), @beat() + 1)
+  solver.is_possible(story_of(@glimpses, @lines + [line]), @beat() + 1)
 }
 
 pub fn Game.spot_on_count(self) -> Size { @glimpses.count(glimpse => @is_spot_on(glimpse)) }

@@ -120,13 +120,13 @@ test "a call that contradicts the story draws an objection at once" {
   expect game.ball == pitch.kickoff.ball
 }
 
-test "a glimpse that's still ahead plays no part in an objection, so it may bring a second" {
+test "a glimpse that's still ahead counts in an objection, so it brings no second one" {
   var game = Game.new(orr_in_the_corner)
   game.say(:intercept, :orr, "E2")
   game.say(:dribble, :orr, "D2")
   game.say(:run, :lee, "G3")
   game.waffle(0)
-  expect game.objections.map(raised => (raised.beat, raised.culprit_beat)) == [(3, 3), (4, 2)]
+  expect game.objections.map(raised => (raised.beat, raised.culprit_beat)) == [(3, 2)]
 }
 
 test "a player's reach counts from where the story last had them, and so does a listener" {
@@ -157,7 +157,8 @@ test "a call that's marked as too far never stands" {
   var rng = random.new(seed), game = Game.new(seed)
   while game.beat() < 6 {
     slot = rng.below(hand_size)
-    expect game.calls(slot).all(call => game.is_in_reach(call) or not game.would_stand(call))
+    expect game.calls(slot)
+      .all(call => game.is_in_reach(call) or not game.would_stand(:standing(call, 0)))
     options = game.calls(slot).filter(call => game.is_in_reach(call))
     if rng.choice(options) is some(call) { game.announce(slot, call) } else { game.waffle(slot) }
   }

@@ -21,51 +21,96 @@ spec fn are_clues_of(clues: [Clue], line: Line, beat: Int) -> Bool {
   }
 }
 
-// What the listeners are given means just what was seen and said, up to any line.
+// What the listeners are given means just what was seen by `beat`, and said up to any line.
 proof fn listeners_hear_the_story(
   heard: [Clue],
   claims: [List<Clue>],
   glimpses: [Clue],
   lines: [Line],
   count: Int,
+  beat: Int,
 ) {
-  require 0 <= count <= lines.size, are_claims_of(claims, lines)
+  require 0 <= count <= lines.size <= beat, are_claims_of(claims, lines)
   require every clue: Clue {
-    heard.has(clue) == (glimpses.has(clue) and clue.beat <= lines.size)
+    heard.has(clue) == (glimpses.has(clue) and clue.beat <= beat)
   }
 
   claim every scenes: List<Scene> {
-    listeners.fits_story(scenes, heard, claims, count, lines.size)
-      == fairness.fits(scenes, glimpses, lines[..count], lines.size)
+    listeners.fits_story(scenes, heard, claims, count, beat)
+      == fairness.fits(scenes, glimpses, lines[..count], beat)
   }
 
-  claim listeners.could_be_true(heard, claims, count, lines.size)
-    == fairness.is_possible(glimpses, lines[..count], lines.size)
+  claim listeners.could_be_true(heard, claims, count, beat)
+    == fairness.is_possible(glimpses, lines[..count], beat)
 }
 
-// The story up to the line at `position` is still possible a beat later, unless a glimpse then
-// falls due that was in view when that line was said.
-proof fn only_a_new_glimpse_reaches_back(game: Game, position: Int) {
-  require position >= 0
+// A search that stops at the last glimpse gives the same answer as one of the whole match.
+proof fn listeners_know_every_glimpse(
+  claims: [List<Clue>],
+  glimpses: [Clue],
+  lines: [Line],
+  count: Int,
+  horizon: Int,
+) {
+  require 0 <= count <= lines.size <= horizon <= last_beat, are_claims_of(claims, lines)
+  require every glimpse in glimpses { glimpse.beat <= horizon }
 
-  spec next = game.lines.size + 1
-  spec is_glimpse_due = any glimpse in game.glimpses { glimpse.beat == next }
-  claim if position < next - if is_glimpse_due { delay } else { 1 } {
-    fairness.is_possible(game.glimpses, game.lines[..position + 1], next)
+  claim listeners.could_be_true(glimpses, claims, count, horizon)
+    == fairness.is_possible(glimpses, lines[..count], last_beat)
+
+  listeners_hear_the_story(glimpses, claims, glimpses, lines, count, horizon)
+  story_can_stop(glimpses, lines[..count], horizon)
+  story_can_go_on(glimpses, lines[..count], horizon, last_beat)
+}
+
+proof fn story_can_stop(glimpses: [Clue], lines: [Line], beat: Int) {
+  require lines.size <= beat <= last_beat
+  claim if fairness.is_possible(glimpses, lines, last_beat) {
+    fairness.is_possible(glimpses, lines, beat)
   }
 
   prove every scenes: List<Scene> {
-    if position < next - 1
-        and not is_glimpse_due
-        and fairness.fits(scenes, game.glimpses, game.lines, next - 1) {
-      fairness.is_possible(game.glimpses, game.lines[..position + 1], next)
+    if fairness.fits(scenes, glimpses, lines, last_beat) {
+      fairness.fits(scenes[..=beat], glimpses, lines, beat)
     }
-  } by {
-    // Any match can go on for another beat, with the ball loose and everyone standing still.
-    spec last = scenes[next - 1]
-    spec still = Scene { ..last, ball: :loose(last.ball.square()) }
-    prove fairness.fits(scenes + [still], game.glimpses, game.lines[..position + 1], next)
   }
+}
+
+// Past its last glimpse, any match can go on with the ball loose and everyone standing still.
+proof fn story_can_go_on(glimpses: [Clue], lines: [Line], from: Int, to: Int) {
+  require from <= to <= last_beat, every glimpse in glimpses { glimpse.beat <= from }
+  claim if fairness.is_possible(glimpses, lines, from) { fairness.is_possible(glimpses, lines, to) }
+  decreases to - from
+
+  if from == to { return }
+  story_can_go_on(glimpses, lines, from, to - 1)
+  prove every scenes: List<Scene> {
+    if fairness.fits(scenes, glimpses, lines, to - 1) { fairness.is_possible(glimpses, lines, to) }
+  } by {
+    spec last = scenes[to - 1]
+    spec still = Scene { ..last, ball: :loose(last.ball.square()) }
+    prove fairness.fits(scenes + [still], glimpses, lines, to)
+  }
+}
+
+// The story up to the line at `position` fits every glimpse, unless that line was said in view of
+// the one that's coming.
+proof fn only_a_coming_glimpse_reaches_back(game: Game, position: Int) {
+  require position >= 0
+
+  spec coming = game.coming_glimpse()
+  spec settled = if coming is some(glimpse) { glimpse.beat - delay } else { game.lines.size }
+  claim if position < settled {
+    fairness.is_possible(game.glimpses, game.lines[..position + 1], last_beat)
+  }
+
+  if position >= settled { return }
+  story_can_go_on(
+    game.glimpses,
+    game.lines[..position + 1],
+    coming?.beat else game.lines.size,
+    last_beat,
+  )
 }
 
 // Nothing from position `first` on still stands, and the lines before it are as they were.
@@ -73,6 +118,12 @@ spec fn stands_up_to(before: [Line], first: Int, after: [Line]) -> Bool {
   0 <= first <= before.size <= after.size
     and every i in 0..first { after[i] == before[i] }
     and every i in first..after.size { after[i] is not :standing(_, _) }
+}
+
+proof fn only_standing_calls_bind(glimpses: [Clue], before: [Line], first: Int, after: [Line]) {
+  require stands_up_to(before, first, after), after.size <= last_beat
+  require fairness.is_possible(glimpses, before[..first], last_beat)
+  claim fairness.is_possible(glimpses, after, last_beat)
 }
 
 proof fn only_withdrawn_points_are_lost(before: [Line], after: [Line], first: Int) {
