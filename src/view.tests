@@ -233,7 +233,8 @@ test "naming a glimpse a call early isn't offered as spot on" {
   expect preview.contains("+2 (thrill 2)") and not preview.contains("spot on")
 }
 
-test "the preview offers no bonus for a call that's in reach but won't stand" {
+// In match 946, Orr has the ball at G3, and the field has Kay near enough to be there too.
+fn Tester.with_kay_needed_elsewhere() -> Tester {
   var tester = Tester { ..Tester.new(), app: App.new(946) }
   _ = tester.say("1", :poe, "E2")
   _ = tester.say("5", :poe, "D1")
@@ -244,12 +245,20 @@ test "the preview offers no bonus for a call that's in reach but won't stand" {
   _ = tester.press("4w2w")
   _ = tester.say("2", :lee, "D2")
   _ = tester.say("3", :lee, "E2")
-  expect tester.say("2", :orr, "G3").contains("Orr at F3 on 27'. That's this call!")
+  screen = tester.say("2", :orr, "G3")
+  expect screen.contains("Orr at F3 on 27'. That's this call!") and screen.contains("Points: 20")
+  tester
+}
 
+test "a call that's in reach but can't stand has a × and a warning, and no points or bonus" {
+  var tester = Tester.with_kay_needed_elsewhere()
   preview = tester.aim("5", :kay, "F3")
   expect preview.contains("Orr nutmegs Kay at G3 and is away to F3!")
-  expect preview.contains("(thrill 5") and not preview.contains("spot on")
+  expect viewer.squares_with(preview, "×").has(at("F3"))
+  expect preview.contains("Impossible!") and not preview.contains("Too far!")
+  expect not preview.contains("(thrill") and not preview.contains("spot on")
   expect tester.press("\r").contains("impossible on 27'") and tester.app.game.spot_on_count() == 0
+  expect tester.app.game.score() == 10
 }
 
 test "the preview, the crowd, the points and the final count agree on each bonus" (deal: u32) {
