@@ -46,6 +46,12 @@ pub spec fn names_first_impossible(objection: Objection, glimpses: [Clue], said:
     and not is_possible(glimpses, said[..first + 1], last_beat)
 }
 
+// There's no new objection, unless a glimpse has just fallen due.
+pub spec fn only_a_due_glimpse_objects(before: Game, after: Game) -> Bool {
+  after.objections == before.objections
+    or any glimpse in before.glimpses { glimpse.beat == after.lines.size }
+}
+
 // If there's a new objection, the score has dropped by just what it's said to cost.
 pub spec fn costs_what_is_said(before: Game, after: Game) -> Bool {
   if after.objections.get(before.objections.size) is some(objection) {

@@ -89,6 +89,7 @@ pub fn Game.announce(edit self, slot: Slot, call: Call) {
   require not @is_over(), @calls(slot).has(call)
 
   claim fairness.is_judged_fairly(old self, :standing(call, (old self).points_for(call)), self)
+  claim if (old self).is_in_reach(call) { fairness.only_a_due_glimpse_objects(old self, self) }
   claim fairness.costs_what_is_said(old self, self)
   claim fairness.could_be_the_ball(@ball, @glimpses, @lines)
   claim fairness.moves_the_ball_least(old self, self)

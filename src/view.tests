@@ -1,9 +1,11 @@
 // A Session runs the view with no terminal.
 import random
-import ./game { danger_bonus, max_flow_bonus, objection_cost, spot_on_bonus }
+import ./cards { Call }
+import ./game { Game, Slot, danger_bonus, max_flow_bonus, objection_cost, spot_on_bonus }
 import ./helpers { at }
 import ./pitch { Player, Scene }
 import ./reader
+import ./solver
 import ./verdict
 import ./viewer
 
@@ -259,6 +261,51 @@ test "a call that's in reach but can't stand has a × and a warning, and no poin
   expect not preview.contains("(thrill") and not preview.contains("spot on")
   expect tester.press("\r").contains("impossible on 27'") and tester.app.game.spot_on_count() == 0
   expect tester.app.game.score() == 10
+}
+
+// The plain version of a ◆: a search from the kickoff, which leaves out the coming glimpse.
+fn deserves_diamond(game: Game, call: Call) -> Bool {
+  var clues = game.glimpses.filter(glimpse => glimpse.beat <= game.beat())
+  for i, line in game.lines {
+    if line is :standing(said, _) { clues.append(said.clues(i + 1)) }
+  }
+
+  solver.is_possible(clues + call.clues(game.beat() + 1), game.beat() + 1)
+}
+
+// For each card in the hand, whether it's drawn dim.
+fn Tester.dimmed_cards(edit self) -> List<Bool> {
+  frame = @session.render((edit provider) => with ui.View = edit provider { show(edit @app) })
+  runs = frame.runs().flat_map(row => row)
+  runs.flat_map(run => List.filled(run.text.count(" thrill "), run.style.dim))
+}
+
+fn Tester.check_marks(edit self, slot: Slot) {
+  before = copy @app.game
+  calls = before.calls(slot)
+  fitting = calls.filter(call => deserves_diamond(before, call))
+  expect @dimmed_cards()[slot] == fitting.is_empty()
+  expect @press("{slot + 1}").contains("(thrill") == not fitting.is_empty()
+  for call in calls {
+    screen = @aim("{slot + 1}", call.player, "{call.target}")
+    expect viewer.rows_of(screen, call.target)[1]
+      .contains(if fitting.has(call) { "◆" } else { "×" })
+    expect screen.contains("(thrill") == fitting.has(call)
+    expect screen.contains("Too far!") == not before.is_in_reach(call)
+    expect screen.contains("Impossible!") == (before.is_in_reach(call) and not fitting.has(call))
+  }
+}
+
+test "a card's marks, previews, first aim and dimming go by what fits my story" (deal: u32) {
+  set_time_limit(120s)
+  var rng = random.new(deal), tester = Tester { ..Tester.new(), app: App.new(deal) }
+  for _ in 0..rng.below(7) { _ = tester.press("{1 + rng.below(5)}\rw\r") }
+  tester.check_marks(rng.below(5))
+}
+
+test "every card's marks allow for a player whom the ball needed elsewhere" {
+  var tester = Tester.with_kay_needed_elsewhere()
+  tester.check_marks(each(0..5))
 }
 
 test "the preview, the crowd, the points and the final count agree on each bonus" (deal: u32) {
