@@ -12,9 +12,6 @@
   each beat, so the replay takes it straight from the shot to where it drops.
 - **Is the square that a move starts from spot on?** No. "Kay, from D2" is about the beat before the
   call, and only the call on the glimpse's own minute counts, for what it says of that minute.
-- **May a ◆ draw an objection at once?** Yes, though rarely. An earlier glimpse of the ball can need a
-  player to have kicked it, which their "+N" and the ◆ don't allow for. Asking the solver about the
-  call that's aimed would give a warning, at the cost of a search for each key.
 
 ## Rules that must always hold
 1. Listeners never object while some legal match fits my claims and the glimpses.
@@ -29,14 +26,18 @@
    or the ball is, or who has it, beyond what the call claims.
 8. I get the spot-on bonus exactly when a standing call, on the glimpse's minute, says what was seen,
    whichever card I used. The preview, the crowd's line, the points and the count at full time agree.
+9. A ◆ call draws an objection only when a glimpse falls due with it.
 
 ## Other rules
 - A call that contradicts what the listeners already know draws an objection at once. Its reason may
   cite the coming glimpse. However many calls it takes back, there's one penalty of 10.
 - The points that a listener says I lose are what my score drops by. The call that I've just made was
   never paid, so it isn't counted.
-- A ◆ only says that the named player can get there from where the story last had them. Whether the
-  call leaves the coming glimpse in reach is for the player to work out.
+- A square gets ◆ exactly when the call fits my standing calls and the glimpses that my story has
+  reached, and otherwise ×. The coming glimpse plays no part, even on its own minute.
+- A × may still be said. It shows a warning in place of points: "Too far!" if the named player can't
+  get there from where the field has them, and otherwise "Impossible!"
+- A card is first aimed at its most forward ◆, and is dimmed if it has none.
 - A call about the ball also claims that it was where the field had it a beat earlier. Until then, the
   field's ball claims nothing and earns nothing.
 - If no standing call or glimpse gives the ball for this minute, the field picks one that *will do*: a

@@ -15,7 +15,7 @@ It needs a window of 80 by 24, and opens with a page of rules.
 | Key | During the match | After the whistle |
 |-|-|-|
 | 1 to 5 | pick a card | |
-| Arrows | aim it (or h, j, k, l): ◆ is in reach, and × is too far | step through the replay |
+| Arrows | aim it (or h, j, k, l): ◆ fits your story so far, and × doesn't | step through the replay |
 | Tab | name another player | switch between your match and the real one |
 | Enter | say it | |
 | w | discard it and waffle | |
@@ -36,8 +36,9 @@ possible if a legal match fits it. src/fairness.stet has the exact terms.
   those after it are taken back, no others are, and the story that's left can reach every glimpse.
   The score drops by just what the objection is said to cost.
 - **Fair warning.** They name the call that you've just made, or one that you made in view of a glimpse
-  that's now due or still ahead. Every card moves the ball legally. That doesn't make a ◆ safe, since it
-  only says that the named player is near enough.
+  that's now due or still ahead. Every card moves the ball legally.
+- **The marks.** The check behind a ◆ passes exactly when the call fits your story, whatever glimpse
+  is coming. Such a call draws an objection only when a glimpse falls due with it.
 - **The real match** is legal, no play changes it, and every glimpse is true of it.
 - **The fog** shows one glimpse at a time, three calls ahead, and your story can then still reach it.
   Whether your cards can is left to luck.
@@ -62,7 +63,8 @@ possible if a legal match fits it. src/fairness.stet has the exact terms.
 - That a listener's reason comes from your story, and only blames the ball when it's to blame. It's
   proved that the two places in a reason are in the clues that were searched, and too far apart for
   the time, and that the search misses no such pair.
-- Which squares get a ◆, and how near the replay stays to a real match that doesn't fit.
+- That the marks on screen, the warnings, a card's first aim and its dimming go by the check behind a ◆.
+- How near the replay stays to a real match that doesn't fit.
 - The total score, that an objection costs 10 on top of the lost calls, and that the rules page has
   the game's numbers.
 - That the preview, the crowd's line, the points and the final count agree on the spot-on bonus.

@@ -13,9 +13,9 @@ pub type App { pub readonly seed: u32, pub readonly game: Game, pub screen: Scre
 
 pub fn App.new(seed: u32) -> App { App { seed, game: Game.new(seed) } }
 
-// Picks up a card, and aims it at the most forward of its calls that are in reach.
+// Picks up a card, and aims it at the most forward of its calls that fit the story.
 pub fn App.choose(edit self, slot: Slot) {
-  call = @game.calls(slot).min_by(call => (not @game.is_in_reach(call), steps_from_scoring(call)))
+  call = @game.calls(slot).min_by(call => (not @game.fits_story(call), steps_from_scoring(call)))
   @take_aim(Aim {
     slot,
     player: call?.player else :kay,

@@ -63,7 +63,7 @@ fn foggy_field(app: App, drift: Duration) -> Field {
   if glimpse is some(clue) { picture.add_glimpse(clue.fact) }
   if app.screen is :aiming(aim) {
     for call in app.game.calls(aim.slot) {
-      if call.player == aim.player { picture.add_target(call.target, app.game.is_in_reach(call)) }
+      if call.player == aim.player { picture.add_target(call.target, app.game.fits_story(call)) }
     }
 
     picture.add_cursor(aim.target)
@@ -119,10 +119,10 @@ fn prompt(app: App) {
 
   if app.call_for(aim) is some(call) {
     ui.label("Say: {words.for_call(call, app.game.beat() + 1)}", style: chosen)
-    if app.game.is_in_reach(call) {
+    if app.game.fits_story(call) {
       points_preview(app.game, call, aim.is_spot_on)
     } else {
-      reach_warning(app.game, call.player)
+      warning(app.game, call)
     }
   } else if app.game.calls(aim.slot).is_empty() {
     ui.label("This card needs the ball {app.game.hand[aim.slot].hint}. Pick another, or waffle.")
@@ -146,16 +146,26 @@ fn points_preview(game: Game, call: Call, is_spot_on: Bool) {
   ui.styled_text(runs, wraps: false)
 }
 
-fn reach_warning(game: Game, player: Player) {
-  seen = words.for_sighting(game.last_seen(player))
-  ui.label("     Too far! {player.title} was at {seen}, and takes one step a call.", style: bad)
+fn warning(game: Game, call: Call) {
+  if game.is_in_reach(call) {
+    ui.label(
+      "     Impossible! That doesn't fit what you've said and the crowd has seen.",
+      style: bad,
+    )
+  } else {
+    seen = words.for_sighting(game.last_seen(call.player))
+    ui.label(
+      "     Too far! {call.player.title} was at {seen}, and takes one step a call.",
+      style: bad,
+    )
+  }
 }
 
 fn card(app: App, slot: Slot) {
   face = app.game.hand[slot]
   played = face.played_on(app.game.ball)
   is_chosen = app.screen is :aiming(aim) and aim.slot == slot
-  is_playable = app.game.calls(slot).any(call => app.game.is_in_reach(call))
+  is_playable = app.game.calls(slot).any(call => app.game.fits_story(call))
   style = if is_chosen { chosen } else { Style { dim: not is_playable } }
   ui.panel("{slot + 1} {face.title}", width: :fill, border_style: style, () => {
     ui.label(

@@ -28,15 +28,22 @@ pub fn Checkpoint.is_possible(self, more: [Clue], last_beat: Size) -> Bool {
   clues = @clues + more
   var theories = narrow(@theories, facts_at(more, @beat))
   proof later_clues_only_narrow(@clues, more, @beat)
-  for beat in @beat..last_beat {
+  if last_beat == @beat {
+    proof last_beat_decides(clues, last_beat)
+    prove if last_scene(theories, kickoff) is some(scene) { can_reach(scene, clues, last_beat) }
+    return not theories.is_empty()
+  }
+
+  for beat in @beat..last_beat - 1 {
     invariant is_layer(theories, clues, beat)
 
     proof next_layer_follows(theories, clues, beat)
     theories = advance(theories, facts_at(more, beat + 1))
   }
 
-  proof last_layer_decides(theories, clues, last_beat)
-  not theories.is_empty()
+  proof next_layer_follows(theories, clues, last_beat - 1)
+  proof last_beat_decides(clues, last_beat)
+  can_advance(theories, facts_at(more, last_beat))
 }
 
 // The balls that such a match can have at the checkpoint's own beat.
@@ -84,4 +91,34 @@ fn narrow(theories: [Theory], facts: [Fact]) -> List<Theory> {
   }
 
   left
+}
+
+// Returns whether `advance` would find anything, in a small part of the time.
+fn can_advance(theories: [Theory], facts: [Fact]) -> Bool {
+  claim result == any scene: Scene { follows(theories, scene) and shows_all(scene, facts) }
+
+  theories.any(theory => theory.can_advance(facts))
+}
+
+// Unless the facts give the ball, it's enough to try it loose, where it needs no player.
+fn Theory.can_advance(self, facts: [Fact]) -> Bool {
+  claim result == any scene: Scene { @leads_to(scene) and shows_all(scene, facts) }
+
+  ball = match facts.first_where(fact => fact is :ball(_)) {
+    some(:ball(given)) => given
+    else => Ball.loose(@ball.square())
+  }
+
+  next = @followed_by(ball, facts)
+  prove every scene: Scene {
+    if @leads_to(scene) and shows_all(scene, facts) {
+      next is some(sequel) and sequel.has(Scene { ..scene, ball })
+    }
+  }
+
+  prove if next is some(sequel) {
+    last_scene([sequel], kickoff) is some(scene) and sequel.has(scene)
+  }
+
+  next is not none
 }

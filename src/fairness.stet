@@ -1,6 +1,7 @@
 // What a fair broadcast is, in the terms that the game's claims use. None of this is built. It goes
 // straight from the lines and glimpses to the laws, and mustn't share the game's way of gathering
 // clues, since that's what it checks.
+import ./cards { Call }
 import ./game { Game, Line, Objection }
 import ./pitch { Ball, Clue, Scene }
 import ./reality { last_beat }
@@ -44,6 +45,16 @@ pub spec fn names_first_impossible(objection: Objection, glimpses: [Clue], said:
     and call == objection.culprit
     and is_possible(glimpses, said[..first], last_beat)
     and not is_possible(glimpses, said[..first + 1], last_beat)
+}
+
+// A legal match fits the story, with the glimpses that it has reached, and then has this call.
+pub spec fn fits_what_is_known(call: Call, glimpses: [Clue], lines: [Line]) -> Bool {
+  now = lines.size
+  any scenes: List<Scene> {
+    pitch.is_match_for(scenes, [], now + 1)
+      and fits(scenes[..=now], glimpses, lines, now)
+      and call.is_true_of(scenes[now], scenes[now + 1])
+  }
 }
 
 // There's no new objection, unless a glimpse has just fallen due.

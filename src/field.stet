@@ -174,8 +174,8 @@ fn Field.cheer_if_goal(edit self, ball: Ball) {
   @frame.put((width - shout.size) / 2, bottom, shout, shirt(team))
 }
 
-pub fn Field.add_target(edit self, square: Square, is_in_reach: Bool) {
-  (mark, color) = if is_in_reach { ("◆", Color.numbered(51)) } else { ("×", Color.numbered(210)) }
+pub fn Field.add_target(edit self, square: Square, fits_story: Bool) {
+  (mark, color) = if fits_story { ("◆", Color.numbered(51)) } else { ("×", Color.numbered(210)) }
   @write(cell_in(square, 5, 1), mark, color)
 }
 

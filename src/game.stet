@@ -36,6 +36,8 @@ pub type Game {
   pub readonly lines: List<Line> = [],
   pub readonly glimpses: List<Clue> = [],
   pub readonly objections: List<Objection> = [],
+  // All that the listeners take to be true. It's kept solved, since every frame asks about it.
+  story: Checkpoint,
   // Where the next call picks the ball up.
   pub readonly ball: Ball = pitch.kickoff.ball,
 }
@@ -44,6 +46,7 @@ pub type Game {
   claim pitch.is_match_for(@real.scenes, @glimpses, last_beat)
   // The story that stands is always possible, even after an objection.
   claim fairness.is_possible(@glimpses, @lines, @lines.size)
+  claim is_story_of(@story, @glimpses, @lines)
   // There's a card for every beat that's left.
   claim @hand.size == hand_size and 0 <= last_beat - @lines.size <= @deck.size
   // The story could reach each glimpse when it was shown, and none is ever taken away.
@@ -69,7 +72,7 @@ pub fn Game.new(seed: u32) -> Game {
   real = Reality.new(edit rng)
   rng.shuffle(edit deck)
   hand = deck.split_off(deck.size - hand_size)
-  Game { real, deck, hand }
+  Game { real, deck, hand, story: story_of([], []) }
 }
 
 // The latest beat that the story has covered.
@@ -89,7 +92,7 @@ pub fn Game.announce(edit self, slot: Slot, call: Call) {
   require not @is_over(), @calls(slot).has(call)
 
   claim fairness.is_judged_fairly(old self, :standing(call, (old self).points_for(call)), self)
-  claim if (old self).is_in_reach(call) { fairness.only_a_due_glimpse_objects(old self, self) }
+  claim if (old self).fits_story(call) { fairness.only_a_due_glimpse_objects(old self, self) }
   claim fairness.costs_what_is_said(old self, self)
   claim fairness.could_be_the_ball(@ball, @glimpses, @lines)
   claim fairness.moves_the_ball_least(old self, self)
@@ -130,7 +133,7 @@ fn Game.watch_the_fog(edit self) {
   claim @glimpses == old @glimpses or fairness.is_possible(@glimpses, @lines, last_beat)
 
   // The story may have left the ball open, but a call about it has to start from the one on show.
-  story = @story() + [@ball_on_show()]
+  story = @story.clues + [@ball_on_show()]
   glimpse = @real.glimpse(story, @beat()) else return
   prove every scenes: List<Scene> {
     if pitch.is_match_for(scenes, story + [glimpse], glimpse.beat) {
@@ -156,7 +159,8 @@ fn Game.face_listeners(edit self, line: Line) {
   raised = @objection_to(line)
   @lines.push(line)
   objection = raised else {
-    @ball = find_ball(@ball, @glimpses, @lines)
+    @story = story_of(@glimpses, @lines)
+    @ball = find_ball(@ball, @story, @glimpses, @lines)
     return
   }
 
@@ -165,7 +169,8 @@ fn Game.face_listeners(edit self, line: Line) {
   take_back(edit @lines, first)
   proof only_standing_calls_bind(@glimpses, (old self).lines + [line], first, @lines)
   proof story_can_stop(@glimpses, @lines, @lines.size)
-  @ball = find_ball(objection.culprit.from, @glimpses, @lines)
+  @story = story_of(@glimpses, @lines)
+  @ball = find_ball(objection.culprit.from, @story, @glimpses, @lines)
   proof only_withdrawn_points_are_lost((old self).lines, @lines, first)
   prove every glimpse in @glimpses { glimpse.beat <= first or glimpse.beat >= @lines.size }
   proof no_bonus_is_lost(old self, self, first)
@@ -254,31 +259,24 @@ const lineup: List<Clue> = Player.all.map(player => {
   Clue { beat: 0, fact: :player(player, pitch.kickoff.place_of(player)) }
 })
 
-// All that the listeners take to be true.
-fn Game.story(self) -> List<Clue> { story_of(@glimpses, @lines) }
-
-fn story_of(glimpses: [Clue], lines: [Line]) -> List<Clue> {
-  claim every clue in result { clue.beat <= lines.size }
-  claim every scenes: List<Scene> {
-    pitch.is_match_for(scenes, result, lines.size)
-      == fairness.fits(scenes, glimpses, lines, lines.size)
-  }
+fn story_of(glimpses: [Clue], lines: [Line]) -> Checkpoint {
+  claim is_story_of(result, glimpses, lines)
 
   heard = heard_by(lines.size, glimpses)
   claims = claims_in(lines)
   proof listeners_hear_the_story(heard, claims, glimpses, lines, lines.size, lines.size)
-  listeners.gather(heard, claims, lines.size)
+  Checkpoint.new(listeners.gather(heard, claims, lines.size), lines.size)
 }
 
 // The ball that's most like the one that the field `had`, of those that will do. If a call or a
 // glimpse gives the ball, no other will.
-fn find_ball(had: Ball, glimpses: [Clue], lines: [Line]) -> Ball {
-  proved require is_under_way(glimpses, lines)
+fn find_ball(had: Ball, story: Checkpoint, glimpses: [Clue], lines: [Line]) -> Ball {
+  proved require is_under_way(glimpses, lines), is_story_of(story, glimpses, lines)
   claim fairness.is_nearest_that_will_do(result, had, glimpses, lines)
   claim if result is :goal(_) { fairness.is_given(result, glimpses, lines) }
 
   start = if had is :goal(_) { Ball.loose(pitch.center_spot) } else { had }
-  nearest = balls_that_will_do(glimpses, lines).min_by(ball => {
+  nearest = balls_that_will_do(story, glimpses, lines).min_by(ball => {
     (ball is :goal(_), ball.holder() != start.holder(), start.square().steps_to(ball.square()))
   }) else panic("the story that stands is possible")
 
@@ -286,12 +284,11 @@ fn find_ball(had: Ball, glimpses: [Clue], lines: [Line]) -> Ball {
   nearest
 }
 
-fn balls_that_will_do(glimpses: [Clue], lines: [Line]) -> List<Ball> {
-  proved require is_under_way(glimpses, lines)
+fn balls_that_will_do(story: Checkpoint, glimpses: [Clue], lines: [Line]) -> List<Ball> {
+  proved require is_under_way(glimpses, lines), is_story_of(story, glimpses, lines)
   claim every ball: Ball { result.has(ball) == fairness.will_do(ball, glimpses, lines) }
   claim not result.is_empty()
 
-  story = Checkpoint.new(story_of(glimpses, lines), lines.size)
   if glimpses.first_where(glimpse => glimpse.beat > lines.size) is some(coming) {
     proof story_leads_to(coming, story, glimpses, lines)
     on_the_way = story.possible_balls([coming], coming.beat)
@@ -307,9 +304,18 @@ fn Game.ball_on_show(self) -> Clue { Clue { beat: @beat(), fact: :ball(@ball) } 
 
 // Where and when the story last placed a player.
 pub fn Game.last_seen(self, player: Player) -> Sighting {
-  clues = @story() + lineup + [@ball_on_show()]
+  clues = @story.clues + lineup + [@ball_on_show()]
   listeners.sightings(clues, player).max_by(sighting => sighting.beat)
     else panic("every player is in the lineup")
+}
+
+// Returns whether the call gets a ◆. The coming glimpse is for the commentator to work out.
+pub fn Game.fits_story(self, call: Call) -> Bool {
+  claim result == fairness.fits_what_is_known(call, @glimpses, @lines)
+
+  next = @beat() + 1
+  proof story_is_a_beginning(@story, @glimpses, @lines, next)
+  @story.is_possible(call.clues(next), next)
 }
 
 // Returns whether the call's player has had time to get there since the story last placed them.
@@ -364,7 +370,15 @@ pub fn Game.would_be_spot_on(self, call: Call) -> Bool {
 fn Game.would_stand(self, line: Line) -> Bool {
   claim result == fairness.is_possible(@glimpses, @lines + [line], @beat() + 1)
 
-  solver.is_possible(story_of(@glimpses, @lines + [line]), @beat() + 1)
+  next = @beat() + 1
+  more = line.clues(next) + @glimpses.filter(glimpse => glimpse.beat == next)
+  proof story_is_a_beginning(@story, @glimpses, @lines, next)
+  prove every scenes: List<Scene> {
+    pitch.is_match_for(scenes, @story.clues + more, next)
+      == fairness.fits(scenes, @glimpses, @lines + [line], next)
+  }
+
+  @story.is_possible(more, next)
 }
 
 pub fn Game.spot_on_count(self) -> Size { @glimpses.count(glimpse => @is_spot_on(glimpse)) }
@@ -382,7 +396,7 @@ pub fn Game.replay(self) -> List<Scene> {
   claim never panics
   claim terminates
 
-  solver.find_match(@story(), @real_match()) else panic("the story that stands is possible")
+  solver.find_match(@story.clues, @real_match()) else panic("the story that stands is possible")
 }
 
 pub fn Game.real_match(self) -> [Scene] {

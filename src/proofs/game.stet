@@ -162,6 +162,22 @@ spec fn is_story_of(story: Checkpoint, glimpses: [Clue], lines: [Line]) -> Bool 
   }
 }
 
+// A longer match fits the story's clues just when it begins with one that fits the story.
+proof fn story_is_a_beginning(story: Checkpoint, glimpses: [Clue], lines: [Line], beat: Int) {
+  require is_story_of(story, glimpses, lines), lines.size <= beat
+  claim every scenes: List<Scene> {
+    pitch.is_match_for(scenes, story.clues, beat)
+      == (pitch.is_match_for(scenes, [], beat)
+        and fairness.fits(scenes[..=lines.size], glimpses, lines, lines.size))
+  } by {
+    spec now = lines.size
+    prove if scenes.size > now {
+      pitch.is_match_for(scenes[..=now], story.clues, now)
+        == fairness.fits(scenes[..=now], glimpses, lines, now)
+    }
+  }
+}
+
 proof fn story_has_a_ball(story: Checkpoint, glimpses: [Clue], lines: [Line]) {
   require is_under_way(glimpses, lines), is_story_of(story, glimpses, lines)
   claim every ball: Ball {
@@ -194,10 +210,7 @@ proof fn story_leads_to(coming: Clue, story: Checkpoint, glimpses: [Clue], lines
     pitch.is_match_for(scenes, story.clues + [coming], coming.beat)
       == fairness.fits(scenes, glimpses, lines, coming.beat)
   } by {
-    prove if scenes.size > now {
-      pitch.is_match_for(scenes[..=now], story.clues, now)
-        == fairness.fits(scenes[..=now], glimpses, lines, now)
-    }
+    story_is_a_beginning(story, glimpses, lines, coming.beat)
   }
 
   prove every scenes: List<Scene> {

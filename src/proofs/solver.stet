@@ -70,13 +70,11 @@ proof fn later_clues_only_narrow(clues: [Clue], more: [Clue], beat: Int) {
   }
 }
 
-proof fn last_layer_decides(theories: [Theory], clues: [Clue], beat: Int) {
-  require is_layer(theories, clues, beat), every clue in clues { clue.beat <= beat }
-  claim pitch.has_match(clues, beat) == (theories.size > 0)
+proof fn last_beat_decides(clues: [Clue], beat: Int) {
+  require every clue in clues { clue.beat <= beat }
+  claim pitch.has_match(clues, beat) == any scene: Scene { can_reach(scene, clues, beat) }
 
   prove every scenes: List<Scene> {
-    if pitch.is_match_for(scenes, clues, beat) { allows(theories, scenes[beat]) }
+    if pitch.is_match_for(scenes, clues, beat) { can_reach(scenes[beat], clues, beat) }
   }
-
-  prove if last_scene(theories, kickoff) is some(scene) { can_reach(scene, clues, beat) }
 }
