@@ -431,6 +431,14 @@ test "an objection to the last call is heard before the whistle" {
   expect tester.press("\r").contains("-10 points, 0 of 6 glimpses spot on, 1 objection")
 }
 
+test "full time says that a glimpse on 90' was spot on" {
+  var tester = Tester { ..Tester.new(), app: App.new(7) }
+  _ = tester.press("1w".repeat(29))
+  screen = tester.say("4", :lee, "C2")
+  expect screen.contains("FULL TIME") and screen.contains("13 points, 1 of 6 glimpses spot on")
+  expect screen.contains("The crowd saw Lee at C2, just as you said. SPOT ON! +12")
+}
+
 test "a small window asks for more room, and takes no cards" (columns: u8, rows: u8) {
   var tester = Tester { ..Tester.new(), session: ui.Session.new((Int(columns), Int(rows))) }
   _ = tester.press("5\r")
