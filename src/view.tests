@@ -328,9 +328,8 @@ test "the preview, the crowd, the points and the final count agree on each bonus
     screen = tester.press("\r")
     is_due = not apt.is_empty() and not screen.contains("A LISTENER RINGS IN")
     expect preview.contains("+12 for being spot on") == is_due
-
-    // The last call leads straight to full time.
-    if beat < reality.last_beat { expect screen.contains("SPOT ON! +12") == is_due }
+    expect screen.contains("SPOT ON! +12") == is_due
+    expect screen.contains("The crowd saw") == (glimpse is not none)
     if is_due {
       earned += 1
       expect screen.contains("Points: {game.score() + game.points_for(call) + 12}")
@@ -428,7 +427,10 @@ test "an objection to the last call is heard before the whistle" {
 
   screen = tester.say("3", :kay, "C2")
   expect screen.contains("impossible on 90'") and not screen.contains("FULL TIME")
-  expect tester.press("\r").contains("-10 points, 0 of 6 glimpses spot on, 1 objection")
+
+  full_time = tester.press("\r")
+  expect full_time.contains("-10 points, 0 of 6 glimpses spot on, 1 objection")
+  expect full_time.contains("The crowd saw Kay at B2.") and not full_time.contains("holds")
 }
 
 test "full time says that a glimpse on 90' was spot on" {
@@ -437,6 +439,22 @@ test "full time says that a glimpse on 90' was spot on" {
   screen = tester.say("4", :lee, "C2")
   expect screen.contains("FULL TIME") and screen.contains("13 points, 1 of 6 glimpses spot on")
   expect screen.contains("The crowd saw Lee at C2, just as you said. SPOT ON! +12")
+}
+
+test "the crowd has a line for each glimpse on its minute, up to full time, and at no other time" {
+  // The first of these matches has its last glimpse on 90', and the second on 87'.
+  (deal, latest) = each((u32(7), 30), (u32(2), 29))
+  var tester = Tester { ..Tester.new(), app: App.new(deal) }
+  for beat in 1..=reality.last_beat {
+    screen = tester.press("1w")
+    if tester.app.game.glimpses.first_where(seen => seen.beat == beat) is some(glimpse) {
+      expect screen.contains("The crowd saw {words.for_fact(glimpse.fact)}. Your story holds.")
+    } else {
+      expect not screen.contains("The crowd saw")
+    }
+  }
+
+  expect tester.app.game.glimpses.last()?.beat == latest
 }
 
 test "a small window asks for more room, and takes no cards" (columns: u8, rows: u8) {
