@@ -59,6 +59,6 @@
 - The fog parts at most six times, on the fourth or fifth beat of each five.
 - Where the commentary left things open, the replay stays near the real match, so it may have a goal
   that was never called. If the real match fits all my words, it's the replay.
-- The last call leads straight to full time, unless it draws an objection. So a glimpse on 90' that's
-  spot on is paid and counted, but gets no line from the crowd.
+- The last call leads straight to full time, unless it draws an objection. A glimpse on 90' gets its
+  line from the crowd there, spot on or not.
 - The rating is a tenth for every three points, from 0 to 10. Points may go below zero.

@@ -5,7 +5,7 @@ import ./app { Aim, App }
 import ./cards { Call }
 import ./field { Field }
 import ./game { Game, Objection, Slot, danger_bonus, hand_size, spot_on_bonus }
-import ./pitch { Player }
+import ./pitch { Clue, Player }
 import ./words
 
 const muted = Style { dim: true }
@@ -78,17 +78,22 @@ fn fog_report(game: Game) {
     time_left = if calls == 1 { "That's this call!" } else { "{calls} calls to get there." }
     sight = "{words.for_fact(glimpse.fact)} on {words.minute(glimpse.beat)}"
     ui.label(" THE FOG PARTS: {sight}. {time_left} ", style: field.glimpse_style, align: :center)
-  } else if game.glimpses.last() is some(glimpse) and glimpse.beat == game.beat() {
-    sight = "The crowd saw {words.for_fact(glimpse.fact)}"
-    if game.is_spot_on(glimpse) {
-      ui.label("{sight}, just as you said. SPOT ON! +{spot_on_bonus}", style: good, align: :center)
-    } else if game.objections.last()?.beat == game.beat() {
-      ui.label("{sight}.", style: bad, align: :center)
-    } else {
-      ui.label("{sight}. Your story holds.", style: good, align: :center)
-    }
+  } else if game.due_glimpse() is some(glimpse) {
+    crowd_report(game, glimpse)
   } else {
     ui.label("You can't see a thing. The field shows your story.", style: muted, align: :center)
+  }
+}
+
+// How the story did against the glimpse that it has just reached.
+pub fn crowd_report(game: Game, glimpse: Clue) {
+  sight = "The crowd saw {words.for_fact(glimpse.fact)}"
+  if game.is_spot_on(glimpse) {
+    ui.label("{sight}, just as you said. SPOT ON! +{spot_on_bonus}", style: good, align: :center)
+  } else if game.objections.last()?.beat == game.beat() {
+    ui.label("{sight}.", style: bad, align: :center)
+  } else {
+    ui.label("{sight}. Your story holds.", style: good, align: :center)
   }
 }
 

@@ -63,6 +63,7 @@ fn rating_panel(game: Game) {
   objections = game.objections.size.with_noun("objection", "objections")
   spot_on = "{game.spot_on_count()} of {game.glimpses.size} glimpses spot on"
   ui.panel("FULL TIME", border_style: gold, () => {
+    if game.due_glimpse() is some(glimpse) { booth.crowd_report(game, glimpse) }
     ui.label(
       "Listener rating  {stars} {rating / 10}.{rating % 10} out of 10",
       style: gold,

@@ -255,6 +255,9 @@ pub fn Game.coming_glimpse(self) -> Clue? {
   @glimpses.first_where(glimpse => glimpse.beat > @beat())
 }
 
+// The glimpse that the story has just reached.
+pub fn Game.due_glimpse(self) -> Clue? { @glimpses.first_where(glimpse => glimpse.beat == @beat()) }
+
 const lineup: List<Clue> = Player.all.map(player => {
   Clue { beat: 0, fact: :player(player, pitch.kickoff.place_of(player)) }
 })
