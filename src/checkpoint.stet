@@ -80,17 +80,7 @@ fn narrow(theories: [Theory], facts: [Fact]) -> List<Theory> {
     allows(result, scene) == (allows(theories, scene) and every fact in facts { scene.shows(fact) })
   }
 
-  var left = copy theories
-  for at, fact in facts {
-    invariant every scene: Scene {
-      allows(left, scene)
-        == (allows(theories, scene) and every shown in facts[..at] { scene.shows(shown) })
-    }
-
-    left = left.filter_map(theory => theory.narrowed(fact))
-  }
-
-  left
+  theories.filter_map(theory => theory.showing(facts))
 }
 
 // Returns whether `advance` would find anything, in a small part of the time.

@@ -63,6 +63,25 @@ fn Theory.narrowed(self, fact: Fact) -> Theory? {
   }
 }
 
+// Leaves only the scenes that show all of `facts`, or returns none if there aren't any.
+fn Theory.showing(self, facts: [Fact]) -> Theory? {
+  claim every scene: Scene {
+    (result is some(rest) and rest.has(scene))
+      == (@has(scene) and every fact in facts { scene.shows(fact) })
+  }
+
+  var left = self
+  for at, fact in facts {
+    invariant every scene: Scene {
+      left.has(scene) == (@has(scene) and every shown in facts[..at] { scene.shows(shown) })
+    }
+
+    left = try left.narrowed(fact)
+  }
+
+  left
+}
+
 // The scenes that can come a beat later, have `ball` and show all of `facts`, if there are any.
 fn Theory.followed_by(self, ball: Ball, facts: [Fact]) -> Theory? {
   claim every scene: Scene {
@@ -74,15 +93,7 @@ fn Theory.followed_by(self, ball: Ball, facts: [Fact]) -> Theory? {
   [kay, lee, orr, poe] = @regions
   var next = Theory { ball, regions: [kay.widened(), lee.widened(), orr.widened(), poe.widened()] }
   if ball is :held(player, square) { next = try next.narrowed(:player(player, square)) }
-  for at, fact in facts {
-    invariant every scene: Scene {
-      next.has(scene) == (scene.ball == ball and @leads_to(scene) and shows_all(scene, facts[..at]))
-    }
-
-    next = try next.narrowed(fact)
-  }
-
-  next
+  next.showing(facts)
 }
 
 const balls: List<Ball> = Player.all.flat_map(player => squares.map(at => Ball.held(player, at)))
