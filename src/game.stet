@@ -172,7 +172,6 @@ fn Game.face_listeners(edit self, line: Line) {
   @story = story_of(@glimpses, @lines)
   @ball = find_ball(objection.culprit.from, @story, @glimpses, @lines)
   proof only_withdrawn_points_are_lost((old self).lines, @lines, first)
-  prove every glimpse in @glimpses { glimpse.beat <= first or glimpse.beat >= @lines.size }
   proof no_bonus_is_lost(old self, self, first)
 }
 
@@ -296,7 +295,6 @@ fn balls_that_will_do(story: Checkpoint, glimpses: [Clue], lines: [Line]) -> Lis
     proof story_leads_to(coming, story, glimpses, lines)
     on_the_way = story.possible_balls([coming], coming.beat)
     if not on_the_way.is_empty() { return on_the_way }
-    prove not fairness.is_possible(glimpses, lines, coming.beat)
   }
 
   proof story_has_a_ball(story, glimpses, lines)

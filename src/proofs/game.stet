@@ -58,6 +58,7 @@ proof fn listeners_know_every_glimpse(
   claim listeners.could_be_true(glimpses, claims, count, horizon)
     == fairness.is_possible(glimpses, lines[..count], last_beat)
 
+  // They agree up to the horizon, and a match can be cut short there or carried on from it.
   listeners_hear_the_story(glimpses, claims, glimpses, lines, count, horizon)
   story_can_stop(glimpses, lines[..count], horizon)
   story_can_go_on(glimpses, lines[..count], horizon, last_beat)
@@ -169,12 +170,6 @@ proof fn story_is_a_beginning(story: Checkpoint, glimpses: [Clue], lines: [Line]
     pitch.is_match_for(scenes, story.clues, beat)
       == (pitch.is_match_for(scenes, [], beat)
         and fairness.fits(scenes[..=lines.size], glimpses, lines, lines.size))
-  } by {
-    spec now = lines.size
-    prove if scenes.size > now {
-      pitch.is_match_for(scenes[..=now], story.clues, now)
-        == fairness.fits(scenes[..=now], glimpses, lines, now)
-    }
   }
 }
 
