@@ -1,20 +1,10 @@
 # Notes
 
 ## Open questions
-- **How can there be time to reach something that's already been seen?** The broadcast runs behind
-  the play. A glimpse shows the real match three calls ahead of the story, and it can't make a listener
-  ring until the story reaches that minute.
-- **May the fog show something that the story can no longer reach?** No. That would be an objection
-  that nobody could avoid, so the fog shows another part of the same real moment, or stays down.
-- **What follows an objection?** The match goes on. The claim that it names is taken back, along
-  with all that was claimed after it.
-- **May a call say that the ball hit the post?** Yes, as color. The match only has the ball's place on
-  each beat, so the replay takes it straight from the shot to where it drops.
-- **Is the square that a move starts from spot on?** No. "Kay, from D2" is about the beat before the
-  call, and only the call on the glimpse's own minute counts, for what it says of that minute.
+None.
 
 ## Rules that must always hold
-1. Listeners never object while some legal match fits my claims and the glimpses.
+1. Listeners never object while some legal match fits my claims and the glimpses that I've reached.
 2. When none fits they do object, and they name the first claim that made my story impossible, given
    every glimpse that I've been shown, even one that's ahead. That leaves them all in reach.
 3. The real match is settled before kickoff, and nothing I say changes it.
@@ -29,6 +19,11 @@
 9. A ◆ call draws an objection only when a glimpse falls due with it.
 
 ## Other rules
+- A glimpse shows the real match three calls ahead of the story, and can't make a listener ring until
+  the story reaches that minute.
+- If my story or the field's ball couldn't reach a glimpse, the fog shows another part of the same real
+  moment, or stays down.
+- After an objection the match goes on, without the call that it names or any later one.
 - A call that contradicts what the listeners already know draws an objection at once. Its reason may
   cite the coming glimpse. However many calls it takes back, there's one penalty of 10.
 - The points that a listener says I lose are what my score drops by. The call that I've just made was
@@ -49,9 +44,11 @@
   get picked up, again on the nearest square. It's never a goal.
 - Between balls that are equally near, the order is Kay's, Lee's, Orr's, Poe's and loose, and then
   the square whose name sorts first.
+- A ball that hits the post is only color. The replay takes it straight from the shot to where it drops.
 - A tackle puts its victim on the square where the ball is won.
 - A run says nothing about the ball, and a glimpse of a player doesn't say whether they have it.
-- Each glimpse pays once at most. One of the ball needs the ball named as it was seen.
+- Each glimpse pays once at most. One of the ball needs the ball named as it was seen. The square that a
+  move starts from is about the beat before, so it's never spot on.
 - Any number of players may share a square. A goal is shot from within three steps of the net, and
   there are no own goals. The next beat has the ball on the center spot, loose or with the team that
   let it in. The players don't line up again.

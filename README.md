@@ -44,7 +44,8 @@ possible if a legal match fits it. src/fairness.stet has the exact terms.
   Whether your cards can is left to luck.
 - **The ball** that your next call starts from always fits your story. While your story can reach the
   coming glimpse, it can do so from that ball. Within those limits it stays with the same player, or
-  stays loose, if it can, and then moves as few steps as it can. It's only a goal if you called or saw one.
+  stays loose, if it can, and then moves as few steps as it can. After an objection, that counts from
+  where it was before the call that's named. It's only a goal if you've just called or seen one.
 - **The replay** holds a legal match that fits every glimpse and every call that stands, and starts
   on that one. The other that it holds is the real match. If that fits your words, the two are the same.
 - **The whistle.** Until it blows, any card can be waffled away, and any call that it offers can be
