@@ -4,8 +4,7 @@ import ./game { Game, Objection, Slot }
 import ./pitch { Column, Player, Row, Square }
 import ./replay { Replay }
 
-// `is_spot_on` is kept here because it takes too long to work out for every frame.
-pub data Aim { slot: Slot, player: Player, target: Square, is_spot_on: Bool = false }
+pub data Aim { slot: Slot, player: Player, target: Square }
 
 pub type Screen = rules | choosing | aiming(Aim) | objection(Objection) | whistle(Replay)
 
@@ -16,16 +15,11 @@ pub fn App.new(seed: u32) -> App { App { seed, game: Game.new(seed) } }
 // Picks up a card, and aims it at the most forward of its calls that fit the story.
 pub fn App.choose(edit self, slot: Slot) {
   call = @game.calls(slot).min_by(call => (not @game.fits_story(call), steps_from_scoring(call)))
-  @take_aim(Aim {
+  @screen = :aiming(Aim {
     slot,
     player: call?.player else :kay,
     target: call?.target else @game.ball.square(),
   })
-}
-
-fn App.take_aim(edit self, aim: Aim) {
-  is_spot_on = @call_for(aim) is some(call) and @game.would_be_spot_on(call)
-  @screen = :aiming(Aim { ..aim, is_spot_on })
 }
 
 fn steps_from_scoring(call: Call) -> Int {
@@ -38,7 +32,7 @@ pub fn App.move_aim(edit self, columns: Int, rows: Int) {
   :aiming(aim) = @screen else return
   column = Column.of(aim.target.column + columns) else return
   row = Row.of(aim.target.row + rows) else return
-  @take_aim(Aim { ..aim, target: Square { column, row } })
+  @screen = :aiming(Aim { ..aim, target: Square { column, row } })
 }
 
 // The players that a card can name.
@@ -51,7 +45,7 @@ pub fn App.next_player(edit self) {
   :aiming(aim) = @screen else return
   players = @players_for(aim.slot)
   position = players.find(aim.player) else return
-  @take_aim(Aim { ..aim, player: players[(position + 1) % players.size] })
+  @screen = :aiming(Aim { ..aim, player: players[(position + 1) % players.size] })
 }
 
 pub fn App.call_for(self, aim: Aim) -> Call? {

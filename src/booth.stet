@@ -124,11 +124,7 @@ fn prompt(app: App) {
 
   if app.call_for(aim) is some(call) {
     ui.label("Say: {words.for_call(call, app.game.beat() + 1)}", style: chosen)
-    if app.game.fits_story(call) {
-      points_preview(app.game, call, aim.is_spot_on)
-    } else {
-      warning(app.game, call)
-    }
+    if app.game.fits_story(call) { points_preview(app.game, call) } else { warning(app.game, call) }
   } else if app.game.calls(aim.slot).is_empty() {
     ui.label("This card needs the ball {app.game.hand[aim.slot].hint}. Pick another, or waffle.")
   } else {
@@ -136,7 +132,7 @@ fn prompt(app: App) {
   }
 }
 
-fn points_preview(game: Game, call: Call, is_spot_on: Bool) {
+fn points_preview(game: Game, call: Call) {
   var sum = "thrill {call.card.thrill}"
   if call.is_dangerous() { sum.add(" + danger {danger_bonus}") }
   if game.flow() > 0 { sum.add(" + flow {game.flow()}") }
@@ -144,7 +140,7 @@ fn points_preview(game: Game, call: Call, is_spot_on: Bool) {
     Run { text: "     +{game.points_for(call)} ", style: good },
     Run { text: "({sum})", style: muted },
   ]
-  if is_spot_on {
+  if game.would_be_spot_on(call) {
     runs.push(Run { text: " and +{spot_on_bonus} for being spot on", style: good })
   }
 
