@@ -4,7 +4,8 @@
 None.
 
 ## Rules that must always hold
-1. Listeners never object while some legal match fits my claims and the glimpses that I've reached.
+1. Listeners never object while some legal match fits my claims, spoken scores included, and the
+   glimpses that I've reached.
 2. When none fits they do object, and they name the first claim that made my story impossible, given
    every glimpse that I've been shown, even one that's ahead. That leaves them all in reach.
 3. The real match is settled before kickoff, and nothing I say changes it.
@@ -17,8 +18,15 @@ None.
 8. I get the spot-on bonus exactly when a standing call, on the glimpse's minute, says what was seen,
    whichever card I used. The preview, the crowd's line, the points and the count at full time agree.
 9. A ◆ call draws an objection only when a glimpse falls due with it.
+10. There's one score. On every minute, the replay's score is that of my standing goals and the goals
+    that were seen. Every score that a standing call spoke, and the result that I'm said to have
+    called, agree with it.
+11. A call that's taken back counts for nothing afterwards: not for the score, drama, a hat trick or
+    the wait for a score check.
 
 ## Other rules
+*Score* means goals, and *points* are mine.
+
 - A glimpse shows the real match three calls ahead of the story, and can't make a listener ring until
   the story reaches that minute.
 - If my story or the field's ball couldn't reach a glimpse, the fog shows another part of the same real
@@ -26,7 +34,7 @@ None.
 - After an objection the match goes on, without the call that it names or any later one.
 - A call that contradicts what the listeners already know draws an objection at once. Its reason may
   cite the coming glimpse. However many calls it takes back, there's one penalty of 10.
-- The points that a listener says I lose are what my score drops by. The call that I've just made was
+- The points that a listener says I lose are what my points drop by. The call that I've just made was
   never paid, so it isn't counted.
 - A square gets ◆ exactly when the call fits my standing calls and the glimpses that my story has
   reached, and otherwise ×. The coming glimpse plays no part, even on its own minute.
@@ -54,8 +62,34 @@ None.
   let it in. The players don't line up again.
 - While nobody has the ball, every card but Run is played as Collect.
 - The fog parts at most six times, on the fourth or fifth beat of each five.
-- Where the commentary left things open, the replay stays near the real match, so it may have a goal
-  that was never called. If the real match fits all my words, it's the replay.
+- Where the commentary left things open, the replay stays near the real match, but it has just my
+  story's goals. If the real match fits all my words and has just those goals, it's the replay.
+- Full time gives the result that I called and the real one. That earns nothing.
 - The last call leads straight to full time, unless it draws an objection. A glimpse on 90' gets its
   line from the crowd there, spot on or not.
 - The rating is a tenth for every three points, from 0 to 10. Points may go below zero.
+
+### The score
+- My story has a goal on each minute where a standing call, or a glimpse that I've reached, has one. If
+  both do, it counts once. Its score takes the title's place in the top row while I'm on air.
+- A goal's words end with the new score, Rovers first, and claim it. Words never change once said.
+- An objection says that a goal is "chalked off" when it takes back one that was in the score on
+  screen, even if a goal that the crowd has just seen leaves the numbers the same. The call that I've
+  just made was never in it.
+- Finish and Screamer have thrill 8, and add drama by how the scorer's team stood before that minute:
+  8 for an equalizer, 4 for the lead, 2 for one back from two or more behind, and 0 if it was ahead.
+  Drama doubles from 78' on.
+- A player's third standing goal, and only the third, adds 15, which never doubles. A goal that I saw
+  but didn't call earns nothing and is no player's.
+- The preview names each part that earns something. They're all lost with the call.
+
+### The score check
+- With any card picked, `s` discards it and gives the score that's on screen. It's a call of thrill 3
+  that takes a beat, earns flow and keeps it going, and can be taken back.
+- It claims that this is the score on its own minute, and nothing else. The field's ball moves as after
+  a waffle, and it's never spot on. If a goal seen on that minute makes it the first impossible call,
+  the listener's reason says so.
+- Its minute must be 15' or more after kickoff, and after any standing score check or goal call.
+  Otherwise `s` plays nothing and shows "Too soon!", with the first minute that's allowed or that none
+  is left. It does so even with no card picked, and a picked card stays picked.
+- While it's allowed, the screen says so with its points. Like a ◆, that ignores the coming glimpse.
