@@ -63,10 +63,10 @@ pub spec fn only_a_due_glimpse_objects(before: Game, after: Game) -> Bool {
     or any glimpse in before.glimpses { glimpse.beat == after.lines.size }
 }
 
-// If there's a new objection, the score has dropped by just what it's said to cost.
+// If there's a new objection, the points have dropped by just what it's said to cost.
 pub spec fn costs_what_is_said(before: Game, after: Game) -> Bool {
   if after.objections.get(before.objections.size) is some(objection) {
-    after.score() == before.score() - objection.cost
+    after.points() == before.points() - objection.cost
   }
 }
 

@@ -56,7 +56,7 @@ fn caption(replay: Replay) {
 }
 
 fn rating_panel(game: Game) {
-  rating = verdict.rating(game.score())
+  rating = verdict.rating(game.points())
   full_stars = (rating + 5) / 10
   stars = "★ ".repeat(full_stars) + "☆ ".repeat(10 - full_stars)
   gold = Style { color: :yellow, bold: true }
@@ -70,6 +70,9 @@ fn rating_panel(game: Game) {
       align: :center,
     )
     ui.label("\"{verdict.review(rating)}\"", style: Style { italic: true }, align: :center)
-    ui.label("{game.score().with_noun("point", "points")}, {spot_on}, {objections}", align: :center)
+    ui.label(
+      "{game.points().with_noun("point", "points")}, {spot_on}, {objections}",
+      align: :center,
+    )
   })
 }

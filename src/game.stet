@@ -1,4 +1,4 @@
-// One broadcast: the hand, the story so far, the glimpses and the score. Each card takes a beat.
+// One broadcast: the hand, the story so far, the glimpses and the points. Each card takes a beat.
 part proofs/game
 
 import random
@@ -384,7 +384,7 @@ fn Game.would_stand(self, line: Line) -> Bool {
 
 pub fn Game.spot_on_count(self) -> Size { @glimpses.count(glimpse => @is_spot_on(glimpse)) }
 
-pub fn Game.score(self) -> Int {
+pub fn Game.points(self) -> Int {
   points_in(@lines) + spot_on_bonus * @spot_on_count() - objection_cost * @objections.size
 }
 

@@ -26,7 +26,7 @@ test "a call earns its thrill, with bonuses for danger and for keeping going" {
   game.waffle(0)
   game.say(:collect, :lee, "D2")
   expect game.lines.map(line => line.points()) == [2 + 2, 12 + 1, 0, 1]
-  expect game.score() == 18 and game.objections.is_empty()
+  expect game.points() == 18 and game.objections.is_empty()
 }
 
 test "the bonus for calls in a row stops at 3, and starts again after a waffle or an objection" {
@@ -52,13 +52,13 @@ test "a glimpse comes three calls early, and saying just what it shows earns a b
   game.waffle(0)
   game.waffle(0)
   game.say(:pass, :lee, "E1")
-  expect game.coming_glimpse() is none and game.score() == 2 + 2 + spot_on_bonus
+  expect game.coming_glimpse() is none and game.points() == 2 + 2 + spot_on_bonus
 }
 
 test "a glimpse that's reached in silence moves the story's ball, and earns nothing" {
   var game = Game.new(lee_on_the_ball)
   for _ in 0..4 { game.waffle(0) }
-  expect game.ball == :held(:lee, at("E1")) and game.score() == 0
+  expect game.ball == :held(:lee, at("E1")) and game.points() == 0
 }
 
 test "the ball stays where the story last had it, through a waffle or a run" {
@@ -108,7 +108,7 @@ test "a missed glimpse takes back the first impossible call and those after it" 
   game.waffle(0)
   expect game.objections is [objection] and objection.beat == 4 and objection.culprit_beat == 2
   expect game.lines is [:standing(_, _), :withdrawn(_), :withdrawn(_), :waffle]
-  expect game.objections[0].cost == 3 + 6 + objection_cost and game.score() == 3 - objection_cost
+  expect game.objections[0].cost == 3 + 6 + objection_cost and game.points() == 3 - objection_cost
 }
 
 test "a call that contradicts the story draws an objection at once" {
@@ -190,7 +190,7 @@ test "listeners object just when the story is impossible, and to its first bad c
   for beat in 1..=10 {
     slot = rng.below(hand_size)
     options = game.calls(slot).filter(call => rng.chance(0.1) or game.is_in_reach(call))
-    (score, shown) = (game.score(), game.glimpses)
+    (points, shown) = (game.points(), game.glimpses)
     var said = copy game.lines, earned = 0
     if rng.choice(options) is some(call) {
       earned += game.points_for(call)
@@ -207,7 +207,7 @@ test "listeners object just when the story is impossible, and to its first bad c
     // An objection costs just what the listener says, and its reason was said or seen.
     is_spot_on = game.glimpses.any(glimpse => glimpse.beat == beat and game.is_spot_on(glimpse))
     if is_spot_on { earned += 12 }
-    expect game.score() - score == if objection is some(raised) { -raised.cost } else { earned }
+    expect game.points() - points == if objection is some(raised) { -raised.cost } else { earned }
     raised = objection else continue
     known = shown + claims_in(said[..raised.culprit_beat]).flat_map(clues => clues) + lineup
     if raised.dash is some(dash) {
@@ -257,7 +257,8 @@ test "any card earns the bonus just when it stands and its words say what was se
         expect game.would_be_spot_on(call) == is_due
         expect next.spot_on_count() == if is_due { 1 } else { 0 }
         if stands {
-          expect next.score() - game.score() - game.points_for(call) == if is_due { 12 } else { 0 }
+          expect next.points() - game.points() - game.points_for(call)
+            == if is_due { 12 } else { 0 }
         }
       }
     }

@@ -6,12 +6,12 @@ pub type Rating = Int where 0 <= it <= 100
 // Random calls earn about 70 points, and the best that can be seen two cards ahead about 280.
 const points_per_tenth = 3
 
-pub fn rating(score: Int) -> Rating {
-  claim if score < 0 { result == 0 }
-  claim if 0 <= score < 300 { 3 * result <= score < 3 * (result + 1) }
-  claim if score >= 300 { result == 100 }
+pub fn rating(points: Int) -> Rating {
+  claim if points < 0 { result == 0 }
+  claim if 0 <= points < 300 { 3 * result <= points < 3 * (result + 1) }
+  claim if points >= 300 { result == 100 }
 
-  (score / points_per_tenth).clamp(0, 100)
+  (points / points_per_tenth).clamp(0, 100)
 }
 
 pub table review(rating: Rating) -> Str {

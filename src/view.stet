@@ -46,7 +46,7 @@ fn header(app: App) {
     ui.label("COMMENTARY IN THICK FOG    Match {app.seed}")
     ui.spacer()
     ui.label(
-      "{words.minute(app.game.beat())} of {words.minute(reality.last_beat)}    Points: {app.game.score()}"
+      "{words.minute(app.game.beat())} of {words.minute(reality.last_beat)}    Points: {app.game.points()}"
     )
   })
 }

@@ -144,7 +144,7 @@ test "the ball moves toward a glimpse when it must, so a call can still get ther
   screen = tester.press("1w1w")
   expect screen.contains("Kay with the ball at F2 on 12'") and has_ball(screen, :kay, "D2")
   expect has_ball(tester.press("1w"), :kay, "E2")
-  expect tester.say("2", :kay, "F2").contains("SPOT ON! +12") and tester.app.game.score() == 16
+  expect tester.say("2", :kay, "F2").contains("SPOT ON! +12") and tester.app.game.points() == 16
 }
 
 test "waffle doesn't take the ball off a player who could keep it" {
@@ -161,13 +161,13 @@ test "the ball changes hands if that's the only way to a glimpse" {
 
   after = tester.press("1w")
   expect has_ball(after, :orr, "C2") or has_ball(after, :poe, "C2")
-  expect tester.press("2\r").contains("SPOT ON! +12") and tester.app.game.score() == 24
+  expect tester.press("2\r").contains("SPOT ON! +12") and tester.app.game.points() == 24
 }
 
 test "a loose ball is picked up during a run, if that's the only way to a glimpse" {
   var tester = Tester { ..Tester.new(), app: App.new(159) }
   expect tester.say("1", :kay, "A2").contains("the ball loose at F3 on 12'")
-  expect has_ball(tester.say("3", :kay, "C2"), :lee, "B2") and tester.app.game.score() == 3
+  expect has_ball(tester.say("3", :kay, "C2"), :lee, "B2") and tester.app.game.points() == 3
 }
 
 test "a run onto a glimpse of the ball says nothing about the ball, and earns no bonus" {
@@ -180,7 +180,7 @@ test "a run onto a glimpse of the ball says nothing about the ball, and earns no
     screen.lines().first_where(line => line.starts_with(" 12' ")) else panic("nothing was said")
   expect said.contains("Lee") and said.contains("E1") and not said.contains("ball")
   expect screen.contains("The crowd saw Lee with the ball at E1. Your story holds.")
-  expect tester.app.game.score() == 1
+  expect tester.app.game.points() == 1
 }
 
 test "the face of a Run says nothing about the ball" {
@@ -191,7 +191,7 @@ test "a pass that names both the glimpsed ball and its holder is spot on once" {
   var tester = Tester.new()
   _ = tester.press("1w1w1w")
   expect tester.say("2", :lee, "E1").contains("SPOT ON! +12")
-  expect tester.app.game.score() == 14 and tester.app.game.spot_on_count() == 1
+  expect tester.app.game.points() == 14 and tester.app.game.spot_on_count() == 1
 }
 
 // In match 12, Lee has the ball at E1, with one call left to get to D1.
@@ -220,12 +220,12 @@ test "a nutmeg that misses the glimpse draws an objection, and no bonus" {
   var tester = Tester.with_lee_due_at_d1()
   screen = tester.say("2", :poe, "E2")
   expect screen.contains("impossible on 12'") and not screen.contains("SPOT ON")
-  expect tester.app.game.score() == 3
+  expect tester.app.game.points() == 3
 }
 
 test "putting the ball where a player was seen isn't spot on" {
   var tester = Tester.with_lee_due_at_d1()
-  expect tester.say("1", :lee, "D1").contains("Your story holds") and tester.app.game.score() == 17
+  expect tester.say("1", :lee, "D1").contains("Your story holds") and tester.app.game.points() == 17
 }
 
 test "naming a glimpse a call early isn't offered as spot on" {
@@ -260,7 +260,7 @@ test "a call that's in reach but can't stand has a × and a warning, and no poin
   expect preview.contains("Impossible!") and not preview.contains("Too far!")
   expect not preview.contains("(thrill") and not preview.contains("spot on")
   expect tester.press("\r").contains("impossible on 27'") and tester.app.game.spot_on_count() == 0
-  expect tester.app.game.score() == 10
+  expect tester.app.game.points() == 10
 }
 
 // The plain version of a ◆: a search from the kickoff, which leaves out the coming glimpse.
@@ -332,7 +332,7 @@ test "the preview, the crowd, the points and the final count agree on each bonus
     expect screen.contains("The crowd saw") == (glimpse is not none)
     if is_due {
       earned += 1
-      expect screen.contains("Points: {game.score() + game.points_for(call) + 12}")
+      expect screen.contains("Points: {game.points() + game.points_for(call) + 12}")
     }
 
     _ = tester.press("\r")
@@ -494,7 +494,7 @@ test "the whistle brings a rating and a replay, and then a new match" {
 test "the stars and the review go with the rating" {
   var tester = Tester { ..Tester.new(), app: App.new(each(2, 7, 12)) }
   tester.play_to_the_end()
-  tenths = tester.app.game.score() / 3
+  tenths = tester.app.game.points() / 3
   screen = tester.press("")
   expect tenths > 10 and screen.contains(" {(F64(tenths) / 10.0).to_fixed(1)} out of 10")
   expect F64(screen.count("★")) == (F64(tenths) / 10.0).round()
