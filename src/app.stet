@@ -12,6 +12,15 @@ pub type App { pub readonly seed: u32, pub readonly game: Game, pub screen: Scre
 
 pub fn App.new(seed: u32) -> App { App { seed, game: Game.new(seed) } }
 
+// The broadcast runs from the opening rules to the whistle, even while they're read again.
+pub fn App.is_on_air(self) -> Bool {
+  match @screen {
+    :rules => @game.beat() > 0
+    :choosing | :aiming(_) | :objection(_) => true
+    :whistle(_) => false
+  }
+}
+
 // Picks up a card, and aims it at the most forward of its calls that fit the story.
 pub fn App.choose(edit self, slot: Slot) {
   call = @game.calls(slot).min_by(call => (not @game.fits_story(call), steps_from_scoring(call)))

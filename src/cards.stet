@@ -1,5 +1,5 @@
 // The cards, the calls that can be made with each, and what a call claims about the match.
-import ./pitch { Ball, Clue, Fact, Player, Scene, Square, kick_range }
+import ./pitch { Ball, Clue, Fact, Player, Scene, Square, Team, kick_range }
 
 // Collect isn't in the deck. Other cards are played as it while nobody has the ball.
 pub table Card | title: Str  | hint: Str       | thrill: Size | copies: Size {
@@ -85,6 +85,10 @@ pub fn Call.ball_after(self) -> Ball? {
     :finish | :screamer => :goal(@player.team)
   }
 }
+
+pub fn Call.is_goal(self) -> Bool { @card is :finish | :screamer }
+
+pub fn Call.is_goal_for(self, team: Team) -> Bool { @is_goal() and @player.team == team }
 
 // Where the call needs its `player` to be. Someone who kicks the ball away is free to go.
 pub fn Call.player_place(self) -> Square? {

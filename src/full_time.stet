@@ -4,7 +4,8 @@ import extra/tui { Style }
 import ./booth
 import ./field { Field }
 import ./game { Game }
-import ./replay { Replay, scoreline }
+import ./replay { Replay }
+import ./score { Score }
 import ./verdict
 import ./words
 
@@ -47,7 +48,7 @@ fn caption(replay: Replay) {
     "REPLAY: a match that fits your words"
   }
 
-  score = scoreline(replay.scenes()[..=replay.beat])
+  score = Score.after(replay.scenes()[..=replay.beat])
   ui.label(
     "{title}   {words.minute(replay.beat).pad_start(3)}  {score}",
     style: Style { bold: true },

@@ -5,8 +5,9 @@ import random
 import ./cards { Call, Card }
 import ./fairness
 import ./listeners { Dash, Sighting }
-import ./pitch { Ball, Clue, Player, Scene }
+import ./pitch { Ball, Clue, Player, Scene, Team }
 import ./reality { Reality, delay, last_beat }
+import ./score { Score }
 import ./solver { Checkpoint }
 
 pub const hand_size = 5
@@ -79,6 +80,21 @@ pub fn Game.new(seed: u32) -> Game {
 pub fn Game.beat(self) -> Size { @lines.size }
 
 pub fn Game.is_over(self) -> Bool { @beat() >= last_beat }
+
+// The story's score, from the goals that stand and those that it has seen.
+pub fn Game.score(self) -> Score {
+  Score { rovers: @goals_for(:rovers), town: @goals_for(:town) }
+}
+
+fn Game.goals_for(self, team: Team) -> Size {
+  var goals = 0
+  for i, line in @lines {
+    is_called = line is :standing(call, _) and call.is_goal_for(team)
+    if is_called or @glimpses.has(Clue { beat: i + 1, fact: :ball(:goal(team)) }) { goals += 1 }
+  }
+
+  goals
+}
 
 pub fn Game.calls(self, slot: Slot) -> List<Call> {
   claim every call in result {

@@ -42,6 +42,7 @@ test "--seed chooses the match" {
   Env.arguments = ["--seed", "1966"]
   Stdin.after(1s, "Q")
   expect main() == 0 and Stdout.out.contains("Match 1966")
+  expect Stdout.out.contains("COMMENTARY IN THICK FOG")
 }
 
 test "a seed that's out of range is refused" {

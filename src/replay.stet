@@ -1,7 +1,7 @@
 // The replay after the whistle, of either a match that fits the commentary or the real one.
 import ./fairness
 import ./game { Game }
-import ./pitch { Scene, Team }
+import ./pitch { Scene }
 import ./reality { last_beat }
 
 // Each beat moves for a few ticks, and then rests so that its words can be read.
@@ -64,7 +64,3 @@ pub fn Replay.scenes(self) -> [Scene] {
 
 // How far the players have come from the beat before.
 pub fn Replay.percent(self) -> Int { min(@ticks, moving_ticks) * 100 / moving_ticks }
-
-pub fn scoreline(scenes: [Scene]) -> Text {
-  Team.all.map(team => "{team.title} {scenes.count(scene => scene.ball == :goal(team))}").join(", ")
-}

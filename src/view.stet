@@ -42,8 +42,10 @@ fn after_the_whistle(edit app: App) {
 }
 
 fn header(app: App) {
+  // There isn't room for both.
+  headline = if app.is_on_air() { "{app.game.score()}" } else { "COMMENTARY IN THICK FOG" }
   ui.row(padding: (1, 0), style: Style { reverse: true, bold: true }, () => {
-    ui.label("COMMENTARY IN THICK FOG    Match {app.seed}")
+    ui.label("{headline}    Match {app.seed}")
     ui.spacer()
     ui.label(
       "{words.minute(app.game.beat())} of {words.minute(reality.last_beat)}    Points: {app.game.points()}"

@@ -580,3 +580,28 @@ test "no run of keys breaks a screen" (choices: List<u8>) {
     expect not tester.press("").contains("…")
   }
 }
+
+fn Tester.in_match(number: u32) -> Tester { Tester { ..Tester.new(), app: App.new(number) } }
+
+// Returns whether the top row has this score and these points.
+fn stands_at(screen: Str, score: Str, points: Int) -> Bool {
+  top = screen.lines()[0].trim()
+  top.starts_with("{score} ") and top.ends_with("Points: {points}")
+}
+
+test "the score is on screen while I choose, aim, hear a listener or read the rules" {
+  var tester = Tester.in_match(120)
+  expect stands_at(tester.press(""), "Rovers 0, Town 0", 0)
+  _ = tester.say("5", :kay, "E2")
+  for keys in ["5\r", "3", "?", "\r"] { expect tester.press(keys).contains("Rovers 1, Town 0") }
+
+  var careless = Tester.new()
+  expect stands_at(careless.say("4", :lee, "G3"), "Rovers 0, Town 0", -10)
+}
+
+test "a goal in the fog counts from its minute, and only once if I call it too" {
+  var tester = Tester.in_match(19)
+  expect stands_at(tester.press("1w".repeat(4)), "Rovers 0, Town 0", 0)
+  (keys, points) = each(("2\r", 24), ("1w", 0))
+  expect stands_at(tester.press(keys), "Rovers 0, Town 1", points)
+}
