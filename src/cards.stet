@@ -1,5 +1,6 @@
 // The cards, the calls that can be made with each, and what a call claims about the match.
 import ./pitch { Ball, Clue, Fact, Player, Scene, Square, Team, kick_range }
+import ./score { Score, goalless }
 
 // Collect isn't in the deck. Other cards are played as it while nobody has the ball.
 pub table Card | title: Str  | hint: Str       | thrill: Size | copies: Size {
@@ -23,16 +24,19 @@ pub fn Card.played_on(self, ball: Ball) -> Card {
   if self is :run or ball is :held(_, _) { self } else { :collect }
 }
 
-// One announcement. `from` is the ball on the beat before. `player` is whom the commentator picks
-// out, which is the holder if the card involves nobody else. A goal's `target` is where it's shot
-// from.
-pub data Call { card: Card, from: Ball, player: Player, target: Square }
+// One announcement. `from` and `score` are the ball and the score on the beat before. `player` is
+// whom the commentator picks out, which is the holder if the card involves nobody else. A goal's
+// `target` is where it's shot from.
+pub data Call { card: Card, from: Ball, score: Score = goalless, player: Player, target: Square }
   where card is not :nutmeg or from is :held(_, _)
 
 // All the calls that a card can make. They move the ball legally, but whether the players could be
 // where they're needed is for the commentator to work out.
-pub fn Card.calls(self, from: Ball) -> List<Call> {
-  claim every call in result { call.from == from and call.card == @played_on(from) }
+pub fn Card.calls(self, from: Ball, score: Score = goalless) -> List<Call> {
+  claim every call in result {
+    call.from == from and call.score == score and call.card == @played_on(from)
+  }
+
   claim every call in result {
     if call.ball_after() is some(ball) { from.can_become(ball) }
   }
@@ -45,7 +49,7 @@ pub fn Card.calls(self, from: Ball) -> List<Call> {
 
   card = @played_on(from)
   Player.all
-    .flat_map(player => pitch.squares.map(target => Call { card, from, player, target }))
+    .flat_map(player => pitch.squares.map(target => Call { card, from, score, player, target }))
     .filter(call => call.suits_card())
 }
 
@@ -89,6 +93,11 @@ pub fn Call.ball_after(self) -> Ball? {
 pub fn Call.is_goal(self) -> Bool { @card is :finish | :screamer }
 
 pub fn Call.is_goal_for(self, team: Team) -> Bool { @is_goal() and @player.team == team }
+
+// How many goals a team has once the call is made. A goal's words say this of both teams.
+pub fn Call.goals_after(self, team: Team) -> Int {
+  @score.goals_for(team) + if @is_goal_for(team) { 1 } else { 0 }
+}
 
 // Where the call needs its `player` to be. Someone who kicks the ball away is free to go.
 pub fn Call.player_place(self) -> Square? {

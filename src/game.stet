@@ -98,10 +98,10 @@ fn Game.goals_for(self, team: Team) -> Size {
 
 pub fn Game.calls(self, slot: Slot) -> List<Call> {
   claim every call in result {
-    call.from == @ball and call.card == @hand[slot].played_on(@ball)
+    call.from == @ball and call.score == @score() and call.card == @hand[slot].played_on(@ball)
   }
 
-  @hand[slot].calls(@ball)
+  @hand[slot].calls(@ball, @score())
 }
 
 pub fn Game.announce(edit self, slot: Slot, call: Call) {

@@ -2,7 +2,7 @@ import ./helpers { at, ball_at, player_at }
 import ./reader
 
 fn call_of(game: Game, card: Card, player: Player, target: Str) -> Call {
-  Call { card, from: game.ball, player, target: at(target) }
+  Call { card, from: game.ball, score: game.score(), player, target: at(target) }
 }
 
 // Makes a call with a card from up the sleeve.

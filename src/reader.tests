@@ -16,7 +16,7 @@ const color: List<Text> = [
   "OH, WHAT A",
   "cool as you like",
   "Surely not",
-  "Have you EVER seen the like",
+  "Would you BELIEVE it",
   "A glum",
   "What a ball by",
   "That's",
@@ -37,7 +37,7 @@ fn Reading.hear(edit self, meaning: [Clue], wordings: [Text]) {
   }
 }
 
-// All that the words of a call at `beat` tell a listener.
+// All that the words of a call at `beat` tell a listener about the players and the ball.
 pub fn meaning_of(call: Call, beat: Size) -> Set<Clue> {
   Call { player, target, .. } = call
   (holder, from) = (call.from.holder() else player, call.from.square())

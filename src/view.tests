@@ -605,3 +605,21 @@ test "a goal in the fog counts from its minute, and only once if I call it too" 
   (keys, points) = each(("2\r", 24), ("1w", 0))
   expect stands_at(tester.press(keys), "Rovers 0, Town 1", points)
 }
+
+// In match 690, Kay has scored on 6', which leaves no time for the goal that Town get on 12'.
+fn Tester.with_a_doomed_goal() -> Tester {
+  var tester = Tester.in_match(690)
+  expect tester.say("1", :kay, "E2").contains("a goal for Town on 12'")
+  expect stands_at(tester.press("4\r"), "Rovers 1, Town 0", 17)
+  tester
+}
+
+test "a goal that's taken back leaves the score, and keeps its words" {
+  var tester = Tester.with_a_doomed_goal()
+  expect tester.press("").contains("1-0! +13")
+
+  screen = tester.press("1w1w")
+  expect screen.contains("impossible on 6'") and screen.contains("and lose 23 points")
+  expect stands_at(screen, "Rovers 0, Town 1", -6)
+  expect screen.contains("1-0! taken back") and screen.count("1-0!") == 2
+}

@@ -3,14 +3,14 @@
 import ./cards { Call, Card }
 import ./game { Line, Objection }
 import ./listeners { Sighting }
-import ./pitch { Ball, Fact }
+import ./pitch { Ball, Fact, Team }
 
 const minutes_per_beat = 3
 
 pub fn minute(beat: Size) -> Text { "{beat * minutes_per_beat}'" }
 
 // HOLDER had the ball at FROM a beat ago, and may have moved since, so never say "HOLDER at FROM".
-// The call names PLAYER and TARGET.
+// The call names PLAYER and TARGET, and a goal makes the score TALLY.
 fn phrases(card: Card, from: Ball) -> [Str; 2] {
   match card {
     :pass => [
@@ -50,12 +50,12 @@ fn phrases(card: Card, from: Ball) -> [Str; 2] {
       "HOLDER rattles the BAR from FROM! It drops loose at TARGET!",
     ]
     :finish => [
-      "HOLDER, from FROM, must score... DOES score! GOAL!",
-      "GOAL! HOLDER tucks it away from FROM, cool as you like!",
+      "HOLDER, from FROM, must score... DOES score! GOAL! TALLY!",
+      "GOAL! HOLDER tucks it away from FROM, cool as you like! TALLY!",
     ]
     :screamer => [
-      "HOLDER, from all the way out at FROM... OH, WHAT A GOAL!",
-      "Surely not from FROM... HOLDER! GOAL! Have you EVER seen the like?",
+      "HOLDER, from all the way out at FROM... OH, WHAT A GOAL! TALLY!",
+      "Surely not from FROM... HOLDER! GOAL! Would you BELIEVE it? TALLY!",
     ]
     :collect if from is :goal(_) => [
       "PLAYER gets us going again at TARGET.",
@@ -84,6 +84,7 @@ pub fn for_call(call: Call, beat: Size) -> Text {
     .replace("PLAYER", call.player.title)
     .replace("FROM", "{call.from.square()}")
     .replace("TARGET", "{call.target}")
+    .replace("TALLY", Team.all.map(team => "{call.goals_after(team)}").join("-"))
 }
 
 pub fn for_line(line: Line, beat: Size) -> Text {

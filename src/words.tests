@@ -1,5 +1,6 @@
 import ./helpers { at, balls }
 import ./reader
+import ./score { Score }
 
 test "a call's words name every player and square that it's held to" (from: Ball) {
   beat = each(1, 2)
@@ -21,6 +22,25 @@ test "a call's words say exactly what it's held to" {
   (card, beat) = (each(Card.all), each(1, 2))
   for call in balls.flat_map(from => card.calls(from)) {
     expect reader.meaning_of(call, beat) == reader.with_holders_placed(call.clues(beat))
+  }
+}
+
+test "a goal's words end with the new score, Rovers first, and no other card's give one" {
+  (card, beat) = (each(Card.all), each(1, 2))
+  for call in balls.flat_map(from => card.calls(from, Score { rovers: 2, town: 4 })) {
+    said = for_call(call, beat)
+    match call.ball_after() {
+      some(:goal(:rovers)) => { expect said.ends_with(" 3-4!") }
+      some(:goal(:town)) => { expect said.ends_with(" 2-5!") }
+      else => { expect not said.contains("-") }
+    }
+  }
+}
+
+test "every call fits in a row of the transcript, even when it's taken back" {
+  (card, beat) = (each(Card.all), each(1, 2))
+  for call in balls.flat_map(from => card.calls(from, Score { rovers: 10, town: 10 })) {
+    expect " 90' {for_call(call, beat)} taken back".size <= 80
   }
 }
 
