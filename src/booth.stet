@@ -195,6 +195,12 @@ fn objection_panel(edit app: App, objection: Objection) {
     ui.label(
       "You take back that and all that you've claimed since, and lose {objection.cost} points."
     )
+    for goal in objection.chalked_off {
+      ui.label(
+        "{goal.player.title}'s goal for {goal.player.team.title} is chalked off.",
+        style: bad,
+      )
+    }
   })
 
   if ui.is_pressed(:enter, help: "apologize") { app.carry_on() }

@@ -27,7 +27,15 @@ pub type Points = Int where 0 <= it <= max_thrill + danger_bonus + max_flow_bonu
 pub type Line = waffle | standing(Call, Points) | withdrawn(Call)
 
 // At `beat`, the listeners objected to the call that was made at `culprit_beat`.
-pub data Objection { beat: Size, culprit_beat: Size, culprit: Call, dash: Dash?, cost: Int }
+pub data Objection {
+  beat: Size,
+  culprit_beat: Size,
+  culprit: Call,
+  dash: Dash?,
+  cost: Int,
+  // The goals that it takes off the score.
+  chalked_off: List<Call> = [],
+}
 
 pub type Game {
   real: Reality,
@@ -225,8 +233,9 @@ fn Game.objection_to(self, line: Line) -> Objection? {
       listeners.gather(@glimpses, claims, first) + lineup,
       claims[first],
     ),
-    // The new line hasn't been paid.
+    // The new line hasn't been paid, or counted in the score.
     cost: objection_cost + points_in(@lines[first..]),
+    chalked_off: goals_called_in(@lines[first..]),
   }
 }
 
@@ -243,6 +252,14 @@ fn Line.points(self) -> Int {
 }
 
 fn points_in(lines: [Line]) -> Int { lines.sum(line => line.points()) }
+
+fn goals_called_in(lines: [Line]) -> List<Call> {
+  lines.filter_map(line => if line is :standing(call, _) and call.is_goal() {
+    some(call)
+  } else {
+    none
+  })
+}
 
 fn Line.clues(self, beat: Size) -> List<Clue> {
   claim are_clues_of(result, self, beat)

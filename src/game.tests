@@ -129,6 +129,16 @@ test "a glimpse that's still ahead counts in an objection, so it brings no secon
   expect game.objections.map(raised => (raised.beat, raised.culprit_beat)) == [(3, 2)]
 }
 
+test "a goal that draws an objection at once was never in the score, so it isn't chalked off" {
+  var game = Game.new(lee_on_the_ball)
+  game.say(:dribble, :kay, "E2")
+  game.say(:dribble, :kay, "F2")
+  game.say(:dribble, :kay, "G2")
+  game.say(:finish, :kay, "G2")
+  expect game.objections is [objection] and objection.chalked_off.is_empty()
+  expect game.score() == Score { rovers: 0, town: 0 }
+}
+
 test "a player's reach counts from where the story last had them, and so does a listener" {
   var game = Game.new(orr_in_the_corner)
   game.say(:run, :lee, "B1")

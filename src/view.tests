@@ -623,3 +623,17 @@ test "a goal that's taken back leaves the score, and keeps its words" {
   expect stands_at(screen, "Rovers 0, Town 1", -6)
   expect screen.contains("1-0! taken back") and screen.count("1-0!") == 2
 }
+
+test "a goal that an objection takes off the score is chalked off" {
+  var tester = Tester.with_a_doomed_goal()
+  expect tester.press("1w1w").contains("Kay's goal for Rovers is chalked off.")
+}
+
+test "a goal from before the call that's named isn't chalked off" {
+  var tester = Tester.in_match(120)
+  _ = tester.press("5\r5\r")
+  _ = tester.say("3", :orr, "D2")
+  screen = tester.say("3", :kay, "A2")
+  expect screen.contains("impossible on 12'") and screen.contains("Rovers 1, Town 0")
+  expect not screen.contains("chalked off")
+}
