@@ -4,7 +4,7 @@ import extra/tui { Run, Style }
 import ./app { Aim, App }
 import ./cards { Call }
 import ./field { Field }
-import ./game { Game, Objection, Slot, danger_bonus, hand_size, spot_on_bonus }
+import ./game { Game, Objection, Slot, danger_bonus, hand_size, hat_trick_bonus, spot_on_bonus }
 import ./pitch { Clue, Player }
 import ./words
 
@@ -136,12 +136,16 @@ fn points_preview(game: Game, call: Call) {
   var sum = "thrill {call.card.thrill}"
   if call.is_dangerous() { sum.add(" + danger {danger_bonus}") }
   if game.flow() > 0 { sum.add(" + flow {game.flow()}") }
+  if call.drama() is some(drama) { sum.add(" + {drama.title} {game.drama_for(call)}") }
+  if game.is_hat_trick(call) { sum.add(" + hat trick {hat_trick_bonus}") }
   var runs: List<Run> = [
     Run { text: "     +{game.points_for(call)} ", style: good },
     Run { text: "({sum})", style: muted },
   ]
   if game.would_be_spot_on(call) {
-    runs.push(Run { text: " and +{spot_on_bonus} for being spot on", style: good })
+    // A hat trick leaves little room in the row.
+    reason = if game.is_hat_trick(call) { "spot on" } else { "for being spot on" }
+    runs.push(Run { text: " and +{spot_on_bonus} {reason}", style: good })
   }
 
   ui.styled_text(runs, wraps: false)

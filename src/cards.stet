@@ -1,6 +1,6 @@
 // The cards, the calls that can be made with each, and what a call claims about the match.
 import ./pitch { Ball, Clue, Fact, Player, Scene, Square, Team, kick_range }
-import ./score { Score, goalless }
+import ./score { Drama, Score, goalless }
 
 // Collect isn't in the deck. Other cards are played as it while nobody has the ball.
 pub table Card | title: Str  | hint: Str       | thrill: Size | copies: Size {
@@ -13,8 +13,8 @@ pub table Card | title: Str  | hint: Str       | thrill: Size | copies: Size {
   intercept    | "Intercept" | "win it, 1-3"   | 3            | 3
   hoof         | "Hoof"      | "loose, 1-3"    | 1            | 3
   woodwork     | "Woodwork"  | "1-3 from net"  | 8            | 2
-  finish       | "Finish"    | "1-2 from net"  | 12           | 2
-  screamer     | "Screamer"  | "3 from net"    | 12           | 2
+  finish       | "Finish"    | "1-2 from net"  | 8            | 2
+  screamer     | "Screamer"  | "3 from net"    | 8            | 2
   collect      | "Collect"   | "loose, 0-1"    | 1            | 0
 }
 
@@ -97,6 +97,10 @@ pub fn Call.is_goal_for(self, team: Team) -> Bool { @is_goal() and @player.team 
 // How many goals a team has once the call is made. A goal's words say this of both teams.
 pub fn Call.goals_after(self, team: Team) -> Int {
   @score.goals_for(team) + if @is_goal_for(team) { 1 } else { 0 }
+}
+
+pub fn Call.drama(self) -> Drama? {
+  if @is_goal() { @score.drama_of_goal(@player.team) } else { none }
 }
 
 // Where the call needs its `player` to be. Someone who kicks the ball away is free to go.

@@ -72,8 +72,7 @@ test "the more exciting the card, the more it earns" {
       :intercept => 3
       :long_ball | :tackle => 4
       :nutmeg => 5
-      :woodwork => 8
-      :finish | :screamer => 12
+      :woodwork | :finish | :screamer => 8
     }
 
     expect card.thrill == thrill

@@ -7,21 +7,27 @@ import ./fairness
 import ./listeners { Dash, Sighting }
 import ./pitch { Ball, Clue, Player, Scene, Team }
 import ./reality { Reality, delay, last_beat }
-import ./score { Score }
+import ./score { Drama, Score }
 import ./solver { Checkpoint }
 
 pub const hand_size = 5
 pub const danger_bonus = 2
 pub const max_flow_bonus = 3
 pub const spot_on_bonus = 12
+pub const hat_trick_bonus = 15
 pub const objection_cost = 10
+
+// Drama doubles from this beat on.
+pub const first_late_beat = 26
 
 pub type Slot = Int where 0 <= it < hand_size
 
 const max_thrill: Size = Card.all.map(card => card.thrill).max() else panic("there are cards")
+const max_drama: Size = 2 * Drama.equalizer.points
 
 // What one call can earn, apart from being spot on.
-pub type Points = Int where 0 <= it <= max_thrill + danger_bonus + max_flow_bonus
+pub type Points = Int
+  where 0 <= it <= max_thrill + danger_bonus + max_flow_bonus + max_drama + hat_trick_bonus
 
 // What was said on one beat. A call that stands holds the points that it earned.
 pub type Line = waffle | standing(Call, Points) | withdrawn(Call)
@@ -370,10 +376,38 @@ pub fn Game.flow(self) -> Size {
   min(@lines.size - 1 - gap, max_flow_bonus)
 }
 
-pub fn Game.points_for(self, call: Call) -> Points {
-  claim result - call.card.thrill - @flow() == if call.is_dangerous() { 2 } else { 0 }
+// What a goal adds for the difference that it makes.
+pub fn Game.drama_for(self, call: Call) -> Size {
+  spec ours = call.score.goals_for(call.player.team)
+  spec theirs = call.score.rovers + call.score.town - ours
+  spec times = if 3 * (@lines.size + 1) >= 78 { 2 } else { 1 }
+  claim if not call.is_goal() or ours > theirs { result == 0 }
+  claim if call.is_goal() and ours == theirs { result == 4 * times }
+  claim if call.is_goal() and ours + 1 == theirs { result == 8 * times }
+  claim if call.is_goal() and ours + 1 < theirs { result == 2 * times }
 
-  call.card.thrill + @flow() + if call.is_dangerous() { danger_bonus } else { 0 }
+  drama = call.drama() else return 0
+  if @beat() + 1 >= first_late_beat { 2 * drama.points } else { drama.points }
+}
+
+// Returns whether the call would be its player's third standing goal.
+pub fn Game.is_hat_trick(self, call: Call) -> Bool {
+  claim result
+    == (call.is_goal()
+      and @lines.count(line => {
+        line is :standing(earlier, _) and earlier.is_goal() and earlier.player == call.player
+      }) == 2)
+
+  call.is_goal() and goals_called_in(@lines).count(goal => goal.player == call.player) == 2
+}
+
+pub fn Game.points_for(self, call: Call) -> Points {
+  claim result - call.card.thrill - @flow() - @drama_for(call)
+    == if call.is_dangerous() { 2 } else if @is_hat_trick(call) { 15 } else { 0 }
+
+  danger = if call.is_dangerous() { danger_bonus } else { 0 }
+  hat_trick = if @is_hat_trick(call) { hat_trick_bonus } else { 0 }
+  call.card.thrill + @flow() + danger + @drama_for(call) + hat_trick
 }
 
 // Returns whether the call on a glimpse's own beat stands, and said what was seen.

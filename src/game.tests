@@ -25,7 +25,7 @@ test "a call earns its thrill, with bonuses for danger and for keeping going" {
   game.say(:screamer, :kay, "E2")
   game.waffle(0)
   game.say(:collect, :lee, "D2")
-  expect game.lines.map(line => line.points()) == [2 + 2, 12 + 1, 0, 1]
+  expect game.lines.map(line => line.points()) == [2 + 2, 8 + 1 + 4, 0, 1]
   expect game.points() == 18 and game.objections.is_empty()
 }
 
@@ -35,6 +35,20 @@ test "the bonus for calls in a row stops at 3, and starts again after a waffle o
   if each(true, false) { game.waffle(0) } else { game.say(:run, :lee, "G3") }
   for _ in 0..2 { game.say(:run, :lee, "C1") }
   expect game.lines.map(line => line.points()) == [1, 2, 3, 4, 4, 0, 1, 2]
+}
+
+fn goal_by(player: Player) -> Call {
+  square = at(if player.team is :rovers { "F2" } else { "B2" })
+  Card.finish.calls(:held(player, square))[0]
+}
+
+test "only a player's own third standing goal is a hat trick, and that never doubles" {
+  (earlier, (beat, drama)) = (each(0..5), each((25, 4), (26, 8), (30, 8)))
+  var game = Game.new(orr_in_the_corner)
+  game.lines = [:standing(goal_by(:lee), 8), :withdrawn(goal_by(:kay))]
+  game.lines.grow_by(earlier, :standing(goal_by(:kay), 8))
+  game.lines.grow_to(beat - 1, :waffle)
+  expect game.points_for(goal_by(:kay)) == 8 + drama + if earlier == 2 { 15 } else { 0 }
 }
 
 test "the card that's played or thrown away is replaced, and the others stay" {

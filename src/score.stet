@@ -25,4 +25,22 @@ pub Score is Shown {
   }
 }
 
+// What a goal means to the match.
+pub table Drama | title: Str  | points: Size {
+  equalizer     | "equalizer" | 8
+  lead          | "the lead"  | 4
+  one_back      | "one back"  | 2
+}
+
+// There's no drama in a goal by a team that's already ahead.
+pub fn Score.drama_of_goal(self, scorers: Team) -> Drama? {
+  behind = if scorers is :rovers { @town - @rovers } else { @rovers - @town }
+  if behind < 0 { return none }
+  match behind {
+    0 => :lead
+    1 => :equalizer
+    else => :one_back
+  }
+}
+
 expect "{Score { rovers: 2, town: 1 }}" == "Rovers 2, Town 1"

@@ -637,3 +637,44 @@ test "a goal from before the call that's named isn't chalked off" {
   expect screen.contains("impossible on 12'") and screen.contains("Rovers 1, Town 0")
   expect not screen.contains("chalked off")
 }
+
+// In match 120, Kay has scored twice, and Orr has just kicked off.
+fn Tester.with_kay_on_two() -> Tester {
+  var tester = Tester.in_match(120)
+  _ = tester.say("5", :kay, "E2")
+  expect tester.press("5").contains("+13 (thrill 8 + flow 1 + the lead 4)")
+  expect tester.press("\r").contains("1-0! +13")
+  _ = tester.say("3", :orr, "D2")
+  _ = tester.say("3", :kay, "F2")
+  expect tester.press("4").contains("+11 (thrill 8 + flow 3)")
+  expect tester.press("\r").contains("2-0! +11")
+  expect stands_at(tester.say("3", :orr, "D2"), "Rovers 2, Town 0", 43)
+  tester
+}
+
+test "a player's third goal earns a hat trick" {
+  var tester = Tester.with_kay_on_two()
+  _ = tester.say("1", :kay, "E2")
+  _ = tester.say("4", :kay, "F2")
+  expect tester.press("5").contains("+26 (thrill 8 + flow 3 + hat trick 15)")
+  expect stands_at(tester.press("\r"), "Rovers 3, Town 0", 85)
+}
+
+test "a goal from two behind is one back" {
+  var tester = Tester.with_kay_on_two()
+  _ = tester.say("2", :poe, "B2")
+  expect tester.press("5").contains("+13 (thrill 8 + flow 3 + one back 2)")
+
+  screen = tester.press("\r")
+  expect screen.contains("2-1! +13") and stands_at(screen, "Rovers 2, Town 1", 65)
+}
+
+test "an equalizer's drama doubles from 78' on" {
+  (waffles, drama, points) = each((22, 8, 26), (23, 16, 34))
+  var tester = Tester.in_match(44)
+  _ = tester.press("1w".repeat(waffles))
+  _ = tester.say("3", :kay, "E2")
+  _ = tester.say("2", :kay, "F2")
+  expect tester.press("5").contains("+{10 + drama} (thrill 8 + flow 2 + equalizer {drama})")
+  expect stands_at(tester.press("\r"), "Rovers 1, Town 1", points)
+}
