@@ -146,7 +146,7 @@ pub fn Field.add_play(edit self, from: Scene, to: Scene, percent: Int) {
 pub fn square_of(fact: Fact) -> Square? {
   match fact {
     :player(_, square) | :ball(:held(_, square)) | :ball(:loose(square)) => square
-    :ball(:goal(_)) => none
+    :ball(:goal(_)) | :no_goal => none
   }
 }
 
@@ -156,6 +156,7 @@ pub fn Field.add_glimpse(edit self, fact: Fact) {
     :ball(:held(player, square)) => (cell_in(square, 1, 1), "{player.title}●")
     :ball(:loose(square)) => (cell_in(square, 1, 1), "ball")
     :ball(ball) => (ball_cell(ball), "●")
+    :no_goal => return
   }
 
   @frame.put(cell.x, cell.y, label, glimpse_style)

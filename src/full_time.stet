@@ -63,8 +63,10 @@ fn rating_panel(game: Game) {
   gold = Style { color: :yellow, bold: true }
   objections = game.objections.size.with_noun("objection", "objections")
   spot_on = "{game.spot_on_count()} of {game.glimpses.size} glimpses spot on"
+  real_score = Score.after(game.real_match())
   ui.panel("FULL TIME", border_style: gold, () => {
     if game.due_glimpse() is some(glimpse) { booth.crowd_report(game, glimpse) }
+    ui.label("You called it {game.score()}. It really ended {real_score}.", align: :center)
     ui.label(
       "Listener rating  {stars} {rating / 10}.{rating % 10} out of 10",
       style: gold,

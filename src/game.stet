@@ -102,12 +102,16 @@ pub fn Game.score(self) -> Score {
 
 fn Game.goals_for(self, team: Team) -> Size {
   var goals = 0
-  for i, line in @lines {
-    is_called = line is :standing(call, _) and call.is_goal_for(team)
-    if is_called or @glimpses.has(Clue { beat: i + 1, fact: :ball(:goal(team)) }) { goals += 1 }
+  for i in 0..@beat() {
+    if @has_goal(team, i + 1) { goals += 1 }
   }
 
   goals
+}
+
+fn Game.has_goal(self, team: Team, beat: Size) -> Bool {
+  (@lines[beat - 1] is :standing(call, _) and call.is_goal_for(team))
+    or @glimpses.has(Clue { beat, fact: :ball(:goal(team)) })
 }
 
 pub fn Game.calls(self, slot: Slot) -> List<Call> {
@@ -455,7 +459,8 @@ pub fn Game.points(self) -> Int {
   points_in(@lines) + spot_on_bonus * @spot_on_count() - objection_cost * @objections.size
 }
 
-// A match that fits the commentary. Where that left things open, it leans on the real one.
+// A match that fits the commentary, and has just its goals. Where that leaves things open, it leans
+// on the real one.
 pub fn Game.replay(self) -> List<Scene> {
   require @is_over()
 
@@ -464,7 +469,14 @@ pub fn Game.replay(self) -> List<Scene> {
   claim never panics
   claim terminates
 
-  solver.find_match(@story.clues, @real_match()) else panic("the story that stands is possible")
+  solver.find_match(@story.clues + @no_other_goals(), @real_match())
+    else panic("the story that stands is possible, and needs no goals but its own")
+}
+
+fn Game.no_other_goals(self) -> List<Clue> {
+  List
+    .filled_by(@beat(), i => Clue { beat: i + 1, fact: :no_goal })
+    .filter(clue => not @has_goal(:rovers, clue.beat) and not @has_goal(:town, clue.beat))
 }
 
 pub fn Game.real_match(self) -> [Scene] {

@@ -125,12 +125,13 @@ pub fn is_legal(scenes: [Scene]) -> Bool {
     and every beat in 1..scenes.size { scenes[beat - 1].can_become(scenes[beat]) }
 }
 
-pub type Fact = player(Player, Square) | ball(Ball)
+pub type Fact = player(Player, Square) | ball(Ball) | no_goal
 
 pub fn Scene.shows(self, fact: Fact) -> Bool {
   match fact {
     :player(player, square) => @place_of(player) == square
     :ball(ball) => @ball == ball
+    :no_goal => @ball is not :goal(_)
   }
 }
 
@@ -175,11 +176,14 @@ pub fn say(clues: [Clue], seen: Clue) -> Bool {
 }
 
 fn Fact.implies(self, other: Fact) -> Bool {
-  self == other or (self is :ball(:held(player, square)) and other == :player(player, square))
+  self == other
+    or (self is :ball(:held(player, square)) and other == :player(player, square))
+    or (self is :ball(:held(_, _) | :loose(_)) and other is :no_goal)
 }
 
 // This scene, changed as little as it takes not to show `fact`.
 spec fn Scene.without(self, fact: Fact) -> Scene {
+  if fact is :no_goal { return Scene { ..self, ball: :goal(:rovers) } }
   dropped = Ball.loose(@ball.square().another())
   :player(player, square) = fact else return Scene { ..self, ball: dropped }
   var places = @places

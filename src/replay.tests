@@ -1,12 +1,25 @@
-fn silent_replay() -> Replay {
-  var game = Game.new(2)
+fn silent_replay(seed: u32 = 2) -> Replay {
+  var game = Game.new(seed)
   while not game.is_over() { game.waffle(0) }
   Replay.new(game)
 }
 
-test "the replay of a silent broadcast is the real match" {
-  replay = silent_replay()
+test "the replay of a silent broadcast is the real match, if the crowd saw every goal" {
+  replay = silent_replay(19)
   expect replay.told == replay.real
+}
+
+test "the replay leaves out the real goals that nobody called or saw" {
+  replay = silent_replay(35)
+  expect replay.real.count(scene => scene.ball is :goal(_)) == 4
+  expect replay.told.count(scene => scene.ball is :goal(_)) == 1
+  expect replay.told[9].ball == :goal(:town) and pitch.is_legal(replay.told)
+
+  // Each of those goals changes one scene, and the rest is as it really was.
+  expect List
+      .filled_by(last_beat + 1, beat => replay.told[beat] != replay.real[beat])
+      .count(differs => differs)
+    == 3
 }
 
 test "a replay rests on every beat in turn, and stops at the whistle" {

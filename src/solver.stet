@@ -54,6 +54,7 @@ fn Theory.narrowed(self, fact: Fact) -> Theory? {
 
   match fact {
     :ball(ball) => if @ball == ball { self } else { none }
+    :no_goal => if @ball is :goal(_) { none } else { self }
     :player(player, square) => {
       if not @regions[Int(player)].has(square) { return none }
       var theory = self

@@ -678,3 +678,16 @@ test "an equalizer's drama doubles from 78' on" {
   expect tester.press("5").contains("+{10 + drama} (thrill 8 + flow 2 + equalizer {drama})")
   expect stands_at(tester.press("\r"), "Rovers 1, Town 1", points)
 }
+
+test "full time gives the result that I called and the real one, for no points" {
+  (number, called, real) = each(
+    (u32(35), "Rovers 0, Town 1", "Rovers 3, Town 1"),
+    (u32(19), "Rovers 1, Town 1", "Rovers 1, Town 1"),
+  )
+
+  var tester = Tester.in_match(number)
+  screen = tester.press("1w".repeat(30))
+  expect screen.contains("You called it {called}. It really ended {real}.")
+  expect screen.contains(" 0 points,")
+  expect tester.press("\x1b[C".repeat(30)).contains("fits your words   90'  {called}")
+}

@@ -100,6 +100,7 @@ pub fn for_fact(fact: Fact) -> Text {
     :ball(:held(player, square)) => "{player.title} with the ball at {square}"
     :ball(:loose(square)) => "the ball loose at {square}"
     :ball(:goal(team)) => "a goal for {team.title}"
+    :no_goal => "no goal"
   }
 }
 

@@ -13,6 +13,7 @@ test "a call's words name every player and square that it's held to" (from: Ball
         }
         :ball(:loose(square)) => { expect said.contains("{square}") }
         :ball(:goal(_)) => { expect said.contains("GOAL") == (clue.beat == beat) }
+        :no_goal => panic("no card in the deck says that")
       }
     }
   }
