@@ -4,7 +4,7 @@ part proofs/game
 import random
 import ./cards { Call, Card }
 import ./fairness
-import ./listeners { Dash, Sighting }
+import ./listeners { Reason, Sighting }
 import ./pitch { Ball, Clue, Player, Scene, Team }
 import ./reality { Reality, delay, last_beat }
 import ./score { Drama, Score }
@@ -19,6 +19,9 @@ pub const objection_cost = 10
 
 // Drama doubles from this beat on.
 pub const first_late_beat = 26
+
+// How many beats a score check has to come after the kickoff, a goal call or another check.
+pub const score_check_wait = 5
 
 pub type Slot = Int where 0 <= it < hand_size
 
@@ -37,7 +40,7 @@ pub data Objection {
   beat: Size,
   culprit_beat: Size,
   culprit: Call,
-  dash: Dash?,
+  reason: Reason,
   cost: Int,
   // The goals that it takes off the score.
   chalked_off: List<Call> = [],
@@ -133,6 +136,24 @@ pub fn Game.announce(edit self, slot: Slot, call: Call) {
   claim never panics
   claim terminates
 
+  @play(slot, :standing(call, @points_for(call)))
+}
+
+pub fn Game.score_check(self) -> Call { Call.score_check(@ball, @score()) }
+
+// The first beat that a score check may be on, which may have passed or be after the whistle.
+pub fn Game.first_check_beat(self) -> Int {
+  latest = @lines.find_last_where(line => line is :standing(call, _) and call.speaks_score())
+  score_check_wait + if latest is some(position) { position + 1 } else { 0 }
+}
+
+pub fn Game.can_check_score(self) -> Bool { @beat() + 1 >= @first_check_beat() }
+
+// Throws a card away, and gives the score.
+pub fn Game.check_score(edit self, slot: Slot) {
+  require not @is_over(), @can_check_score()
+
+  call = @score_check()
   @play(slot, :standing(call, @points_for(call)))
 }
 
@@ -239,7 +260,7 @@ fn Game.objection_to(self, line: Line) -> Objection? {
     beat,
     culprit_beat: first + 1,
     culprit,
-    dash: listeners.impossible_dash(
+    reason: listeners.reason_against(
       listeners.gather(@glimpses, claims, first) + lineup,
       claims[first],
     ),

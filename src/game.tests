@@ -130,7 +130,7 @@ test "a call that contradicts the story draws an objection at once" {
   expect not game.is_in_reach(call_of(game, :pass, :lee, "E1"))
   expect game.is_in_reach(call_of(game, :pass, :lee, "D1"))
   game.say(:pass, :lee, "E1")
-  expect game.objections is [objection] and objection.dash?.player == :lee
+  expect game.objections is [objection] and objection.reason is :dash(dash) and dash.player == :lee
   expect game.ball == pitch.kickoff.ball
 }
 
@@ -163,7 +163,8 @@ test "a player's reach counts from where the story last had them, and so does a 
 
   game.say(:run, :lee, "E1")
   expect game.objections is [objection]
-    and objection.dash == Dash {
+    and objection.reason is :dash(dash)
+    and dash == listeners.Dash {
       player: :lee,
       from: Sighting { beat: 1, square: at("B1") },
       to: Sighting { beat: 3, square: at("E1") },
@@ -186,6 +187,53 @@ test "a call that's marked as too far never stands" {
     options = game.calls(slot).filter(call => game.is_in_reach(call))
     if rng.choice(options) is some(call) { game.announce(slot, call) } else { game.waffle(slot) }
   }
+}
+
+test "a score check earns flow and keeps it going" {
+  var game = Game.new(orr_in_the_corner)
+  for _ in 0..4 { game.waffle(0) }
+  game.say(:run, :lee, "C1")
+  game.check_score(0)
+  game.say(:run, :lee, "C1")
+  expect game.lines[4..].map(line => line.points()) == [1, 3 + 1, 1 + 2]
+  expect game.first_check_beat() == 6 + 5
+}
+
+test "a score check leaves the hand, the ball and the fog as a waffle does" (
+  seed: u32,
+  slot: Slot,
+) {
+  var game = Game.new(seed)
+  for _ in 0..4 + seed % 6 { game.waffle(0) }
+  var checked = copy game
+  checked.check_score(slot)
+  game.waffle(slot)
+  expect checked.hand == game.hand and checked.ball == game.ball
+  expect checked.glimpses == game.glimpses and checked.spot_on_count() == 0
+}
+
+test "a score check is taken back with an earlier call, and then holds up no other" {
+  var game = Game.new(19)
+  for _ in 0..3 { game.waffle(0) }
+  game.say(:dribble, :kay, "E2")
+  game.check_score(0)
+  expect game.objections is [objection]
+    and objection.culprit_beat == 4
+    and objection.reason is :ball
+  expect game.lines[4] is :withdrawn(_) and game.can_check_score()
+}
+
+test "a goal that's taken back counts for nothing in the next goal's drama, or in the wait" {
+  var game = Game.new(690)
+  game.say(:dribble, :kay, "E2")
+  game.say(:screamer, :kay, "E2")
+  expect game.first_check_beat() == 2 + 5
+  for _ in 0..2 { game.waffle(0) }
+  expect game.can_check_score()
+
+  game.say(:collect, :kay, "D2")
+  game.say(:dribble, :kay, "E2")
+  expect game.points_for(call_of(game, :screamer, :kay, "E2")) == 8 + 2 + 8
 }
 
 // The plain version of the listeners. Only the glimpses that are due make them ring, but then they
@@ -234,11 +282,12 @@ test "listeners object just when the story is impossible, and to its first bad c
     expect game.points() - points == if objection is some(raised) { -raised.cost } else { earned }
     raised = objection else continue
     known = shown + claims_in(said[..raised.culprit_beat]).flat_map(clues => clues) + lineup
-    if raised.dash is some(dash) {
+    if raised.reason is :dash(dash) {
       placed = listeners.sightings(known, dash.player)
       expect placed.has(dash.from) and placed.has(dash.to)
     } else {
       // The listener blames the ball, so the players alone could have done all that's known.
+      expect raised.reason is :ball
       places = reader.with_holders_placed(known).keys().filter(clue => clue.fact is :player(_, _))
       expect solver.is_possible(places, beat + delay)
     }

@@ -1,5 +1,5 @@
 // The listeners, who believe anything that could have happened. They never see the real match.
-import ./pitch { Clue, Player, Scene, Square }
+import ./pitch { Clue, Player, Scene, Square, Team }
 import ./solver
 
 // Some legal match fits the glimpses and the first `count` claims.
@@ -66,9 +66,22 @@ pub data Sighting { beat: Size, square: Square }
 // A player who would have had to outrun the laws to get from one place to the other.
 pub data Dash { player: Player, from: Sighting, to: Sighting }
 
-// Looks for the simplest reason why `culprit` can't join the `accepted` clues. There may be none
-// that's this simple, as when the ball couldn't have been passed along in time.
-pub fn impossible_dash(accepted: [Clue], culprit: [Clue]) -> Dash? {
+// Why a claim can't be true. If nothing simpler explains it, the ball is to blame.
+pub type Reason = dash(Dash) | missed_goal(Team) | ball
+
+// The simplest reason why `culprit` can't join the `accepted` clues.
+pub fn reason_against(accepted: [Clue], culprit: [Clue]) -> Reason {
+  for clue in accepted {
+    if clue.fact is :ball(:goal(team)) and culprit.has(Clue { ..clue, fact: :no_goal }) {
+      return :missed_goal(team)
+    }
+  }
+
+  if impossible_dash(accepted, culprit) is some(dash) { :dash(dash) } else { :ball }
+}
+
+// Looks for a player whom `culprit` puts too far from where the `accepted` clues do.
+fn impossible_dash(accepted: [Clue], culprit: [Clue]) -> Dash? {
   claim if result is some(dash) {
     0 <= dash.to.beat - dash.from.beat < dash.from.square.steps_to(dash.to.square)
       and ((puts(accepted, dash.player, dash.from) and puts(culprit, dash.player, dash.to))

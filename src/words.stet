@@ -2,7 +2,7 @@
 // nothing more about the players or the ball.
 import ./cards { Call, Card }
 import ./game { Line, Objection }
-import ./listeners { Sighting }
+import ./listeners { Dash, Sighting }
 import ./pitch { Ball, Fact, Team }
 
 const minutes_per_beat = 3
@@ -10,7 +10,7 @@ const minutes_per_beat = 3
 pub fn minute(beat: Size) -> Text { "{beat * minutes_per_beat}'" }
 
 // HOLDER had the ball at FROM a beat ago, and may have moved since, so never say "HOLDER at FROM".
-// The call names PLAYER and TARGET, and a goal makes the score TALLY.
+// The call names PLAYER and TARGET, and a goal takes the score from SCORE to TALLY.
 fn phrases(card: Card, from: Ball) -> [Str; 2] {
   match card {
     :pass => [
@@ -65,6 +65,7 @@ fn phrases(card: Card, from: Ball) -> [Str; 2] {
       "It's loose at FROM, and PLAYER gathers it at TARGET.",
       "It bobbles about at FROM until PLAYER claims it at TARGET.",
     ]
+    :score_check => ["If you've just joined us, it's SCORE."; 2]
   }
 }
 
@@ -84,6 +85,7 @@ pub fn for_call(call: Call, beat: Size) -> Text {
     .replace("PLAYER", call.player.title)
     .replace("FROM", "{call.from.square()}")
     .replace("TARGET", "{call.target}")
+    .replace("SCORE", "{call.score}")
     .replace("TALLY", Team.all.map(team => "{call.goals_after(team)}").join("-"))
 }
 
@@ -105,9 +107,16 @@ pub fn for_fact(fact: Fact) -> Text {
 }
 
 pub fn for_objection(objection: Objection) -> Text {
-  // With no dash the ball is to blame, but that may be before the call or after it.
-  dash = objection.dash
-    else return "If so, nobody could have got the ball everywhere it had to be in time!"
+  match objection.reason {
+    :dash(dash) => for_dash(dash)
+    :missed_goal(team) =>
+      "But the crowd saw a goal for {team.title} on {minute(objection.culprit_beat)}!"
+    // That may be before the call or after it.
+    :ball => "If so, nobody could have got the ball everywhere it had to be in time!"
+  }
+}
+
+fn for_dash(dash: Dash) -> Text {
   steps = dash.from.square.steps_to(dash.to.square).with_noun("step", "steps")
   route = "{dash.player.title} at {for_sighting(dash.from)}, and at {for_sighting(dash.to)}?"
   match dash.to.beat - dash.from.beat {

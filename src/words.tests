@@ -53,16 +53,26 @@ test "an objection gives the distance and the time" {
   }
 
   culprit = Card.run.calls(pitch.kickoff.ball)[0]
-  expect for_objection(Objection { beat: 3, culprit_beat: 1, culprit, dash, cost: 11 })
-    == "Lee at C1 on 3', and at F2 on 9'? That's 4 steps, with time for 2!"
+  expect for_objection(Objection {
+    beat: 3,
+    culprit_beat: 1,
+    culprit,
+    reason: :dash(dash),
+    cost: 11,
+  }) == "Lee at C1 on 3', and at F2 on 9'? That's 4 steps, with time for 2!"
 }
 
 test "an objection says so if a player is in two places at once" {
   here = Sighting { beat: 4, square: at("C1") }
   dash = listeners.Dash { player: :poe, from: here, to: Sighting { ..here, square: at("C2") } }
   culprit = Card.run.calls(pitch.kickoff.ball)[0]
-  expect for_objection(Objection { beat: 4, culprit_beat: 4, culprit, dash, cost: 11 })
-    == "Poe at C1 on 12', and at C2 on 12'? That's two places at once!"
+  expect for_objection(Objection {
+    beat: 4,
+    culprit_beat: 4,
+    culprit,
+    reason: :dash(dash),
+    cost: 11,
+  }) == "Poe at C1 on 12', and at C2 on 12'? That's two places at once!"
 }
 
 test for_fact {
