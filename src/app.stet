@@ -8,7 +8,13 @@ pub data Aim { slot: Slot, player: Player, target: Square }
 
 pub type Screen = rules | choosing | aiming(Aim) | objection(Objection) | whistle(Replay)
 
-pub type App { pub readonly seed: u32, pub readonly game: Game, pub screen: Screen = :choosing }
+pub type App {
+  pub readonly seed: u32,
+  pub readonly game: Game,
+  pub screen: Screen = :choosing,
+  // A score check was refused, and nothing has been done since.
+  pub readonly was_too_soon: Bool = false,
+}
 
 pub fn App.new(seed: u32) -> App { App { seed, game: Game.new(seed) } }
 
@@ -24,11 +30,11 @@ pub fn App.is_on_air(self) -> Bool {
 // Picks up a card, and aims it at the most forward of its calls that fit the story.
 pub fn App.choose(edit self, slot: Slot) {
   call = @game.calls(slot).min_by(call => (not @game.fits_story(call), steps_from_scoring(call)))
-  @screen = :aiming(Aim {
+  @go_to(:aiming(Aim {
     slot,
     player: call?.player else :kay,
     target: call?.target else @game.ball.square(),
-  })
+  }))
 }
 
 fn steps_from_scoring(call: Call) -> Int {
@@ -41,7 +47,7 @@ pub fn App.move_aim(edit self, columns: Int, rows: Int) {
   :aiming(aim) = @screen else return
   column = Column.of(aim.target.column + columns) else return
   row = Row.of(aim.target.row + rows) else return
-  @screen = :aiming(Aim { ..aim, target: Square { column, row } })
+  @go_to(:aiming(Aim { ..aim, target: Square { column, row } }))
 }
 
 // The players that a card can name.
@@ -54,7 +60,7 @@ pub fn App.next_player(edit self) {
   :aiming(aim) = @screen else return
   players = @players_for(aim.slot)
   position = players.find(aim.player) else return
-  @screen = :aiming(Aim { ..aim, player: players[(position + 1) % players.size] })
+  @go_to(:aiming(Aim { ..aim, player: players[(position + 1) % players.size] }))
 }
 
 pub fn App.call_for(self, aim: Aim) -> Call? {
@@ -76,9 +82,19 @@ pub fn App.waffle(edit self) {
   @hear_listeners()
 }
 
+// It takes a card to make a score check, but none to learn that it's too soon.
+pub fn App.check_score(edit self) {
+  if not @game.can_check_score() {
+    @was_too_soon = true
+  } else if @screen is :aiming(aim) {
+    @game.check_score(aim.slot)
+    @hear_listeners()
+  }
+}
+
 fn App.hear_listeners(edit self) {
   if @game.objections.last() is some(objection) and objection.beat == @game.beat() {
-    @screen = :objection(objection)
+    @go_to(:objection(objection))
   } else {
     @carry_on()
   }
@@ -86,5 +102,10 @@ fn App.hear_listeners(edit self) {
 
 // Goes back to the hand, or to the result once the match is over.
 pub fn App.carry_on(edit self) {
-  @screen = if @game.is_over() { :whistle(Replay.new(@game)) } else { :choosing }
+  @go_to(if @game.is_over() { :whistle(Replay.new(@game)) } else { :choosing })
+}
+
+fn App.go_to(edit self, take screen: Screen) {
+  @screen = screen
+  @was_too_soon = false
 }

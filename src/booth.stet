@@ -6,6 +6,7 @@ import ./cards { Call }
 import ./field { Field }
 import ./game { Game, Objection, Slot, danger_bonus, hand_size, hat_trick_bonus, spot_on_bonus }
 import ./pitch { Clue, Player }
+import ./reality
 import ./words
 
 const muted = Style { dim: true }
@@ -23,6 +24,7 @@ pub fn show(edit app: App) {
   transcript(app.game, app.game.beat())
   if app.screen is :objection(objection) { return objection_panel(edit app, objection) }
 
+  if app.was_too_soon { too_soon(app.game) }
   ui.column(height: :fixed(2), padding: (1, 0), () => prompt(app))
   ui.row(() => {
     for slot in 0..hand_size { card(app, slot) }
@@ -33,6 +35,7 @@ pub fn show(edit app: App) {
   }
 
   if app.screen is :aiming(aim) { aiming_keys(edit app, aim) }
+  if ui.is_pressed(:char('s'), help: score_check_help(app)) { app.check_score() }
   if ui.is_pressed(:char('?'), help: "rules") { app.screen = :rules }
 }
 
@@ -42,12 +45,18 @@ fn aiming_keys(edit app: App, aim: Aim) {
   if ui.is_pressed(:up) or ui.is_pressed(:char('k')) { app.move_aim(0, -1) }
   if ui.is_pressed(:down) or ui.is_pressed(:char('j')) { app.move_aim(0, 1) }
   if ui.is_pressed(:enter, help: "say it") { app.announce() }
-  if app.players_for(aim.slot).size > 1 and ui.is_pressed(:tab, help: "other player") {
+  if app.players_for(aim.slot).size > 1 and ui.is_pressed(:tab, help: "player") {
     app.next_player()
   }
 
   if ui.is_pressed(:char('w'), help: "waffle") { app.waffle() }
   if ui.is_pressed(:escape) { app.carry_on() }
+}
+
+// With no card picked, the prompt offers it instead.
+fn score_check_help(app: App) -> Text {
+  if app.screen is not :aiming(_) or not app.game.can_check_score() { return "" }
+  "score check +{app.game.points_for(app.game.score_check())}"
 }
 
 fn foggy_field(app: App, drift: Duration) -> Field {
@@ -117,11 +126,7 @@ fn transcript_line(game: Game, beat: Size) {
 }
 
 fn prompt(app: App) {
-  :aiming(aim) = app.screen else return ui.label(
-    "Pick a card with 1 to {hand_size}, and aim it with the arrows.",
-    style: chosen,
-  )
-
+  :aiming(aim) = app.screen else return invitation(app.game)
   if app.call_for(aim) is some(call) {
     ui.label("Say: {words.for_call(call, app.game.beat() + 1)}", style: chosen)
     if app.game.fits_story(call) { points_preview(app.game, call) } else { warning(app.game, call) }
@@ -129,6 +134,23 @@ fn prompt(app: App) {
     ui.label("This card needs the ball {app.game.hand[aim.slot].hint}. Pick another, or waffle.")
   } else {
     ui.label("This card can't go to {aim.target}. Aim at a ◆ with the arrows.")
+  }
+}
+
+fn invitation(game: Game) {
+  ui.label("Pick a card with 1 to {hand_size}, and aim it with the arrows.", style: chosen)
+  if game.can_check_score() {
+    points = game.points_for(game.score_check())
+    ui.label("Or pick any card and press s, for a score check: +{points}", style: good)
+  }
+}
+
+fn too_soon(game: Game) {
+  first = game.first_check_beat()
+  if first > reality.last_beat {
+    ui.label(" Too soon! The score needs a later minute, and none is left.", style: bad)
+  } else {
+    ui.label(" Too soon! You can give the score from {words.minute(first)}.", style: bad)
   }
 }
 
