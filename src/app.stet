@@ -6,7 +6,13 @@ import ./replay { Replay }
 
 pub data Aim { slot: Slot, player: Player, target: Square }
 
-pub type Screen = rules | choosing | aiming(Aim) | objection(Objection) | whistle(Replay)
+pub type Screen =
+  | rules
+  | score_rules
+  | choosing
+  | aiming(Aim)
+  | objection(Objection)
+  | whistle(Replay)
 
 pub type App {
   pub readonly seed: u32,
@@ -21,7 +27,7 @@ pub fn App.new(seed: u32) -> App { App { seed, game: Game.new(seed) } }
 // The broadcast runs from the opening rules to the whistle, even while they're read again.
 pub fn App.is_on_air(self) -> Bool {
   match @screen {
-    :rules => @game.beat() > 0
+    :rules | :score_rules => @game.beat() > 0
     :choosing | :aiming(_) | :objection(_) => true
     :whistle(_) => false
   }

@@ -10,6 +10,7 @@ import ./words
 
 const min_rows = 24
 const rules: Str = embed "rules.txt"
+const score_rules: Str = embed "score_rules.txt"
 
 pub fn show(edit app: App) {
   ui.with_size((columns, rows) => {
@@ -21,7 +22,7 @@ pub fn show(edit app: App) {
     ui.column(height: :fill, padding: ((columns - field.width) / 2, 0), () => {
       header(app)
       match app.screen {
-        :rules => rules_page(edit app)
+        :rules | :score_rules => rules_page(edit app)
         :choosing | :aiming(_) | :objection(_) => booth.show(edit app)
         :whistle(_) => after_the_whistle(edit app)
       }
@@ -32,8 +33,15 @@ pub fn show(edit app: App) {
 }
 
 fn rules_page(edit app: App) {
-  ui.column(height: :fill, padding: (1, 0), () => ui.text(rules))
+  is_first = app.screen is :rules
+  page = if is_first { rules } else { score_rules }
+  ui.column(height: :fill, padding: (1, 0), () => ui.text(page))
   if ui.is_pressed(:enter, help: "go on air") or ui.is_pressed(:escape) { app.carry_on() }
+
+  help = if is_first { "page 2: the score" } else { "page 1" }
+  if ui.is_pressed(:tab, help: help) or ui.is_pressed(if is_first { :right } else { :left }) {
+    app.screen = if is_first { :score_rules } else { :rules }
+  }
 }
 
 fn after_the_whistle(edit app: App) {

@@ -1,10 +1,14 @@
 // A Session runs the view with no terminal.
 import random
 import ./cards { Call }
-import ./game { Game, Slot, danger_bonus, max_flow_bonus, objection_cost, spot_on_bonus }
+import ./game {
+  Game, Slot, danger_bonus, first_late_beat, hat_trick_bonus, max_flow_bonus, objection_cost,
+  score_check_wait, spot_on_bonus,
+}
 import ./helpers { at }
 import ./pitch { Player, Scene }
 import ./reader
+import ./score { Drama }
 import ./solver
 import ./verdict
 import ./viewer
@@ -567,6 +571,24 @@ test "the rules page gives the numbers that the game uses" {
   expect page.contains("+{danger_bonus} if it leaves the ball held in shooting range")
   expect page.contains("up to +{max_flow_bonus} for calls in a row")
   expect page.contains("that you saw it, for +{spot_on_bonus}.")
+}
+
+test "the rules have a second page that fits, and Enter goes on air from there too" {
+  second = screen_after("?" + each("\t", "\x1b[C"))
+  expect score_rules.lines().all(line => second.contains(line))
+  expect screen_after("?\t" + each("\t", "\x1b[D")) == screen_after("?")
+  expect screen_after("5\r?\t1ws\r") == screen_after("5\r")
+}
+
+test "the second page of rules gives the numbers that the game uses" {
+  page = score_rules.words().list().join(" ")
+  expect page.contains("+{Drama.equalizer.points} as an equalizer")
+  expect page.contains("+{Drama.lead.points} if it takes the lead")
+  expect page.contains("+{Drama.one_back.points} as one back")
+  expect page.contains("doubles from {words.minute(first_late_beat)} on")
+  expect page.contains("+{hat_trick_bonus} for a hat trick")
+  expect page.contains("a call of thrill {cards.Card.score_check.thrill},")
+  expect page.contains("come {words.minute(score_check_wait)} or more after kickoff")
 }
 
 test "no run of keys breaks a screen" (choices: List<u8>) {

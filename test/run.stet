@@ -27,6 +27,8 @@ fn main() {
   terminal = Exec.stream(child, :input) else panic("it has no terminal")
   var screen = tui.Pane.new(80, 24, 0)
   wait_for(terminal, edit screen, "go on air")
+  terminal.add("\t".bytes)
+  wait_for(terminal, edit screen, "THE SCORE CHECK")
   terminal.add("\r".bytes)
   wait_for(terminal, edit screen, "Pick a card")
   terminal.add("1w1w".bytes)
@@ -36,6 +38,11 @@ fn main() {
   terminal.add("1w".repeat(28).bytes)
   wait_for(terminal, edit screen, "0.0 out of 10")
   wait_for(terminal, edit screen, "fits your words    3'")
+  wait_for(terminal, edit screen, "You called it Rovers")
+  terminal.add("n1s".bytes)
+  wait_for(terminal, edit screen, "Too soon!")
+  terminal.add("1w1w1w1w1s".bytes)
+  wait_for(terminal, edit screen, "If you've just joined us")
   terminal.add("Q".bytes)
 
   // Read to the end, since it can't end while the terminal's buffer is full.
