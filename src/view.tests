@@ -6,7 +6,7 @@ import ./game {
   score_check_wait, spot_on_bonus,
 }
 import ./helpers { at }
-import ./pitch { Player, Scene }
+import ./pitch { Player, Scene, Team }
 import ./reader
 import ./score { Drama }
 import ./solver
@@ -766,4 +766,62 @@ test "every key's help fits beside the score check's" {
   var tester = Tester.new()
   footer = tester.press("1w".repeat(4) + "4").lines()[23]
   expect footer.contains(each("say it", "player", "waffle", "score check +3", "rules", "quit"))
+}
+
+// The plain version of the score: who scored on each beat up to `latest`, called or seen.
+fn story_goals(game: Game, latest: Size) -> Map<Int, Team> {
+  var goals = Map<Int, Team>()
+  for glimpse in game.glimpses {
+    if glimpse.beat <= latest and glimpse.fact is :ball(:goal(team)) { goals[glimpse.beat] = team }
+  }
+
+  for i, line in game.lines[..latest] {
+    if line is :standing(call, _) and call.ball_after() is some(:goal(team)) { goals[i + 1] = team }
+  }
+
+  goals
+}
+
+// The score at `beat`, in both of the ways that it's said.
+fn story_score(game: Game, beat: Size) -> (Text, Text) {
+  goals = story_goals(game, beat)
+  (rovers, town) =
+    (goals.count((_, team) => team is :rovers), goals.count((_, team) => team is :town))
+  ("Rovers {rovers}, Town {town}", "{rovers}-{town}")
+}
+
+// Scores if it can. Otherwise it mostly attacks, whatever the fog shows, or tries a score check.
+fn Tester.play_for_goals(edit self, edit rng: random.Rng) -> Text {
+  beat = @app.game.beat()
+  shot = [0, 1, 2, 3, 4].first_where(slot => @app.game.calls(slot).any(call => call.is_goal()))
+  expect not @press("{1 + (shot else rng.below(5))}").contains("…")
+  screen = @press(if shot is none and rng.chance(0.3) { "s" } else { "\r" })
+  if @app.game.beat() == beat { @press("w") } else { screen }
+}
+
+test "there's one score: on screen, in my words, in the replay and at full time" (deal: u32) {
+  set_time_limit(120s)
+  var rng = random.new(deal), tester = Tester.in_match(deal), said = List<Text>()
+  for beat in 1..=reality.last_beat {
+    had = story_goals(tester.app.game, beat - 1)
+    screen = tester.play_for_goals(edit rng)
+    left = story_goals(tester.app.game, beat)
+    expect screen.contains(story_score(tester.app.game, beat).0) and not screen.contains("…")
+    expect screen.contains("chalked off") == had.any((scored_at, _) => not left.has(scored_at))
+    said.push(words.for_line(tester.app.game.lines[beat - 1], beat))
+    _ = tester.press("\r")
+  }
+
+  game = copy tester.app.game
+  told = game.replay()
+  for i, line in game.lines {
+    (score, tally) = story_score(game, i + 1)
+    expect goals_in(told[..=i + 1]) == score and words.for_line(line, i + 1) == said[i]
+    if line is not :standing(_, _) { continue }
+    if said[i].contains("GOAL") { expect said[i].ends_with(" {tally}!") }
+    if said[i].contains("joined us") { expect said[i].ends_with(" it's {score}.") }
+  }
+
+  expect tester.press("")
+    .contains("You called it {goals_in(told)}. It really ended {goals_in(game.real_match())}.")
 }
