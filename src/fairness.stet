@@ -3,7 +3,7 @@
 // clues, since that's what it checks.
 import ./cards { Call }
 import ./game { Game, Line, Objection }
-import ./pitch { Ball, Clue, Scene }
+import ./pitch { Ball, Clue, Scene, Team }
 import ./reality { last_beat }
 
 // A legal match that ends at `beat`, and fits the glimpses up to then and every call that stands.
@@ -157,6 +157,32 @@ pub spec fn is_nearest_that_will_do(
         } else {
           is_kept
         }
+    }
+  }
+}
+
+// A standing call or a glimpse has a goal for `team` on this beat.
+pub spec fn has_goal(team: Team, beat: Int, glimpses: [Clue], lines: [Line]) -> Bool {
+  (lines.get(beat - 1) is some(:standing(call, _))
+      and call.card is :finish | :screamer
+      and call.player.team == team)
+    or any glimpse in glimpses { glimpse.beat == beat and glimpse.fact == :ball(:goal(team)) }
+}
+
+// The match has the story's goals, on their beats, and no others.
+pub spec fn has_just_the_goals(scenes: [Scene], glimpses: [Clue], lines: [Line]) -> Bool {
+  every beat in 0..scenes.size {
+    every team: Team {
+      (scenes[beat].ball == :goal(team)) == has_goal(team, beat, glimpses, lines)
+    }
+  }
+}
+
+// No call slips a goal into the story by kicking off after it.
+pub spec fn restarts_only_after_its_goals(glimpses: [Clue], lines: [Line]) -> Bool {
+  every i, line in lines {
+    if line is :standing(call, _) and call.from is :goal(team) {
+      has_goal(team, i, glimpses, lines)
     }
   }
 }

@@ -1,5 +1,5 @@
 // One broadcast: the hand, the story so far, the glimpses and the points. Each card takes a beat.
-part proofs/game
+part proofs/game, proofs/goals
 
 import random
 import ./cards { Call, Card }
@@ -75,6 +75,7 @@ pub type Game {
   claim fairness.will_do(@ball, @glimpses, @lines)
   // The field never makes up a goal.
   claim if @ball is :goal(_) { fairness.is_given(@ball, @glimpses, @lines) }
+  claim fairness.restarts_only_after_its_goals(@glimpses, @lines)
   claim every method {
     fairness.gives_full_warning(old @glimpses, @glimpses, @lines.size)
   }
@@ -113,6 +114,9 @@ fn Game.goals_for(self, team: Team) -> Size {
 }
 
 fn Game.has_goal(self, team: Team, beat: Size) -> Bool {
+  proved require 1 <= beat <= @lines.size
+  claim result == fairness.has_goal(team, beat, @glimpses, @lines)
+
   (@lines[beat - 1] is :standing(call, _) and call.is_goal_for(team))
     or @glimpses.has(Clue { beat, fact: :ball(:goal(team)) })
 }
@@ -173,6 +177,7 @@ pub fn Game.waffle(edit self, slot: Slot) {
 
 fn Game.play(edit self, slot: Slot, line: Line) {
   proved require not @is_over()
+  proved require if line is :standing(call, _) { call.from == @ball }
   claim fairness.is_judged_fairly(old self, line, self)
   claim fairness.costs_what_is_said(old self, self)
   claim fairness.could_be_the_ball(@ball, @glimpses, @lines)
@@ -207,6 +212,7 @@ fn Game.watch_the_fog(edit self) {
 // Adds a line to the story, takes back whatever the listeners object to, and places the ball.
 fn Game.face_listeners(edit self, line: Line) {
   proved require not @is_over()
+  proved require if line is :standing(call, _) { call.from == @ball }
   claim fairness.is_judged_fairly(old self, line, self)
   claim fairness.costs_what_is_said(old self, self)
   claim fairness.moves_the_ball_least(old self, self)
@@ -486,15 +492,33 @@ pub fn Game.replay(self) -> List<Scene> {
   require @is_over()
 
   claim fairness.fits(result, @glimpses, @lines, last_beat)
-  claim if fairness.fits(@real.scenes, @glimpses, @lines, last_beat) { result == @real.scenes }
+  claim fairness.has_just_the_goals(result, @glimpses, @lines)
+  claim if fairness.fits(@real.scenes, @glimpses, @lines, last_beat)
+      and fairness.has_just_the_goals(@real.scenes, @glimpses, @lines) {
+    result == @real.scenes
+  }
+
   claim never panics
   claim terminates
 
-  solver.find_match(@story.clues + @no_other_goals(), @real_match())
+  no_others = @no_other_goals()
+  proof only_its_goals_are_left(no_others, @glimpses, @lines)
+  proof story_needs_only_its_goals(@glimpses, @lines, last_beat)
+  clues = @story.clues + no_others
+  prove every scenes: List<Scene> {
+    if fairness.fits(scenes, @glimpses, @lines, last_beat) {
+      pitch.is_match_for(with_misses(scenes, @glimpses, @lines), clues, last_beat)
+    }
+  }
+
+  prove pitch.has_match(clues, last_beat)
+  solver.find_match(clues, @real_match())
     else panic("the story that stands is possible, and needs no goals but its own")
 }
 
 fn Game.no_other_goals(self) -> List<Clue> {
+  claim rule_out_other_goals(result, @glimpses, @lines)
+
   List
     .filled_by(@beat(), i => Clue { beat: i + 1, fact: :no_goal })
     .filter(clue => not @has_goal(:rovers, clue.beat) and not @has_goal(:town, clue.beat))

@@ -22,6 +22,7 @@ pub type Replay {
 
 pub fn Replay.new(game: Game) -> Replay {
   claim fairness.fits(result.told, game.glimpses, game.lines, last_beat)
+  claim fairness.has_just_the_goals(result.told, game.glimpses, game.lines)
   claim result.real == game.real_match()
   claim not result.shows_real and result.beat == 0
 
