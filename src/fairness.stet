@@ -186,3 +186,39 @@ pub spec fn restarts_only_after_its_goals(glimpses: [Clue], lines: [Line]) -> Bo
     }
   }
 }
+
+// A team's goals in the story, up to and including `beat`.
+pub spec fn story_goals(team: Team, beat: Int, glimpses: [Clue], lines: [Line]) -> Int {
+  if beat <= 0 { return 0 }
+  story_goals(team, beat - 1, glimpses, lines)
+    + if has_goal(team, beat, glimpses, lines) { 1 } else { 0 }
+}
+
+// A team's goals in a match, up to and including `beat`.
+pub spec fn match_goals(team: Team, beat: Int, scenes: [Scene]) -> Int {
+  if beat <= 0 { return 0 }
+  match_goals(team, beat - 1, scenes)
+    + if beat < scenes.size and scenes[beat].ball == :goal(team) { 1 } else { 0 }
+}
+
+// Every standing call starts from the score that the story had on the beat before.
+pub spec fn keeps_one_score(glimpses: [Clue], lines: [Line]) -> Bool {
+  every i, line in lines {
+    every team: Team {
+      if line is :standing(call, _) {
+        call.score.goals_for(team) == story_goals(team, i, glimpses, lines)
+      }
+    }
+  }
+}
+
+// Each score that a standing call spoke is the match's, on that call's beat.
+pub spec fn has_the_spoken_scores(scenes: [Scene], lines: [Line]) -> Bool {
+  every i, line in lines {
+    every team: Team {
+      if line is :standing(call, _) and call.card is :finish | :screamer | :score_check {
+        call.goals_after(team) == match_goals(team, i + 1, scenes)
+      }
+    }
+  }
+}

@@ -76,6 +76,7 @@ pub type Game {
   // The field never makes up a goal.
   claim if @ball is :goal(_) { fairness.is_given(@ball, @glimpses, @lines) }
   claim fairness.restarts_only_after_its_goals(@glimpses, @lines)
+  claim fairness.keeps_one_score(@glimpses, @lines)
   claim every method {
     fairness.gives_full_warning(old @glimpses, @glimpses, @lines.size)
   }
@@ -101,12 +102,20 @@ pub fn Game.is_over(self) -> Bool { @beat() >= last_beat }
 
 // The story's score, from the goals that stand and those that it has seen.
 pub fn Game.score(self) -> Score {
+  claim every team: Team {
+    result.goals_for(team) == fairness.story_goals(team, @lines.size, @glimpses, @lines)
+  }
+
   Score { rovers: @goals_for(:rovers), town: @goals_for(:town) }
 }
 
 fn Game.goals_for(self, team: Team) -> Size {
+  claim result == fairness.story_goals(team, @lines.size, @glimpses, @lines)
+
   var goals = 0
   for i in 0..@beat() {
+    invariant goals == fairness.story_goals(team, i, @glimpses, @lines)
+
     if @has_goal(team, i + 1) { goals += 1 }
   }
 
@@ -177,7 +186,7 @@ pub fn Game.waffle(edit self, slot: Slot) {
 
 fn Game.play(edit self, slot: Slot, line: Line) {
   proved require not @is_over()
-  proved require if line is :standing(call, _) { call.from == @ball }
+  proved require if line is :standing(call, _) { call.from == @ball and call.score == @score() }
   claim fairness.is_judged_fairly(old self, line, self)
   claim fairness.costs_what_is_said(old self, self)
   claim fairness.could_be_the_ball(@ball, @glimpses, @lines)
@@ -206,18 +215,20 @@ fn Game.watch_the_fog(edit self) {
   }
 
   @glimpses.push(glimpse)
+  proof later_glimpse_keeps_the_score((old self).glimpses, glimpse, @lines)
   proof story_can_go_on(@glimpses, @lines, glimpse.beat, last_beat)
 }
 
 // Adds a line to the story, takes back whatever the listeners object to, and places the ball.
 fn Game.face_listeners(edit self, line: Line) {
   proved require not @is_over()
-  proved require if line is :standing(call, _) { call.from == @ball }
+  proved require if line is :standing(call, _) { call.from == @ball and call.score == @score() }
   claim fairness.is_judged_fairly(old self, line, self)
   claim fairness.costs_what_is_said(old self, self)
   claim fairness.moves_the_ball_least(old self, self)
 
   raised = @objection_to(line)
+  proof next_line_keeps_the_score(@glimpses, @lines, line)
   @lines.push(line)
   objection = raised else {
     @story = story_of(@glimpses, @lines)
@@ -230,6 +241,7 @@ fn Game.face_listeners(edit self, line: Line) {
   take_back(edit @lines, first)
   proof only_standing_calls_bind(@glimpses, (old self).lines + [line], first, @lines)
   proof story_can_stop(@glimpses, @lines, @lines.size)
+  proof beginning_keeps_the_score(@glimpses, (old self).lines + [line], first, @lines)
   @story = story_of(@glimpses, @lines)
   @ball = find_ball(objection.culprit.from, @story, @glimpses, @lines)
   proof only_withdrawn_points_are_lost((old self).lines, @lines, first)
@@ -493,6 +505,16 @@ pub fn Game.replay(self) -> List<Scene> {
 
   claim fairness.fits(result, @glimpses, @lines, last_beat)
   claim fairness.has_just_the_goals(result, @glimpses, @lines)
+  claim fairness.has_the_spoken_scores(result, @lines) by {
+    its_goals_give_its_scores(result, @glimpses, @lines, last_beat)
+  }
+
+  claim every team: Team {
+    fairness.match_goals(team, last_beat, result) == @score().goals_for(team)
+  } by {
+    same_goals_count_alike(team, last_beat, result, @glimpses, @lines)
+  }
+
   claim if fairness.fits(@real.scenes, @glimpses, @lines, last_beat)
       and fairness.has_just_the_goals(@real.scenes, @glimpses, @lines) {
     result == @real.scenes

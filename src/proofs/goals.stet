@@ -89,3 +89,92 @@ proof fn match_has_the_goals(scenes: [Scene], glimpses: [Clue], lines: [Line], l
     }
   }
 }
+
+spec fn is_scored_right(glimpses: [Clue], lines: [Line]) -> Bool {
+  fairness.keeps_one_score(glimpses, lines)
+    and fairness.restarts_only_after_its_goals(glimpses, lines)
+}
+
+// A story's score doesn't depend on what comes after `last`.
+proof fn score_is_settled(glimpses: [Clue], lines: [Line], seen: [Clue], said: [Line], last: Int) {
+  require every beat in 0..=last {
+    every team: Team {
+      fairness.has_goal(team, beat, glimpses, lines) == fairness.has_goal(team, beat, seen, said)
+    }
+  }
+
+  claim every beat in 0..=last {
+    every team: Team {
+      fairness.story_goals(team, beat, glimpses, lines)
+        == fairness.story_goals(team, beat, seen, said)
+    }
+  }
+
+  if last > 0 { score_is_settled(glimpses, lines, seen, said, last - 1) }
+}
+
+proof fn next_line_keeps_the_score(glimpses: [Clue], lines: [Line], line: Line) {
+  require is_scored_right(glimpses, lines)
+  require every team: Team {
+    if line is :standing(call, _) {
+      call.score.goals_for(team) == fairness.story_goals(team, lines.size, glimpses, lines)
+        and if call.from == :goal(team) { fairness.has_goal(team, lines.size, glimpses, lines) }
+    }
+  }
+
+  claim is_scored_right(glimpses, lines + [line])
+
+  score_is_settled(glimpses, lines, glimpses, lines + [line], lines.size)
+}
+
+proof fn later_glimpse_keeps_the_score(glimpses: [Clue], glimpse: Clue, lines: [Line]) {
+  require is_scored_right(glimpses, lines), glimpse.beat > lines.size
+  claim is_scored_right(glimpses + [glimpse], lines)
+
+  score_is_settled(glimpses, lines, glimpses + [glimpse], lines, lines.size)
+}
+
+// `left` has the first `count` lines, and no call that stands after them.
+proof fn beginning_keeps_the_score(glimpses: [Clue], lines: [Line], count: Int, left: [Line]) {
+  require is_scored_right(glimpses, lines), 0 <= count <= min(lines.size, left.size)
+  require every i, line in left {
+    if i < count { line == lines[i] } else { line is not :standing(_, _) }
+  }
+
+  claim is_scored_right(glimpses, left)
+
+  score_is_settled(glimpses, lines, glimpses, left, count)
+}
+
+proof fn same_goals_count_alike(
+  team: Team,
+  beat: Int,
+  scenes: [Scene],
+  glimpses: [Clue],
+  lines: [Line],
+) {
+  require fairness.has_just_the_goals(scenes, glimpses, lines), beat < scenes.size
+  claim fairness.match_goals(team, beat, scenes)
+    == fairness.story_goals(team, beat, glimpses, lines)
+
+  if beat > 0 {
+    same_goals_count_alike(team, beat - 1, scenes, glimpses, lines)
+  }
+}
+
+proof fn its_goals_give_its_scores(scenes: [Scene], glimpses: [Clue], lines: [Line], last: Int) {
+  require fairness.keeps_one_score(glimpses, lines), fairness.fits(scenes, glimpses, lines, last)
+  require fairness.has_just_the_goals(scenes, glimpses, lines)
+  claim fairness.has_the_spoken_scores(scenes, lines)
+
+  prove every i, line in lines {
+    every team: Team {
+      if line is :standing(call, _) and call.speaks_score() {
+        call.goals_after(team) == fairness.match_goals(team, i + 1, scenes)
+      }
+    }
+  } by {
+    same_goals_count_alike(team, i, scenes, glimpses, lines)
+    prove if line is :standing(call, _) { call.is_true_of(scenes[i], scenes[i + 1]) }
+  }
+}
