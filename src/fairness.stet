@@ -22,18 +22,26 @@ pub spec fn is_possible(glimpses: [Clue], lines: [Line], beat: Int) -> Bool {
   any scenes: List<Scene> { fits(scenes, glimpses, lines, beat) }
 }
 
+// A match that `fits` may have goals that nobody called or saw. This also holds it to the scores
+// that were spoken.
+pub spec fn is_possible_as_spoken(glimpses: [Clue], lines: [Line], beat: Int) -> Bool {
+  any scenes: List<Scene> {
+    fits(scenes, glimpses, lines, beat) and has_the_spoken_scores(scenes, lines)
+  }
+}
+
 // The listeners let `line` pass if the story is still possible, and otherwise object once, in a way
 // that leaves every glimpse in reach.
 pub spec fn is_judged_fairly(before: Game, line: Line, after: Game) -> Bool {
   said = before.lines + [line]
-  if is_possible(before.glimpses, said, said.size) {
+  if is_possible_as_spoken(before.glimpses, said, said.size) {
     after.lines == said and after.objections == before.objections
   } else {
     after.objections.last() is some(objection)
       and after.objections == before.objections + [objection]
       and names_first_impossible(objection, before.glimpses, said)
       and is_taken_back(said, objection.culprit_beat - 1, after.lines)
-      and is_possible(after.glimpses, after.lines, last_beat)
+      and is_possible_as_spoken(after.glimpses, after.lines, last_beat)
   }
 }
 
@@ -43,8 +51,8 @@ pub spec fn names_first_impossible(objection: Objection, glimpses: [Clue], said:
   objection.beat == said.size
     and said.get(first) is some(:standing(call, _))
     and call == objection.culprit
-    and is_possible(glimpses, said[..first], last_beat)
-    and not is_possible(glimpses, said[..first + 1], last_beat)
+    and is_possible_as_spoken(glimpses, said[..first], last_beat)
+    and not is_possible_as_spoken(glimpses, said[..first + 1], last_beat)
 }
 
 // A legal match fits the story, with the glimpses that it has reached, and then has this call.

@@ -149,7 +149,10 @@ pub fn Game.announce(edit self, slot: Slot, call: Call) {
   claim never panics
   claim terminates
 
-  @play(slot, :standing(call, @points_for(call)))
+  line = Line.standing(call, @points_for(call))
+  proof next_line_keeps_the_score(@glimpses, @lines, line)
+  proof spoken_scores_can_be_met(@glimpses, @lines + [line], @lines.size + 1)
+  @play(slot, line)
 }
 
 pub fn Game.score_check(self) -> Call { Call.score_check(@ball, @score()) }
@@ -165,6 +168,14 @@ pub fn Game.can_check_score(self) -> Bool { @beat() + 1 >= @first_check_beat() }
 // Throws a card away, and gives the score.
 pub fn Game.check_score(edit self, slot: Slot) {
   require not @is_over(), @can_check_score()
+
+  spec check = (old self).score_check()
+  claim fairness.is_judged_fairly(old self, :standing(check, (old self).points_for(check)), self)
+  claim fairness.costs_what_is_said(old self, self)
+  claim fairness.could_be_the_ball(@ball, @glimpses, @lines)
+  claim fairness.moves_the_ball_least(old self, self)
+  claim never panics
+  claim terminates
 
   call = @score_check()
   @play(slot, :standing(call, @points_for(call)))
@@ -199,7 +210,7 @@ fn Game.play(edit self, slot: Slot, line: Line) {
 
 fn Game.watch_the_fog(edit self) {
   proved require every glimpse in @glimpses { glimpse.beat < @beat() + delay }
-  claim @glimpses == old @glimpses or fairness.is_possible(@glimpses, @lines, last_beat)
+  claim @glimpses == old @glimpses or fairness.is_possible_as_spoken(@glimpses, @lines, last_beat)
 
   // The story may have left the ball open, but a call about it has to start from the one on show.
   story = @story.clues + [@ball_on_show()]
@@ -217,6 +228,7 @@ fn Game.watch_the_fog(edit self) {
   @glimpses.push(glimpse)
   proof later_glimpse_keeps_the_score((old self).glimpses, glimpse, @lines)
   proof story_can_go_on(@glimpses, @lines, glimpse.beat, last_beat)
+  proof spoken_scores_can_be_met(@glimpses, @lines, last_beat)
 }
 
 // Adds a line to the story, takes back whatever the listeners object to, and places the ball.
@@ -242,6 +254,7 @@ fn Game.face_listeners(edit self, line: Line) {
   proof only_standing_calls_bind(@glimpses, (old self).lines + [line], first, @lines)
   proof story_can_stop(@glimpses, @lines, @lines.size)
   proof beginning_keeps_the_score(@glimpses, (old self).lines + [line], first, @lines)
+  proof spoken_scores_can_be_met(@glimpses, @lines, last_beat)
   @story = story_of(@glimpses, @lines)
   @ball = find_ball(objection.culprit.from, @story, @glimpses, @lines)
   proof only_withdrawn_points_are_lost((old self).lines, @lines, first)
@@ -250,14 +263,16 @@ fn Game.face_listeners(edit self, line: Line) {
 
 // What the listeners would have against this line, if it came next.
 fn Game.objection_to(self, line: Line) -> Objection? {
-  proved require not @is_over()
-  claim (result is none) == fairness.is_possible(@glimpses, @lines + [line], @lines.size + 1)
+  proved require not @is_over(), is_scored_right(@glimpses, @lines + [line])
+  claim (result is none)
+    == fairness.is_possible_as_spoken(@glimpses, @lines + [line], @lines.size + 1)
   claim if result is some(objection) {
     fairness.names_first_impossible(objection, @glimpses, @lines + [line])
       and fairness.was_avoidable(objection, @glimpses)
       and objection.cost == objection_cost + points_in(@lines[objection.culprit_beat - 1..])
   }
 
+  proof spoken_scores_can_be_met(@glimpses, @lines + [line], @lines.size + 1)
   if @would_stand(line) { return none }
 
   // A glimpse that's still ahead never makes them ring, but it counts once they have.
@@ -272,6 +287,8 @@ fn Game.objection_to(self, line: Line) -> Objection? {
     else panic("another glimpse can't make a story possible")
   proof listeners_know_every_glimpse(claims, @glimpses, said, first, horizon)
   proof listeners_know_every_glimpse(claims, @glimpses, said, first + 1, horizon)
+  proof beginning_keeps_the_score(@glimpses, said, first, said[..first])
+  proof spoken_scores_can_be_met(@glimpses, said[..first], last_beat)
   proof only_a_coming_glimpse_reaches_back(self, first)
   :standing(culprit, _) = said[first] else panic("only a call that stands claims anything")
   Objection {

@@ -178,3 +178,99 @@ proof fn its_goals_give_its_scores(scenes: [Scene], glimpses: [Clue], lines: [Li
     prove if line is :standing(call, _) { call.is_true_of(scenes[i], scenes[i + 1]) }
   }
 }
+
+proof fn spoken_scores_can_be_met(glimpses: [Clue], lines: [Line], beat: Int) {
+  require is_scored_right(glimpses, lines)
+  claim fairness.is_possible_as_spoken(glimpses, lines, beat)
+    == fairness.is_possible(glimpses, lines, beat)
+
+  prove every scenes: List<Scene> {
+    if fairness.fits(scenes, glimpses, lines, beat) {
+      fairness.is_possible_as_spoken(glimpses, lines, beat)
+    }
+  } by {
+    story_needs_only_its_goals(glimpses, lines, beat)
+    its_goals_give_its_scores(with_misses(scenes, glimpses, lines), glimpses, lines, beat)
+  }
+}
+
+// The claims about the marks, the fog and the field's ball needn't mention spoken scores. Whatever
+// fits the story fits those too, once the goals that nobody called or saw are made misses.
+pub proof fn spoken_scores_rule_out_nothing_else(
+  game: Game,
+  call: Call,
+  scenes: List<Scene>,
+  beat: Int,
+) {
+  spec tidied = with_misses(scenes, game.glimpses, game.lines)
+  claim if fairness.fits(scenes, game.glimpses, game.lines, beat) {
+    fairness.fits(tidied, game.glimpses, game.lines, beat)
+      and fairness.has_the_spoken_scores(tidied, game.lines)
+  } by {
+    story_needs_only_its_goals(game.glimpses, game.lines, beat)
+    its_goals_give_its_scores(tidied, game.glimpses, game.lines, beat)
+  }
+
+  spec heard = heard_by(game.lines.size, game.glimpses)
+  spec said = game.lines + [Line.standing(call, 0)]
+  claim if call.from == game.ball and call.score == game.score() {
+    fairness.fits_what_is_known(call, game.glimpses, game.lines)
+      == fairness.is_possible_as_spoken(heard, said, said.size)
+  } by {
+    score_is_settled(game.glimpses, game.lines, heard, game.lines, game.lines.size)
+    next_line_keeps_the_score(heard, game.lines, :standing(call, 0))
+    spoken_scores_can_be_met(heard, said, said.size)
+    call_joins_what_is_heard(call, heard, game.glimpses, game.lines)
+  }
+}
+
+proof fn call_joins_what_is_heard(call: Call, heard: [Clue], glimpses: [Clue], lines: [Line]) {
+  require every clue: Clue {
+    heard.has(clue) == (glimpses.has(clue) and clue.beat <= lines.size)
+  }
+
+  spec now = lines.size
+  spec said = lines + [Line.standing(call, 0)]
+  claim fairness.fits_what_is_known(call, glimpses, lines)
+    == fairness.is_possible(heard, said, now + 1)
+
+  prove every scenes: List<Scene> {
+    fairness.fits(scenes, heard, said, now + 1)
+      == (pitch.is_match_for(scenes, [], now + 1)
+        and fairness.fits(scenes[..=now], glimpses, lines, now)
+        and call.is_true_of(scenes[now], scenes[now + 1]))
+  }
+}
+
+// A score check is held to there being no goal on its beat, and that follows from the score it
+// gives.
+pub proof fn score_check_claims_only_the_score(game: Game, scenes: List<Scene>) {
+  spec now = game.lines.size
+
+  require fairness.fits(scenes, game.glimpses, game.lines, now + 1)
+  require every team: Team {
+    fairness.match_goals(team, now + 1, scenes) == game.score().goals_for(team)
+  }
+
+  claim game.score_check().is_true_of(scenes[now], scenes[now + 1])
+
+  :goal(team) = scenes[now + 1].ball else return
+  match_has_no_fewer_goals(team, now, scenes, game.glimpses, game.lines)
+}
+
+proof fn match_has_no_fewer_goals(
+  team: Team,
+  beat: Int,
+  scenes: [Scene],
+  glimpses: [Clue],
+  lines: [Line],
+) {
+  require fairness.fits(scenes, glimpses, lines, scenes.size - 1), beat < scenes.size
+  claim fairness.match_goals(team, beat, scenes)
+    >= fairness.story_goals(team, beat, glimpses, lines)
+
+  match_has_the_goals(scenes, glimpses, lines, scenes.size - 1)
+  if beat > 0 {
+    match_has_no_fewer_goals(team, beat - 1, scenes, glimpses, lines)
+  }
+}
