@@ -78,6 +78,23 @@ pub spec fn costs_what_is_said(before: Game, after: Game) -> Bool {
   }
 }
 
+// A new objection chalks a goal off just when the score loses one that it had.
+pub spec fn chalks_off_what_is_lost(before: Game, after: Game) -> Bool {
+  if after.objections.get(before.objections.size) is some(objection) {
+    objection.chalked_off.is_empty() == keeps_every_goal(before.glimpses, before.lines, after.lines)
+  }
+}
+
+pub spec fn keeps_every_goal(glimpses: [Clue], said: [Line], left: [Line]) -> Bool {
+  opaque
+
+  every beat in 1..=said.size {
+    every team: Team {
+      if has_goal(team, beat, glimpses, said) { has_goal(team, beat, glimpses, left) }
+    }
+  }
+}
+
 // The calls from position `first` on are withdrawn, and nothing else has changed.
 pub spec fn is_taken_back(said: [Line], first: Int, left: [Line]) -> Bool {
   left.size == said.size and every i, line in said {
@@ -227,6 +244,15 @@ pub spec fn has_the_spoken_scores(scenes: [Scene], lines: [Line]) -> Bool {
       if line is :standing(call, _) and call.card is :finish | :screamer | :score_check {
         call.goals_after(team) == match_goals(team, i + 1, scenes)
       }
+    }
+  }
+}
+
+// This beat is 15' or more after the kickoff, and after every standing goal or score check.
+pub spec fn is_time_for_a_check(beat: Int, lines: [Line]) -> Bool {
+  3 * beat >= 15 and every i, line in lines {
+    if line is :standing(call, _) and call.card is :finish | :screamer | :score_check {
+      3 * beat - 3 * (i + 1) >= 15
     }
   }
 }

@@ -62,6 +62,7 @@ pub type Game {
   // The real match never changes, and every glimpse is true of it.
   claim every method { @real == old @real }
   claim pitch.is_match_for(@real.scenes, @glimpses, last_beat)
+  claim every glimpse in @glimpses { glimpse.fact is not :no_goal }
   // The story that stands is always possible, even after an objection.
   claim fairness.is_possible(@glimpses, @lines, @lines.size)
   claim is_story_of(@story, @glimpses, @lines)
@@ -144,6 +145,7 @@ pub fn Game.announce(edit self, slot: Slot, call: Call) {
   claim fairness.is_judged_fairly(old self, :standing(call, (old self).points_for(call)), self)
   claim if (old self).fits_story(call) { fairness.only_a_due_glimpse_objects(old self, self) }
   claim fairness.costs_what_is_said(old self, self)
+  claim fairness.chalks_off_what_is_lost(old self, self)
   claim fairness.could_be_the_ball(@ball, @glimpses, @lines)
   claim fairness.moves_the_ball_least(old self, self)
   claim never panics
@@ -159,11 +161,19 @@ pub fn Game.score_check(self) -> Call { Call.score_check(@ball, @score()) }
 
 // The first beat that a score check may be on, which may have passed or be after the whistle.
 pub fn Game.first_check_beat(self) -> Int {
+  claim every beat: Int {
+    fairness.is_time_for_a_check(beat, @lines) == (beat >= result)
+  }
+
   latest = @lines.find_last_where(line => line is :standing(call, _) and call.speaks_score())
   score_check_wait + if latest is some(position) { position + 1 } else { 0 }
 }
 
-pub fn Game.can_check_score(self) -> Bool { @beat() + 1 >= @first_check_beat() }
+pub fn Game.can_check_score(self) -> Bool {
+  claim result == fairness.is_time_for_a_check(@lines.size + 1, @lines)
+
+  @beat() + 1 >= @first_check_beat()
+}
 
 // Throws a card away, and gives the score.
 pub fn Game.check_score(edit self, slot: Slot) {
@@ -172,6 +182,7 @@ pub fn Game.check_score(edit self, slot: Slot) {
   spec check = (old self).score_check()
   claim fairness.is_judged_fairly(old self, :standing(check, (old self).points_for(check)), self)
   claim fairness.costs_what_is_said(old self, self)
+  claim fairness.chalks_off_what_is_lost(old self, self)
   claim fairness.could_be_the_ball(@ball, @glimpses, @lines)
   claim fairness.moves_the_ball_least(old self, self)
   claim never panics
@@ -187,6 +198,7 @@ pub fn Game.waffle(edit self, slot: Slot) {
 
   claim fairness.is_judged_fairly(old self, :waffle, self)
   claim fairness.costs_what_is_said(old self, self)
+  claim fairness.chalks_off_what_is_lost(old self, self)
   claim fairness.could_be_the_ball(@ball, @glimpses, @lines)
   claim fairness.moves_the_ball_least(old self, self)
   claim never panics
@@ -200,6 +212,7 @@ fn Game.play(edit self, slot: Slot, line: Line) {
   proved require if line is :standing(call, _) { call.from == @ball and call.score == @score() }
   claim fairness.is_judged_fairly(old self, line, self)
   claim fairness.costs_what_is_said(old self, self)
+  claim fairness.chalks_off_what_is_lost(old self, self)
   claim fairness.could_be_the_ball(@ball, @glimpses, @lines)
   claim fairness.moves_the_ball_least(old self, self)
 
@@ -237,6 +250,7 @@ fn Game.face_listeners(edit self, line: Line) {
   proved require if line is :standing(call, _) { call.from == @ball and call.score == @score() }
   claim fairness.is_judged_fairly(old self, line, self)
   claim fairness.costs_what_is_said(old self, self)
+  claim fairness.chalks_off_what_is_lost(old self, self)
   claim fairness.moves_the_ball_least(old self, self)
 
   raised = @objection_to(line)
@@ -259,6 +273,7 @@ fn Game.face_listeners(edit self, line: Line) {
   @ball = find_ball(objection.culprit.from, @story, @glimpses, @lines)
   proof only_withdrawn_points_are_lost((old self).lines, @lines, first)
   proof no_bonus_is_lost(old self, self, first)
+  proof only_called_goals_are_lost(@glimpses, (old self).lines, first, @lines)
 }
 
 // What the listeners would have against this line, if it came next.
@@ -270,6 +285,7 @@ fn Game.objection_to(self, line: Line) -> Objection? {
     fairness.names_first_impossible(objection, @glimpses, @lines + [line])
       and fairness.was_avoidable(objection, @glimpses)
       and objection.cost == objection_cost + points_in(@lines[objection.culprit_beat - 1..])
+      and objection.chalked_off.is_empty() == calls_no_goal(@lines, objection.culprit_beat - 1)
   }
 
   proof spoken_scores_can_be_met(@glimpses, @lines + [line], @lines.size + 1)
@@ -320,6 +336,8 @@ fn Line.points(self) -> Int {
 fn points_in(lines: [Line]) -> Int { lines.sum(line => line.points()) }
 
 fn goals_called_in(lines: [Line]) -> List<Call> {
+  claim result.is_empty() == calls_no_goal(lines, 0)
+
   lines.filter_map(line => if line is :standing(call, _) and call.is_goal() {
     some(call)
   } else {
@@ -476,6 +494,12 @@ pub fn Game.is_spot_on(self, glimpse: Clue) -> Bool {
     pitch.has_scene(call.clues(glimpse.beat), glimpse.beat)
       and result == pitch.leave_no_doubt(call.clues(glimpse.beat), glimpse)
   } else {
+    not result
+  }
+
+  claim if @glimpses.has(glimpse)
+      and @lines.get(glimpse.beat - 1) is some(:standing(call, _))
+      and call.card is :score_check {
     not result
   }
 

@@ -55,6 +55,7 @@ pub fn Reality.glimpse(self, story: [Clue], beat: Size) -> Clue? {
   claim if result is some(seen) {
     seen.beat == beat + delay
       and @parts_at(seen.beat)
+      and seen.fact is not :no_goal
       and pitch.is_match_for(@scenes, [seen], last_beat)
       and pitch.has_match(story + [seen], seen.beat)
   }

@@ -274,3 +274,24 @@ proof fn match_has_no_fewer_goals(
     match_has_no_fewer_goals(team, beat - 1, scenes, glimpses, lines)
   }
 }
+
+// No goal stands from position `first` on.
+spec fn calls_no_goal(lines: [Line], first: Int) -> Bool {
+  every i, line in lines {
+    if i >= first and line is :standing(call, _) { not call.is_goal() }
+  }
+}
+
+// A goal that's taken back leaves the score, as long as it wasn't on a glimpse's minute.
+proof fn only_called_goals_are_lost(glimpses: [Clue], before: [Line], first: Int, after: [Line]) {
+  require stands_up_to(before, first, after)
+  require every glimpse in glimpses { glimpse.beat <= first or glimpse.beat > before.size }
+  claim calls_no_goal(before, first) == fairness.keeps_every_goal(glimpses, before, after)
+
+  prove every i, line in before {
+    if i >= first and line is :standing(call, _) and call.is_goal() {
+      fairness.has_goal(call.player.team, i + 1, glimpses, before)
+        and not fairness.has_goal(call.player.team, i + 1, glimpses, after)
+    }
+  }
+}
