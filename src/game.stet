@@ -503,6 +503,14 @@ pub fn Game.is_spot_on(self, glimpse: Clue) -> Bool {
     not result
   }
 
+  // Any match that fits the story has such a scene. Without this, the search is slow.
+  prove every scenes: List<Scene> {
+    if @lines.get(glimpse.beat - 1) is some(:standing(call, _))
+        and fairness.fits(scenes, @glimpses, @lines, @lines.size) {
+      pitch.fits_beat(scenes[glimpse.beat], call.clues(glimpse.beat), glimpse.beat)
+    }
+  }
+
   @lines.get(glimpse.beat - 1) is some(line) and pitch.say(line.clues(glimpse.beat), glimpse)
 }
 
