@@ -682,6 +682,21 @@ test "a player's third goal earns a hat trick" {
   expect stands_at(tester.press("\r"), "Rovers 3, Town 0", 85)
 }
 
+test "the preview has room for a hat trick that's also spot on" {
+  var tester = Tester.in_match(1667)
+  _ = tester.say("3", :lee, "C1")
+  _ = tester.say("4", :lee, "B1")
+  _ = tester.press("1w")
+  _ = tester.say("5", :orr, "B2")
+  _ = tester.press("1\r")
+  _ = tester.say("1", :kay, "D2")
+  _ = tester.say("5", :orr, "A2")
+  screen = tester.press("4\r" + "1w".repeat(15) + "2")
+  preview = screen.lines().first_where(line => line.contains("(thrill")) else panic("no preview")
+  expect preview.trim() == "+23 (thrill 8 + hat trick 15) and +12 spot on"
+  expect preview.size + " + flow 3 + equalizer 16".size < 80
+}
+
 test "a goal from two behind is one back" {
   var tester = Tester.with_kay_on_two()
   _ = tester.say("2", :poe, "B2")
