@@ -1,7 +1,8 @@
 # Notes
 
 ## Open questions
-None.
+- Should `s` do anything with no card picked? For now it shows "Too soon!" if that's so, as the
+  ticket's case 5 could be read, and otherwise does nothing.
 
 ## Rules that must always hold
 1. Listeners never object while some legal match fits my claims, spoken scores included, and the
