@@ -115,8 +115,6 @@ fn Game.goals_for(self, team: Team) -> Size {
 
   var goals = 0
   for i in 0..@beat() {
-    invariant goals == fairness.story_goals(team, i, @glimpses, @lines)
-
     if @has_goal(team, i + 1) { goals += 1 }
   }
 

@@ -47,10 +47,6 @@ proof fn misses_still_fit(
   prove every i in 1..other.size { other[i - 1].can_become(other[i]) } by {
     prove scenes[i - 1].can_become(scenes[i])
   }
-
-  prove every i, line in lines {
-    if line is :standing(call, _) { call.is_true_of(other[i], other[i + 1]) }
-  }
 }
 
 // There's a clue for each beat on which the story has no goal, and it says so.
@@ -72,20 +68,10 @@ proof fn only_its_goals_are_left(clues: [Clue], glimpses: [Clue], lines: [Line])
         == fairness.has_just_the_goals(scenes, glimpses, lines)
     }
   } by {
-    match_has_the_goals(scenes, glimpses, lines, last_beat)
     prove every beat in 1..=last_beat {
       clues.has(Clue { beat, fact: :no_goal })
         or fairness.has_goal(:rovers, beat, glimpses, lines)
         or fairness.has_goal(:town, beat, glimpses, lines)
-    }
-  }
-}
-
-proof fn match_has_the_goals(scenes: [Scene], glimpses: [Clue], lines: [Line], last: Int) {
-  require fairness.fits(scenes, glimpses, lines, last)
-  claim every beat in 0..=last {
-    every team: Team {
-      if fairness.has_goal(team, beat, glimpses, lines) { scenes[beat].ball == :goal(team) }
     }
   }
 }
@@ -123,15 +109,11 @@ proof fn next_line_keeps_the_score(glimpses: [Clue], lines: [Line], line: Line) 
   }
 
   claim is_scored_right(glimpses, lines + [line])
-
-  score_is_settled(glimpses, lines, glimpses, lines + [line], lines.size)
 }
 
 proof fn later_glimpse_keeps_the_score(glimpses: [Clue], glimpse: Clue, lines: [Line]) {
   require is_scored_right(glimpses, lines), glimpse.beat > lines.size
   claim is_scored_right(glimpses + [glimpse], lines)
-
-  score_is_settled(glimpses, lines, glimpses + [glimpse], lines, lines.size)
 }
 
 // `left` has the first `count` lines, and no call that stands after them.
@@ -143,6 +125,7 @@ proof fn beginning_keeps_the_score(glimpses: [Clue], lines: [Line], count: Int, 
 
   claim is_scored_right(glimpses, left)
 
+  // The calls that are left only counted goals that came before them.
   score_is_settled(glimpses, lines, glimpses, left, count)
 }
 
@@ -175,7 +158,6 @@ proof fn its_goals_give_its_scores(scenes: [Scene], glimpses: [Clue], lines: [Li
     }
   } by {
     same_goals_count_alike(team, i, scenes, glimpses, lines)
-    prove if line is :standing(call, _) { call.is_true_of(scenes[i], scenes[i + 1]) }
   }
 }
 
@@ -269,7 +251,6 @@ proof fn match_has_no_fewer_goals(
   claim fairness.match_goals(team, beat, scenes)
     >= fairness.story_goals(team, beat, glimpses, lines)
 
-  match_has_the_goals(scenes, glimpses, lines, scenes.size - 1)
   if beat > 0 {
     match_has_no_fewer_goals(team, beat - 1, scenes, glimpses, lines)
   }
@@ -287,11 +268,4 @@ proof fn only_called_goals_are_lost(glimpses: [Clue], before: [Line], first: Int
   require stands_up_to(before, first, after)
   require every glimpse in glimpses { glimpse.beat <= first or glimpse.beat > before.size }
   claim calls_no_goal(before, first) == fairness.keeps_every_goal(glimpses, before, after)
-
-  prove every i, line in before {
-    if i >= first and line is :standing(call, _) and call.is_goal() {
-      fairness.has_goal(call.player.team, i + 1, glimpses, before)
-        and not fairness.has_goal(call.player.team, i + 1, glimpses, after)
-    }
-  }
 }
