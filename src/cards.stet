@@ -1,6 +1,6 @@
 // The cards, the calls that can be made with each, and what a call claims about the match.
 import ./pitch { Ball, Clue, Fact, Player, Scene, Square, Team, kick_range }
-import ./score { Drama, Score, goalless }
+import ./score { Drama, Score }
 
 // Collect isn't in the deck. Other cards are played as it while nobody has the ball. Nor is Score
 // check, for which any card can be discarded.
@@ -29,7 +29,7 @@ pub fn Card.played_on(self, ball: Ball) -> Card {
 // One announcement. `from` and `score` are the ball and the score on the beat before. `player` is
 // whom the commentator picks out, which is the holder if the card involves nobody else. A goal's
 // `target` is where it's shot from.
-pub data Call { card: Card, from: Ball, score: Score = goalless, player: Player, target: Square }
+pub data Call { card: Card, from: Ball, score: Score, player: Player, target: Square }
   where card is not :nutmeg or from is :held(_, _)
 
 // It names no player or square, so those that it holds mean nothing.
@@ -39,7 +39,7 @@ pub fn Call.score_check(from: Ball, score: Score) -> Call {
 
 // All the calls that a card can make. They move the ball legally, but whether the players could be
 // where they're needed is for the commentator to work out.
-pub fn Card.calls(self, from: Ball, score: Score = goalless) -> List<Call> {
+pub fn Card.calls(self, from: Ball, score: Score) -> List<Call> {
   claim every call in result {
     call.from == from and call.score == score and call.card == @played_on(from)
   }

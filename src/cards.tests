@@ -1,7 +1,7 @@
-import ./helpers { at, ball_at, balls, player_at }
+import ./helpers { at, ball_at, balls, goalless, player_at }
 
 fn targets(card: Card, from: Ball) -> Text {
-  card.calls(from).map(call => "{call.player.title} {call.target}").join(", ")
+  card.calls(from, goalless).map(call => "{call.player.title} {call.target}").join(", ")
 }
 
 test "each card reaches the squares that it says" {
@@ -11,14 +11,15 @@ test "each card reaches the squares that it says" {
   expect targets(:dribble, corner) == "Kay A2, Kay B1"
   expect targets(:nutmeg, corner) == "Orr A2, Orr B1, Poe A2, Poe B1"
   expect targets(:tackle, corner) == "Orr A1, Orr A2, Orr B1, Poe A1, Poe A2, Poe B1"
-  expect Card.hoof.calls(corner).size == 8 and Card.intercept.calls(corner).size == 16
-  expect Card.run.calls(corner).size == 3 * 21
+  expect Card.hoof.calls(corner, goalless).size == 8
+    and Card.intercept.calls(corner, goalless).size == 16
+  expect Card.run.calls(corner, goalless).size == 3 * 21
 }
 
 test "the numbers on a card's face are the distances that it can go" {
   card = each(Card.all.filter(other => other is not :run | :nutmeg))
   distances = balls
-    .flat_map(from => card.calls(from))
+    .flat_map(from => card.calls(from, goalless))
     .filter(call => call.card == card)
     .map(call => {
       from = call.from.square()
@@ -42,12 +43,12 @@ test "a shot needs the right range" {
 test "any card but a run collects a ball that nobody has" {
   card = each(Card.all.filter(other => other is not :run))
   expect targets(card, :goal(:rovers)) == "Orr D2, Poe D2"
-  expect card.calls(:loose(at("A1"))).count(call => call.card is :collect) == 4 * 3
+  expect card.calls(:loose(at("A1")), goalless).count(call => call.card is :collect) == 4 * 3
 }
 
 test "a call claims what it says, and no more" {
   from = Ball.held(:kay, at("D2"))
-  call = Call { card: :tackle, from, player: :orr, target: at("E2") }
+  call = Call { card: :tackle, from, score: goalless, player: :orr, target: at("E2") }
   won: List<Clue> = [ball_at(4, from), ball_at(5, :held(:orr, at("E2"))), player_at(5, :orr, "E2")]
   expect call.clues(5) == won + [player_at(5, :kay, "E2")]
   expect Call { ..call, card: :intercept }.clues(5) == won
@@ -59,7 +60,7 @@ test "a call claims what it says, and no more" {
 }
 
 test "every call moves the ball legally" (from: Ball) {
-  for call in Card.all.flat_map(card => card.calls(from)) {
+  for call in Card.all.flat_map(card => card.calls(from, goalless)) {
     if call.ball_after() is some(ball) { expect from.can_become(ball) }
   }
 }
@@ -82,7 +83,15 @@ test "the more exciting the card, the more it earns" {
 // Where a call that names `player` earns the bonus for danger, if Kay had the ball.
 fn dangerous_targets(card: Card, player: Player) -> Text {
   pitch.squares
-    .filter(target => Call { card, from: pitch.kickoff.ball, player, target }.is_dangerous())
+    .filter(
+      target => Call {
+        card,
+        from: pitch.kickoff.ball,
+        score: goalless,
+        player,
+        target,
+      }.is_dangerous()
+    )
     .map(target => "{target}")
     .join(" ")
 }

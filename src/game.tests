@@ -1,4 +1,4 @@
-import ./helpers { at, ball_at, player_at }
+import ./helpers { at, ball_at, goalless, player_at }
 import ./reader
 
 fn call_of(game: Game, card: Card, player: Player, target: Str) -> Call {
@@ -39,7 +39,7 @@ test "the bonus for calls in a row stops at 3, and starts again after a waffle o
 
 fn goal_by(player: Player) -> Call {
   square = at(if player.team is :rovers { "F2" } else { "B2" })
-  Card.finish.calls(:held(player, square))[0]
+  Card.finish.calls(:held(player, square), goalless)[0]
 }
 
 test "only a player's own third standing goal is a hat trick, and that never doubles" {
@@ -157,8 +157,8 @@ test "a player's reach counts from where the story last had them, and so does a 
   var game = Game.new(orr_in_the_corner)
   game.say(:run, :lee, "B1")
   game.waffle(0)
-  in_reach =
-    Card.run.calls(game.ball).filter(call => call.player is :lee and game.is_in_reach(call))
+  in_reach = Card.run.calls(game.ball, game.score())
+    .filter(call => call.player is :lee and game.is_in_reach(call))
   expect in_reach.map(call => "{call.target}").join(" ") == "A1 A2 B1 B2 B3 C1 C2 D1"
 
   game.say(:run, :lee, "E1")
@@ -315,12 +315,13 @@ test "careless commentary still ends with a replay that fits it" (seed: u32) {
   expect game.real_match() == Game.new(seed).real.scenes
 }
 
-test "any card earns the bonus just when it stands and its words say what was seen" (seed: u32) {
-  set_time_limit(120s)
+fn check_first_bonus(seed: u32) {
   var rng = random.new(seed), game = Game.new(seed)
   while game.beat() < 5 {
     if game.coming_glimpse() is some(glimpse) and glimpse.beat == game.beat() + 1 {
-      for call in Card.all.flat_map(card => card.calls(game.ball).filter(c => c.card == card)) {
+      for call in Card.all.flat_map(
+        card => card.calls(game.ball, game.score()).filter(c => c.card == card)
+      ) {
         var next = copy game
         next.hand[0] = call.card
         next.announce(0, call)
@@ -341,6 +342,13 @@ test "any card earns the bonus just when it stands and its words say what was se
     if rng.choice(options) is some(call) { game.announce(slot, call) } else { game.waffle(slot) }
   }
 }
+
+test "any card earns the bonus just when it stands and its words say what was seen" (seed: u32) {
+  set_time_limit(120s)
+  check_first_bonus(seed)
+}
+
+test "the bonus goes by the same rule after an early goal" { check_first_bonus(4182430278) }
 
 test "falling silent as soon as the fog parts is always safe" (seed: u32) {
   var rng = random.new(seed), game = Game.new(seed)

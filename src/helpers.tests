@@ -1,4 +1,7 @@
 import ./pitch { Ball, Clue, Player, Square, Team, squares }
+import ./score { Score }
+
+pub const goalless = Score { rovers: 0, town: 0 }
 
 // Returns the square that has a name such as "D2".
 pub fn at(name: Str) -> Square { Square { column: name[0] - 'A', row: name[1] - '1' } }

@@ -3,8 +3,6 @@ import ./pitch { Scene, Team }
 
 pub data Score { rovers: Size, town: Size }
 
-pub const goalless = Score { rovers: 0, town: 0 }
-
 pub fn Score.after(scenes: [Scene]) -> Score {
   Score {
     rovers: scenes.count(scene => scene.ball is :goal(:rovers)),

@@ -1,10 +1,10 @@
-import ./helpers { at, balls }
+import ./helpers { at, balls, goalless }
 import ./reader
 import ./score { Score }
 
 test "a call's words name every player and square that it's held to" (from: Ball) {
   beat = each(1, 2)
-  for call in Card.all.flat_map(card => card.calls(from)) {
+  for call in Card.all.flat_map(card => card.calls(from, goalless)) {
     said = for_call(call, beat)
     for clue in call.clues(beat) {
       match clue.fact {
@@ -21,7 +21,7 @@ test "a call's words name every player and square that it's held to" (from: Ball
 
 test "a call's words say exactly what it's held to" {
   (card, beat) = (each(Card.all), each(1, 2))
-  for call in balls.flat_map(from => card.calls(from)) {
+  for call in balls.flat_map(from => card.calls(from, goalless)) {
     expect reader.meaning_of(call, beat) == reader.with_holders_placed(call.clues(beat))
   }
 }
@@ -52,7 +52,7 @@ test "an objection gives the distance and the time" {
     to: Sighting { beat: 3, square: at("F2") },
   }
 
-  culprit = Card.run.calls(pitch.kickoff.ball)[0]
+  culprit = Card.run.calls(pitch.kickoff.ball, goalless)[0]
   expect for_objection(Objection {
     beat: 3,
     culprit_beat: 1,
@@ -65,7 +65,7 @@ test "an objection gives the distance and the time" {
 test "an objection says so if a player is in two places at once" {
   here = Sighting { beat: 4, square: at("C1") }
   dash = listeners.Dash { player: :poe, from: here, to: Sighting { ..here, square: at("C2") } }
-  culprit = Card.run.calls(pitch.kickoff.ball)[0]
+  culprit = Card.run.calls(pitch.kickoff.ball, goalless)[0]
   expect for_objection(Objection {
     beat: 4,
     culprit_beat: 4,
