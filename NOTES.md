@@ -1,8 +1,10 @@
 # Notes
 
 ## Open questions
-- Should `s` do anything with no card picked? For now it shows "Too soon!" if that's so, as the
-  ticket's case 5 could be read, and otherwise does nothing.
+- What should be dealt once the deck runs out? It has 35 cards, just enough for a hand and 30 calls, so
+  a match with any swap needs more, and the ticket doesn't say where from. For now each card that's
+  played, discarded or swapped goes under the deck, and comes round again after all 35 have been dealt.
+  That keeps rule 6 and allows every swap, but a long run of swaps can bring back a Finish or a Screamer.
 
 ## Rules that must always hold
 1. Listeners never object while some legal match fits my claims, spoken scores included, and the
@@ -24,6 +26,9 @@
     called, agree with it.
 11. A call that's taken back counts for nothing afterwards: not for the score, drama, a hat trick or
     the wait for a score check.
+12. A swap changes only that card and my points. The clock, my story, the field and any glimpse stay as
+    they were.
+13. Swapping has no effect on a match in which I don't swap.
 
 ## Other rules
 *Score* means goals, and *points* are mine.
@@ -92,5 +97,19 @@
   the listener's reason says so.
 - Its minute must be 15' or more after kickoff, and after any standing score check or goal call.
   Otherwise `s` plays nothing and shows "Too soon!", with the first minute that's allowed or that none
-  is left. It does so even with no card picked, and a picked card stays picked.
+  is left. It does so even with no card picked, and a picked card stays picked. If it's allowed and no
+  card is picked, `s` does nothing.
 - While it's allowed, the screen says so with its points. Like a ◆, that ignores the coming glimpse.
+
+### The swap
+- With a card picked, `d` replaces it with the next card of the deal, and I'm back to picking a card.
+  With none picked, `d` does nothing.
+- It costs 2 points at once, even below zero. The cost belongs to no call, so an objection neither
+  counts it nor gives it back.
+- It isn't a call. It takes no time, adds no line, and neither earns flow nor breaks it.
+- I may swap once before each call, waffle or score check, from kickoff on, even if the one before was
+  taken back. A second try shows "One swap a call!" and changes nothing, and the card stays picked.
+- That message and "Too soon!" share a row, which shows the later one.
+- While a card is picked and I can swap it, the list of keys says so, with the cost.
+- A spent card goes under the deck, whether it was played, discarded or swapped. Only a match with swaps
+  gets far enough to draw one again.
