@@ -48,6 +48,7 @@ pub data Objection {
 
 pub type Game {
   real: Reality,
+  // The next card is the last one.
   deck: List<Card>,
   pub readonly hand: List<Card>,
   // The line at position 0 is about beat 1.
@@ -66,8 +67,8 @@ pub type Game {
   // The story that stands is always possible, even after an objection.
   claim fairness.is_possible(@glimpses, @lines, @lines.size)
   claim is_story_of(@story, @glimpses, @lines)
-  // There's a card for every beat that's left.
-  claim @hand.size == hand_size and 0 <= last_beat - @lines.size <= @deck.size
+  // The hand is always full, and the deck never runs out.
+  claim @hand.size == hand_size and @deck.size == last_beat and @lines.size <= last_beat
   // The story could reach each glimpse when it was shown, and none is ever taken away.
   claim every glimpse in @glimpses {
     @real.parts_at(glimpse.beat) and fairness.was_in_reach(glimpse, @glimpses, @lines)
@@ -215,8 +216,14 @@ fn Game.play(edit self, slot: Slot, line: Line) {
   claim fairness.moves_the_ball_least(old self, self)
 
   @face_listeners(line)
-  @hand[slot] = @deck.pop() else panic("the deck has a card for every beat")
+  @replace_card(slot)
   @watch_the_fog()
+}
+
+// The spent card goes under the deck, so it only comes round again once the rest have been dealt.
+fn Game.replace_card(edit self, slot: Slot) {
+  next = @deck.pop() else panic("the deck never runs out")
+  @deck.insert(0, replace(edit @hand[slot], next))
 }
 
 fn Game.watch_the_fog(edit self) {

@@ -59,6 +59,20 @@ test "the card that's played or thrown away is replaced, and the others stay" {
   expect game.hand == expected
 }
 
+test "a match draws the deck in order, and leaves the spent cards to come round in theirs" (
+  seed: u32,
+) {
+  var rng = random.new(seed), game = Game.new(seed), spent = List<Card>()
+  for next in game.deck.reversed() {
+    slot = rng.below(hand_size)
+    spent.push(game.hand[slot])
+    game.replace_card(slot)
+    expect game.hand[slot] == next
+  }
+
+  expect spent.size == last_beat and game.deck.reversed() == spent
+}
+
 test "a glimpse comes three calls early, and saying just what it shows earns a bonus" {
   var game = Game.new(lee_on_the_ball)
   game.say(:dribble, :kay, "D1")
