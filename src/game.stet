@@ -1,4 +1,4 @@
-// One broadcast: the hand, the story so far, the glimpses and the points. Each card takes a beat.
+// One broadcast: the hand, the story so far, the glimpses and the points. Each line takes a beat.
 part proofs/game, proofs/goals
 
 import random
@@ -16,6 +16,7 @@ pub const max_flow_bonus = 3
 pub const spot_on_bonus = 12
 pub const hat_trick_bonus = 15
 pub const objection_cost = 10
+pub const swap_cost = 2
 
 // Drama doubles from this beat on.
 pub const first_late_beat = 26
@@ -55,6 +56,8 @@ pub type Game {
   pub readonly lines: List<Line> = [],
   pub readonly glimpses: List<Clue> = [],
   pub readonly objections: List<Objection> = [],
+  // For each swap, the beat that the story had reached.
+  pub readonly swaps: List<Size> = [],
   // All that the listeners take to be true. It's kept solved, since every frame asks about it.
   story: Checkpoint,
   // Where the next call picks the ball up.
@@ -204,6 +207,16 @@ pub fn Game.waffle(edit self, slot: Slot) {
   claim terminates
 
   @play(slot, :waffle)
+}
+
+pub fn Game.can_swap(self) -> Bool { not @is_over() and not @swaps.has(@beat()) }
+
+// Pays to change a card, which takes no time.
+pub fn Game.swap(edit self, slot: Slot) {
+  require @can_swap()
+
+  @replace_card(slot)
+  @swaps.push(@beat())
 }
 
 fn Game.play(edit self, slot: Slot, line: Line) {
@@ -549,7 +562,8 @@ fn Game.would_stand(self, line: Line) -> Bool {
 pub fn Game.spot_on_count(self) -> Size { @glimpses.count(glimpse => @is_spot_on(glimpse)) }
 
 pub fn Game.points(self) -> Int {
-  points_in(@lines) + spot_on_bonus * @spot_on_count() - objection_cost * @objections.size
+  costs = objection_cost * @objections.size + swap_cost * @swaps.size
+  points_in(@lines) + spot_on_bonus * @spot_on_count() - costs
 }
 
 // A match that fits the commentary, and has just its goals. Where that leaves things open, it leans

@@ -250,6 +250,71 @@ test "a goal that's taken back counts for nothing in the next goal's drama, or i
   expect game.points_for(call_of(game, :screamer, :kay, "E2")) == 8 + 2 + 8
 }
 
+test "a swap neither earns flow nor breaks it" {
+  var game = Game.new(orr_in_the_corner)
+  for _ in 0..3 {
+    game.swap(1)
+    game.say(:run, :lee, "C1")
+  }
+
+  expect game.lines.map(line => line.points()) == [1, 2, 3] and game.points() == 6 - 3 * 2
+}
+
+test "there's one swap before each call, waffle or score check, even after one that's taken back" {
+  var game = Game.new(orr_in_the_corner)
+  for _ in 0..4 { game.waffle(0) }
+  game.swap(1)
+  expect not game.can_swap()
+
+  match each(0..4) {
+    0 => game.waffle(0)
+    1 => game.check_score(0)
+    2 => game.say(:run, :lee, "C1")
+    else => game.say(:run, :orr, "A1")
+  }
+
+  expect game.can_swap()
+}
+
+test "I can swap before every call, and always have five of the deck's cards" (seed: u32) {
+  set_time_limit(120s)
+  var rng = random.new(seed), game = Game.new(seed)
+  for _ in 0..last_beat {
+    game.swap(rng.below(hand_size))
+    game.waffle(rng.below(hand_size))
+    held = game.hand + game.deck
+    expect game.hand.size == 5
+    expect Card.all.all(card => held.count(other => other == card) == card.copies)
+  }
+
+  expect game.is_over() and not game.can_swap() and game.points() == -60
+}
+
+test "a story goes just as it would without the swaps, apart from 2 points for each" (seed: u32) {
+  set_time_limit(120s)
+  var rng = random.new(seed), game = Game.new(seed), plain = Game.new(seed), swaps = 0
+  for _ in 0..10 {
+    if rng.chance(0.5) {
+      game.swap(rng.below(hand_size))
+      swaps += 1
+    }
+
+    slot = rng.below(hand_size)
+    plain.hand[slot] = game.hand[slot]
+    options = game.calls(slot).filter(call => rng.chance(0.1) or game.is_in_reach(call))
+    if rng.choice(options) is some(call) {
+      game.announce(slot, call)
+      plain.announce(slot, call)
+    } else {
+      game.waffle(slot)
+      plain.waffle(slot)
+    }
+
+    expect Game { ..game, hand: plain.hand, deck: plain.deck, swaps: [] } == plain
+    expect game.points() == plain.points() - 2 * swaps
+  }
+}
+
 // The plain version of the listeners. Only the glimpses that are due make them ring, but then they
 // count them all.
 fn beat_objected_to(lines: [Line], glimpses: [Clue]) -> Int? {
