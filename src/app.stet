@@ -14,12 +14,15 @@ pub type Screen =
   | objection(Objection)
   | whistle(Replay)
 
+// Why a score check or a swap wasn't allowed.
+pub type Refusal = too_soon | second_swap
+
 pub type App {
   pub readonly seed: u32,
   pub readonly game: Game,
   pub screen: Screen = :choosing,
-  // A score check was refused, and nothing has been done since.
-  pub readonly was_too_soon: Bool = false,
+  // It lasts until something else is done.
+  pub readonly refusal: Refusal? = none,
 }
 
 pub fn App.new(seed: u32) -> App { App { seed, game: Game.new(seed) } }
@@ -91,10 +94,20 @@ pub fn App.waffle(edit self) {
 // It takes a card to make a score check, but none to learn that it's too soon.
 pub fn App.check_score(edit self) {
   if not @game.can_check_score() {
-    @was_too_soon = true
+    @refusal = :too_soon
   } else if @screen is :aiming(aim) {
     @game.check_score(aim.slot)
     @hear_listeners()
+  }
+}
+
+pub fn App.swap(edit self) {
+  :aiming(aim) = @screen else return
+  if @game.can_swap() {
+    @game.swap(aim.slot)
+    @go_to(:choosing)
+  } else {
+    @refusal = :second_swap
   }
 }
 
@@ -113,5 +126,5 @@ pub fn App.carry_on(edit self) {
 
 fn App.go_to(edit self, take screen: Screen) {
   @screen = screen
-  @was_too_soon = false
+  @refusal = none
 }

@@ -4,7 +4,9 @@ import extra/tui { Run, Style }
 import ./app { Aim, App }
 import ./cards { Call }
 import ./field { Field }
-import ./game { Game, Objection, Slot, danger_bonus, hand_size, hat_trick_bonus, spot_on_bonus }
+import ./game {
+  Game, Objection, Slot, danger_bonus, hand_size, hat_trick_bonus, spot_on_bonus, swap_cost,
+}
 import ./pitch { Clue, Player }
 import ./reality
 import ./words
@@ -24,7 +26,12 @@ pub fn show(edit app: App) {
   transcript(app.game, app.game.beat())
   if app.screen is :objection(objection) { return objection_panel(edit app, objection) }
 
-  if app.was_too_soon { too_soon(app.game) }
+  match app.refusal {
+    some(:too_soon) => too_soon(app.game)
+    some(:second_swap) => ui.label(" One swap a call!", style: bad)
+    none => {}
+  }
+
   ui.column(height: :fixed(2), padding: (1, 0), () => prompt(app))
   ui.row(() => {
     for slot in 0..hand_size { card(app, slot) }
@@ -39,17 +46,19 @@ pub fn show(edit app: App) {
   if ui.is_pressed(:char('?'), help: "rules") { app.screen = :rules }
 }
 
+// Their help has to fit on one row of 80, with the score check's and the others.
 fn aiming_keys(edit app: App, aim: Aim) {
   if ui.is_pressed(:left) or ui.is_pressed(:char('h')) { app.move_aim(-1, 0) }
   if ui.is_pressed(:right) or ui.is_pressed(:char('l')) { app.move_aim(1, 0) }
   if ui.is_pressed(:up) or ui.is_pressed(:char('k')) { app.move_aim(0, -1) }
   if ui.is_pressed(:down) or ui.is_pressed(:char('j')) { app.move_aim(0, 1) }
-  if ui.is_pressed(:enter, help: "say it") { app.announce() }
-  if app.players_for(aim.slot).size > 1 and ui.is_pressed(:tab, help: "player") {
-    app.next_player()
-  }
+  if ui.is_pressed(:enter, help: "say") { app.announce() }
+  if app.players_for(aim.slot).size > 1 and ui.is_pressed(:tab, help: "who") { app.next_player() }
 
   if ui.is_pressed(:char('w'), help: "waffle") { app.waffle() }
+
+  swap_help = if app.game.can_swap() { "swap -{swap_cost}" } else { "" }
+  if ui.is_pressed(:char('d'), help: swap_help) { app.swap() }
   if ui.is_pressed(:escape) { app.carry_on() }
 }
 

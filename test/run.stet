@@ -43,6 +43,12 @@ fn main() {
   wait_for(terminal, edit screen, "Too soon!")
   terminal.add("1w1w1w1w1s".bytes)
   wait_for(terminal, edit screen, "If you've just joined us")
+
+  // Apologize if that missed a goal. A swap before each call that's left then outlasts the deck.
+  terminal.add("\r1d1d".bytes)
+  wait_for(terminal, edit screen, "One swap a call!")
+  terminal.add("1w1d".repeat(25).bytes)
+  wait_for(terminal, edit screen, "FULL TIME")
   terminal.add("Q".bytes)
 
   // Read to the end, since it can't end while the terminal's buffer is full.
