@@ -1,7 +1,7 @@
 # Commentary in Thick Fog
 
 A card game for the terminal. You're live on the radio at a soccer match that you can't see, so you
-make it up. Exciting calls earn more, but now and then the fog parts, and you have three cards to get
+make it up. Exciting calls earn more, but now and then the fog parts, and you have three calls to get
 your story to what you saw. If no legal match fits your words, a listener rings in and names the
 first call that made them impossible. The whistle brings a rating and a replay of a match that fits
 what you said, which you can compare with the real one.
@@ -9,6 +9,9 @@ what you said, which you can compare with the real one.
 Your story has a score, from the goals that you call and those that you see. A goal earns more for
 drama, such as a late equalizer or a hat trick, and now and then you can earn points just by giving
 the score. Below, *score* means goals, and *points* are yours.
+
+Once before each call, waffle or score check, you can pay 2 points to swap a card, which takes no
+time. Spent cards go under the deck, so in a match with swaps the earliest come round again.
 
     stet build
     tmp/main             # a new match
@@ -24,6 +27,7 @@ It needs a window of 80 by 24, and opens with two pages of rules, which Tab turn
 | Enter | say it | |
 | w | discard it and waffle | |
 | s | discard it and give the score | |
+| d | swap it for the next card, for 2 points | |
 | Esc | put it back | |
 | ? | read the rules | |
 | Space | | play or pause |

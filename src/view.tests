@@ -3,7 +3,7 @@ import random
 import ./cards { Call }
 import ./game {
   Game, Slot, danger_bonus, first_late_beat, hat_trick_bonus, max_flow_bonus, objection_cost,
-  score_check_wait, spot_on_bonus,
+  score_check_wait, spot_on_bonus, swap_cost,
 }
 import ./helpers { at }
 import ./pitch { Player, Scene, Team }
@@ -566,11 +566,12 @@ test "the rules page gives the numbers that the game uses" {
   expect page.contains("and {reality.last_beat} calls take you to the final whistle")
   expect page.contains("A kick goes up to {pitch.kick_range} steps")
   expect page.contains("runs {reality.delay} calls behind the play")
-  expect page.contains("you have {reality.delay} cards to get your story")
+  expect page.contains("you have {reality.delay} calls to get your story")
   expect page.contains("and {objection_cost} points more")
   expect page.contains("+{danger_bonus} if it leaves the ball held in shooting range")
   expect page.contains("up to +{max_flow_bonus} for calls in a row")
   expect page.contains("that you saw it, for +{spot_on_bonus}.")
+  expect page.contains("press d to swap it for the next. That costs {swap_cost} points")
 }
 
 test "the rules have a second page that fits, and Enter goes on air from there too" {
