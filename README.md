@@ -51,6 +51,10 @@ src/fairness.stet has the exact terms.
   only tested.
 - **The score check** is allowed exactly when its minute is 15' or more after kickoff, and after every
   standing goal call or score check. It's held to nothing but the score, and is never spot on.
+- **A swap** puts the deck's next card in that card's place, and costs exactly 2 points. The other four
+  cards, the clock, your story, the field's ball and the glimpses stay as they were. One is allowed at
+  kickoff and after each call, waffle or score check until the whistle, and never two in a row. However
+  many you make, you have five cards and the deck doesn't run out. A swap can't panic or loop forever.
 - **Fair warning.** They name the call that you've just made, or one that you made in view of a glimpse
   that's now due or still ahead. Every card moves the ball legally.
 - **The marks.** The check behind a ◆ passes exactly when the call fits your story, whatever glimpse
@@ -82,6 +86,8 @@ src/fairness.stet has the exact terms.
 - That a call's words say what it claims and no more. Every call is read back by a hand-written list
   of what each wording means, in src/reader.tests.
 - That the fog parts at all, and how often.
+- That the deck is dealt in order, and that spent cards come round only after the rest, so that a match
+  without swaps never draws one.
 - That a listener's reason comes from your story, and only blames the ball when it's to blame. It's
   proved that the two places in a reason are in the clues that were searched, and too far apart for
   the time, and that the search misses no such pair. That it cites the goal that a score check missed

@@ -256,3 +256,8 @@ pub spec fn is_time_for_a_check(beat: Int, lines: [Line]) -> Bool {
     }
   }
 }
+
+// A line leaves the swaps that were paid for as they were, and allows another unless it's the last.
+pub spec fn allows_a_new_swap(before: Game, after: Game) -> Bool {
+  after.swaps == before.swaps and after.can_swap() == (after.lines.size < last_beat)
+}

@@ -89,10 +89,16 @@ pub type Game {
   claim every i, glimpse in @glimpses {
     every j in 0..i { @glimpses[j].beat + delay < glimpse.beat }
   }
+  // There's at most one swap before each line, and none is booked ahead.
+  claim every i, beat in @swaps {
+    beat <= @lines.size and every j in 0..i { @swaps[j] < beat }
+  }
   // Nobody is caught out by something that they couldn't have known.
   claim every objection in @objections { fairness.was_avoidable(objection, @glimpses) }
 
 pub fn Game.new(seed: u32) -> Game {
+  claim result.can_swap()
+
   var rng = random.new(seed), deck = cards.full_deck()
   real = Reality.new(edit rng)
   rng.shuffle(edit deck)
@@ -150,6 +156,7 @@ pub fn Game.announce(edit self, slot: Slot, call: Call) {
   claim fairness.chalks_off_what_is_lost(old self, self)
   claim fairness.could_be_the_ball(@ball, @glimpses, @lines)
   claim fairness.moves_the_ball_least(old self, self)
+  claim fairness.allows_a_new_swap(old self, self)
   claim never panics
   claim terminates
 
@@ -187,6 +194,7 @@ pub fn Game.check_score(edit self, slot: Slot) {
   claim fairness.chalks_off_what_is_lost(old self, self)
   claim fairness.could_be_the_ball(@ball, @glimpses, @lines)
   claim fairness.moves_the_ball_least(old self, self)
+  claim fairness.allows_a_new_swap(old self, self)
   claim never panics
   claim terminates
 
@@ -203,6 +211,7 @@ pub fn Game.waffle(edit self, slot: Slot) {
   claim fairness.chalks_off_what_is_lost(old self, self)
   claim fairness.could_be_the_ball(@ball, @glimpses, @lines)
   claim fairness.moves_the_ball_least(old self, self)
+  claim fairness.allows_a_new_swap(old self, self)
   claim never panics
   claim terminates
 
@@ -214,6 +223,18 @@ pub fn Game.can_swap(self) -> Bool { not @is_over() and not @swaps.has(@beat()) 
 // Pays to change a card, which takes no time.
 pub fn Game.swap(edit self, slot: Slot) {
   require @can_swap()
+
+  spec before = old self
+  claim identical(self, Game { ..before, hand: @hand, deck: @deck, swaps: @swaps })
+  claim every other: Slot {
+    @hand[other]
+      == if other == slot { before.deck[before.deck.size - 1] } else { before.hand[other] }
+  }
+
+  claim @points() == before.points() - 2
+  claim not @can_swap()
+  claim never panics
+  claim terminates
 
   @replace_card(slot)
   @swaps.push(@beat())
@@ -227,6 +248,7 @@ fn Game.play(edit self, slot: Slot, line: Line) {
   claim fairness.chalks_off_what_is_lost(old self, self)
   claim fairness.could_be_the_ball(@ball, @glimpses, @lines)
   claim fairness.moves_the_ball_least(old self, self)
+  claim fairness.allows_a_new_swap(old self, self)
 
   @face_listeners(line)
   @replace_card(slot)
