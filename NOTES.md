@@ -28,7 +28,6 @@
     the wait for a score check.
 12. A swap changes only that card and my points. The clock, my story, the field and any glimpse stay as
     they were.
-13. Swapping has no effect on a match in which I don't swap.
 
 ## Other rules
 *Score* means goals, and *points* are mine.
