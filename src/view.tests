@@ -6,7 +6,7 @@ import ./game {
   score_check_wait, spot_on_bonus, swap_cost,
 }
 import ./helpers { at }
-import ./pitch { Player, Scene, Team }
+import ./pitch { Ball, Player, Scene, Team }
 import ./reader
 import ./score { Drama }
 import ./solver
@@ -172,6 +172,51 @@ test "a loose ball is picked up during a run, if that's the only way to a glimps
   var tester = Tester { ..Tester.new(), app: App.new(159) }
   expect tester.say("1", :kay, "A2").contains("the ball loose at F3 on 12'")
   expect has_ball(tester.say("3", :kay, "C2"), :lee, "B2") and tester.app.game.points() == 3
+}
+
+fn has_loose_ball(screen: Str, square: Str) -> Bool {
+  viewer.play_on(screen).has(:ball(:loose(at(square))))
+}
+
+// In match 29, Orr has the ball at F2, with two calls left before Town score at the other end.
+fn Tester.with_orr_far_from_goal() -> Tester {
+  var tester = Tester.in_match(29)
+  screen = tester.press("1w".repeat(13))
+  expect screen.contains("a goal for Town on 45'") and has_ball(screen, :orr, "F2")
+  tester
+}
+
+test "the ball is passed if its player can't carry it far enough" {
+  var tester = Tester.with_orr_far_from_goal()
+  (keys, points) = each(("1w", 0), ("1s", 3))
+  expect has_ball(tester.press(keys), :poe, "C2")
+  expect tester.app.game.points() == points and tester.app.game.objections.is_empty()
+}
+
+test "a loose ball is picked up if it can't roll far enough" {
+  var tester = Tester.with_orr_far_from_goal()
+  expect has_loose_ball(tester.press("1w1w1w"), "D2")
+
+  screen = tester.press("1w")
+  expect screen.contains("Kay with the ball at G2 on 57'") and has_loose_ball(screen, "D2")
+  expect has_ball(tester.press("1w"), :lee, "D2") and tester.app.game.objections.is_empty()
+}
+
+test "the ball follows on from the one that the field showed" {
+  (number, waffles, had, next) = each(
+    (u32(9), 7, Ball.held(:kay, at("C2")), Ball.held(:lee, at("E2"))),
+    (u32(77), 13, Ball.loose(at("D2")), Ball.held(:kay, at("D2"))),
+  )
+
+  var tester = Tester.in_match(number)
+  expect viewer.play_on(tester.press("1w".repeat(waffles))).has(:ball(had))
+  expect viewer.play_on(tester.press("1w")).has(:ball(next))
+}
+
+test "if a run leaves no ball that follows on, the field's still leads to the glimpse" {
+  var tester = Tester.with_orr_far_from_goal()
+  expect has_ball(tester.say("2", :poe, "G1"), :orr, "C2")
+  expect tester.app.game.points() == 1 and tester.app.game.objections.is_empty()
 }
 
 test "a run onto a glimpse of the ball says nothing about the ball, and earns no bonus" {
