@@ -158,6 +158,26 @@ pub spec fn is_given(ball: Ball, glimpses: [Clue], lines: [Line]) -> Bool {
     or any glimpse in glimpses { glimpse.beat == lines.size and glimpse.fact == :ball(ball) }
 }
 
+// A match that fits the story up to `beat` has this ball on the story's latest beat, and the one
+// that the field `had` on the beat before.
+pub spec fn could_move(had: Ball, ball: Ball, glimpses: [Clue], lines: [Line], beat: Int) -> Bool {
+  lines.size > 0 and any scenes: List<Scene> {
+    fits(scenes, glimpses, lines, beat)
+      and scenes[lines.size - 1].ball == had
+      and scenes[lines.size].ball == ball
+  }
+}
+
+// Unless there's a new objection, the field shows a move that the laws and the story allow.
+pub spec fn shows_a_legal_move(before: Game, after: Game) -> Bool {
+  is_carried = after.ball.holder() is some(player) and before.ball.holder() == player
+  if after.objections == before.objections {
+    before.ball.can_become(after.ball)
+      and (not is_carried or before.ball.square().steps_to(after.ball.square()) <= 1)
+      and could_move(before.ball, after.ball, before.glimpses, after.lines, after.lines.size)
+  }
+}
+
 // The ball starts from where the field had it before this line, or before the call that a new
 // objection names. A glimpse that's only now shown has no say.
 pub spec fn moves_the_ball_least(before: Game, after: Game) -> Bool {

@@ -194,6 +194,7 @@ pub fn Game.check_score(edit self, slot: Slot) {
   claim fairness.chalks_off_what_is_lost(old self, self)
   claim fairness.could_be_the_ball(@ball, @glimpses, @lines)
   claim fairness.moves_the_ball_least(old self, self)
+  claim fairness.shows_a_legal_move(old self, self)
   claim fairness.allows_a_new_swap(old self, self)
   claim never panics
   claim terminates
@@ -211,6 +212,7 @@ pub fn Game.waffle(edit self, slot: Slot) {
   claim fairness.chalks_off_what_is_lost(old self, self)
   claim fairness.could_be_the_ball(@ball, @glimpses, @lines)
   claim fairness.moves_the_ball_least(old self, self)
+  claim fairness.shows_a_legal_move(old self, self)
   claim fairness.allows_a_new_swap(old self, self)
   claim never panics
   claim terminates

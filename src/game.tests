@@ -443,3 +443,56 @@ test "falling silent as soon as the fog parts is always safe" (seed: u32) {
     }
   }
 }
+
+// The plain version of the field's ball, after a line that was said with these glimpses in view. It
+// tries each ball in the order of the rules, with a search from the kickoff.
+fn ball_by_the_rules(before: Game, after: Game) -> Ball? {
+  now = after.beat()
+  var known = before.glimpses.filter(glimpse => glimpse.beat <= now)
+  for i, line in after.lines {
+    if line is :standing(call, _) { known.append(call.clues(i + 1)) }
+  }
+
+  for clue in known {
+    if clue.beat == now and clue.fact is :ball(given) { return given }
+  }
+
+  if could_be(known + before.glimpses) { known.extend(before.glimpses) }
+  objection = after.objections.get(before.objections.size)
+  had = objection?.culprit.from else before.ball
+  in_order = helpers.balls.filter(ball => ball is not :goal(_)).sorted_by(ball => {
+    owner = if ball.holder() is some(player) { Int(player) } else { pitch.player_count }
+    (ball.holder() != had.holder(), had.square().steps_to(ball.square()), owner, "{ball.square()}")
+  })
+
+  onward = known + [ball_at(now - 1, had)]
+  if objection is none and could_be(onward + [Clue { beat: now, fact: :no_goal }]) {
+    return in_order.first_where(ball => could_be(onward + [ball_at(now, ball)]))
+  }
+
+  in_order.first_where(ball => could_be(known + [ball_at(now, ball)]))
+}
+
+fn could_be(clues: [Clue]) -> Bool {
+  solver.is_possible(clues, clues.map(clue => clue.beat).max() else 0)
+}
+
+test "the field picks the ball that the rules say, after any kind of line" (seed: u32) {
+  set_time_limit(120s)
+  var rng = random.new(seed), game = Game.new(seed)
+  while not game.is_over() {
+    before = copy game
+    card = if rng.chance(0.6) { Card.run } else { game.hand[0] }
+    options = card.calls(game.ball, game.score()).filter(call => game.is_in_reach(call))
+    if rng.chance(0.25) and rng.choice(options) is some(call) {
+      game.hand[0] = card
+      game.announce(0, call)
+    } else if game.can_check_score() and rng.chance(0.5) {
+      game.check_score(0)
+    } else {
+      game.waffle(0)
+    }
+
+    expect game.ball == ball_by_the_rules(before, game)
+  }
+}
