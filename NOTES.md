@@ -28,6 +28,8 @@
     the wait for a score check.
 12. A swap changes only that card and my points. The clock, my story, the field and any glimpse stay as
     they were.
+13. After a waffle or a score check that draws no objection, the field's ball and whoever has it have
+    made a legal move.
 
 ## Other rules
 *Score* means goals, and *points* are mine.
@@ -51,10 +53,13 @@
 - If no standing call or glimpse gives the ball for this minute, the field picks one that *will do*: a
   legal match fits it, my story and any glimpse that was already in view, unless my story has lost
   that glimpse. A new glimpse is chosen afterwards.
+- A ball *follows on* if it will do in a legal match that also has the ball that the field showed just
+  before this call or waffle. If any does, the field picks among just those. If none does, which a Run
+  can bring about, or after an objection, it picks among all that will do.
 - The field starts from the ball that it had before this call or waffle, or before the call that an
   objection names. A goal counts as loose on the center spot. The ball stays with its player, or stays
-  loose, on the nearest square that will do. Only if there's none does it change hands, come loose or
-  get picked up, again on the nearest square. It's never a goal.
+  loose, on the nearest square that it may pick. Only if there's none does it change hands, come loose
+  or get picked up, again on the nearest square. It's never a goal.
 - Between balls that are equally near, the order is Kay's, Lee's, Orr's, Poe's and loose, and then
   the square whose name sorts first.
 - A ball that hits the post is only color. The replay takes it straight from the shot to where it drops.

@@ -66,7 +66,9 @@ tested.
 - **The fog** shows one glimpse at a time, three calls ahead, and your story can then still reach it.
   Whether your cards can is left to luck.
 - **The ball** that your next call starts from always fits your story. While your story can reach the
-  coming glimpse, it can do so from that ball. Within those limits it stays with the same player, or
+  coming glimpse, it can do so from that ball. Unless there's an objection, it follows on legally from
+  the ball before whenever those limits allow, and after a waffle or a score check they always do: the
+  ball and whoever has it have made a legal move. Within all that, it stays with the same player, or
   stays loose, if it can, and moves as few steps as it can. After an objection, it starts from where it
   was before the call that's named. It's only in the net if you've just called or seen a goal.
 - **The replay** is a legal match that fits every glimpse and every standing call. It has just your
@@ -89,6 +91,7 @@ tested.
 - That a call's words say what it claims and no more. Every call is read back by a hand-written list
   of what each wording means, in src/reader.tests.
 - That the fog parts at all, and how often.
+- Which of two equally near balls the field picks.
 - That the deck is dealt in order, and that spent cards come round only after the rest, so that a match
   without swaps never draws one.
 - That a listener gives the right reason: a player who'd have had to run too far, a goal that a score

@@ -178,32 +178,58 @@ pub spec fn shows_a_legal_move(before: Game, after: Game) -> Bool {
   }
 }
 
+// The ball will do in a match that also has the one that the field `had` a beat ago.
+pub spec fn follows_on(ball: Ball, had: Ball, glimpses: [Clue], lines: [Line]) -> Bool {
+  could_move(had, ball, glimpses, lines, lines.size) and every glimpse in glimpses {
+    if glimpse.beat > lines.size and is_possible(glimpses, lines, glimpse.beat) {
+      could_move(had, ball, glimpses, lines, glimpse.beat)
+    }
+  }
+}
+
 // The ball starts from where the field had it before this line, or before the call that a new
 // objection names. A glimpse that's only now shown has no say.
 pub spec fn moves_the_ball_least(before: Game, after: Game) -> Bool {
-  had = after.objections.get(before.objections.size)?.culprit.from else before.ball
-  is_nearest_that_will_do(after.ball, had, before.glimpses, after.lines)
+  if after.objections.get(before.objections.size) is some(objection) {
+    is_nearest_that_will_do(after.ball, objection.culprit.from, before.glimpses, after.lines)
+  } else {
+    follows_on_if_it_can(after.ball, before.ball, before.glimpses, after.lines)
+  }
 }
 
-// The ball stays with its player, or stays loose, if any square allows that. Then steps decide.
+// If any ball follows on, this is the nearest of those. Otherwise it's the nearest that will do.
+pub spec fn follows_on_if_it_can(ball: Ball, had: Ball, glimpses: [Clue], lines: [Line]) -> Bool {
+  if any other: Ball { follows_on(other, had, glimpses, lines) } {
+    follows_on(ball, had, glimpses, lines) and every other: Ball {
+      if follows_on(other, had, glimpses, lines) { is_as_near(ball, other, had) }
+    }
+  } else {
+    is_nearest_that_will_do(ball, had, glimpses, lines)
+  }
+}
+
 pub spec fn is_nearest_that_will_do(
   ball: Ball,
   had: Ball,
   glimpses: [Clue],
   lines: [Line],
 ) -> Bool {
+  will_do(ball, glimpses, lines) and every other: Ball {
+    if will_do(other, glimpses, lines) { is_as_near(ball, other, had) }
+  }
+}
+
+// A goal comes last. The ball stays with its player, or stays loose, if it can. Then steps decide.
+pub spec fn is_as_near(ball: Ball, other: Ball, had: Ball) -> Bool {
   start = if had is :goal(_) { Ball.loose(pitch.center_spot) } else { had }
   is_kept = ball.holder() == start.holder()
-  will_do(ball, glimpses, lines) and every other: Ball {
-    if other is not :goal(_) and will_do(other, glimpses, lines) {
-      ball is not :goal(_)
-        and if is_kept == (other.holder() == start.holder()) {
-          start.square().steps_to(ball.square()) <= start.square().steps_to(other.square())
-        } else {
-          is_kept
-        }
-    }
-  }
+  other is :goal(_)
+    or (ball is not :goal(_)
+      and if is_kept == (other.holder() == start.holder()) {
+        start.square().steps_to(ball.square()) <= start.square().steps_to(other.square())
+      } else {
+        is_kept
+      })
 }
 
 // A standing call or a glimpse has a goal for `team` on this beat.

@@ -1,5 +1,5 @@
 // One broadcast: the hand, the story so far, the glimpses and the points. Each line takes a beat.
-part proofs/game, proofs/goals
+part proofs/ball, proofs/game, proofs/goals
 
 import random
 import ./cards { Call, Card }
@@ -200,7 +200,9 @@ pub fn Game.check_score(edit self, slot: Slot) {
   claim terminates
 
   call = @score_check()
-  @play(slot, :standing(call, @points_for(call)))
+  line = Line.standing(call, @points_for(call))
+  @play(slot, line)
+  proof some_ball_follows_on(old self, line)
 }
 
 // Throws a card away, and fills the beat without claiming anything.
@@ -218,6 +220,7 @@ pub fn Game.waffle(edit self, slot: Slot) {
   claim terminates
 
   @play(slot, :waffle)
+  proof some_ball_follows_on(old self, :waffle)
 }
 
 pub fn Game.can_swap(self) -> Bool { not @is_over() and not @swaps.has(@beat()) }
@@ -296,11 +299,14 @@ fn Game.face_listeners(edit self, line: Line) {
   claim fairness.moves_the_ball_least(old self, self)
 
   raised = @objection_to(line)
+  following = @balls_that_follow_on(line)
   proof next_line_keeps_the_score(@glimpses, @lines, line)
   @lines.push(line)
   objection = raised else {
     @story = story_of(@glimpses, @lines)
-    @ball = find_ball(@ball, @story, @glimpses, @lines)
+    @ball = nearest_ball(@ball, following) else find_ball(@ball, @story, @glimpses, @lines)
+    proof only_a_given_goal_follows_on(@ball, (old self).ball, @glimpses, @lines)
+    proof what_follows_on_will_do(@ball, (old self).ball, @glimpses, @lines)
     return
   }
 
@@ -436,13 +442,46 @@ fn find_ball(had: Ball, story: Checkpoint, glimpses: [Clue], lines: [Line]) -> B
   claim fairness.is_nearest_that_will_do(result, had, glimpses, lines)
   claim if result is :goal(_) { fairness.is_given(result, glimpses, lines) }
 
-  start = if had is :goal(_) { Ball.loose(pitch.center_spot) } else { had }
-  nearest = balls_that_will_do(story, glimpses, lines).min_by(ball => {
-    (ball is :goal(_), ball.holder() != start.holder(), start.square().steps_to(ball.square()))
-  }) else panic("the story that stands is possible")
+  nearest = nearest_ball(had, balls_that_will_do(story, glimpses, lines))
+    else panic("the story that stands is possible")
 
   proof only_a_given_goal_is_needed(nearest, glimpses, lines)
   nearest
+}
+
+fn nearest_ball(had: Ball, balls: [Ball]) -> Ball? {
+  claim if result is some(nearest) {
+    balls.has(nearest) and every other in balls { fairness.is_as_near(nearest, other, had) }
+  } else {
+    balls.is_empty()
+  }
+
+  start = if had is :goal(_) { Ball.loose(pitch.center_spot) } else { had }
+  balls.min_by(ball => {
+    (ball is :goal(_), ball.holder() != start.holder(), start.square().steps_to(ball.square()))
+  })
+}
+
+// The balls that would do after this line, in a match that also has the one that's on the field.
+fn Game.balls_that_follow_on(self, line: Line) -> List<Ball> {
+  proved require not @is_over()
+  claim every ball: Ball {
+    result.has(ball) == fairness.follows_on(ball, @ball, @glimpses, @lines + [line])
+  }
+
+  next = @beat() + 1
+  more = @clues_added_by(line)
+  onward = @story.next(more + [@ball_on_show()])
+  spec said = @lines + [line]
+  proof ball_joins_the_story(onward, @story.clues + more, @ball, @glimpses, said, next)
+  if @coming_glimpse() is some(coming) and coming.beat > next {
+    proof ball_leads_to(coming, onward, @story.clues + more, @ball, @glimpses, said)
+    if @story.is_possible(more + [coming], coming.beat) {
+      return onward.possible_balls([coming], coming.beat)
+    }
+  }
+
+  onward.possible_balls([], next)
 }
 
 fn balls_that_will_do(story: Checkpoint, glimpses: [Clue], lines: [Line]) -> List<Ball> {
@@ -572,15 +611,20 @@ pub fn Game.would_be_spot_on(self, call: Call) -> Bool {
 fn Game.would_stand(self, line: Line) -> Bool {
   claim result == fairness.is_possible(@glimpses, @lines + [line], @beat() + 1)
 
-  next = @beat() + 1
-  more = line.clues(next) + @glimpses.filter(glimpse => glimpse.beat == next)
-  proof story_is_a_beginning(@story, @glimpses, @lines, next)
-  prove every scenes: List<Scene> {
-    pitch.is_match_for(scenes, @story.clues + more, next)
-      == fairness.fits(scenes, @glimpses, @lines + [line], next)
+  @story.is_possible(@clues_added_by(line), @beat() + 1)
+}
+
+// What the story would gain on its next beat, from this line and from any glimpse that falls due.
+fn Game.clues_added_by(self, line: Line) -> List<Clue> {
+  claim every clue in result { @beat() <= clue.beat <= @beat() + 1 }
+  claim every scenes: List<Scene> {
+    pitch.is_match_for(scenes, @story.clues + result, @beat() + 1)
+      == fairness.fits(scenes, @glimpses, @lines + [line], @beat() + 1)
   }
 
-  @story.is_possible(more, next)
+  next = @beat() + 1
+  proof story_is_a_beginning(@story, @glimpses, @lines, next)
+  line.clues(next) + @glimpses.filter(glimpse => glimpse.beat == next)
 }
 
 pub fn Game.spot_on_count(self) -> Size { @glimpses.count(glimpse => @is_spot_on(glimpse)) }

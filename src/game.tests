@@ -445,7 +445,7 @@ test "falling silent as soon as the fog parts is always safe" (seed: u32) {
 }
 
 // The plain version of the field's ball, after a line that was said with these glimpses in view. It
-// tries each ball in the order of the rules, with a search from the kickoff.
+// solves the story afresh, and tries each ball in the order of the rules.
 fn ball_by_the_rules(before: Game, after: Game) -> Ball? {
   now = after.beat()
   var known = before.glimpses.filter(glimpse => glimpse.beat <= now)
@@ -457,7 +457,6 @@ fn ball_by_the_rules(before: Game, after: Game) -> Ball? {
     if clue.beat == now and clue.fact is :ball(given) { return given }
   }
 
-  if could_be(known + before.glimpses) { known.extend(before.glimpses) }
   objection = after.objections.get(before.objections.size)
   had = objection?.culprit.from else before.ball
   in_order = helpers.balls.filter(ball => ball is not :goal(_)).sorted_by(ball => {
@@ -465,22 +464,27 @@ fn ball_by_the_rules(before: Game, after: Game) -> Ball? {
     (ball.holder() != had.holder(), had.square().steps_to(ball.square()), owner, "{ball.square()}")
   })
 
-  onward = known + [ball_at(now - 1, had)]
-  if objection is none and could_be(onward + [Clue { beat: now, fact: :no_goal }]) {
-    return in_order.first_where(ball => could_be(onward + [ball_at(now, ball)]))
+  story = Checkpoint.new(known, now)
+  ahead = before.glimpses.filter(glimpse => {
+    glimpse.beat > now and story.is_possible([glimpse], glimpse.beat)
+  })
+
+  if objection is none {
+    onward = Checkpoint.new(known + [ball_at(now - 1, had)], now)
+    if first_that_fits(in_order, onward, ahead) is some(ball) { return ball }
   }
 
-  in_order.first_where(ball => could_be(known + [ball_at(now, ball)]))
+  first_that_fits(in_order, story, ahead)
 }
 
-fn could_be(clues: [Clue]) -> Bool {
-  solver.is_possible(clues, clues.map(clue => clue.beat).max() else 0)
+fn first_that_fits(balls: [Ball], story: Checkpoint, ahead: [Clue]) -> Ball? {
+  last = ahead.first()?.beat else story.beat
+  balls.first_where(ball => story.is_possible(ahead + [ball_at(story.beat, ball)], last))
 }
 
-test "the field picks the ball that the rules say, after any kind of line" (seed: u32) {
-  set_time_limit(120s)
+fn check_each_ball(seed: u32, beats: Size) {
   var rng = random.new(seed), game = Game.new(seed)
-  while not game.is_over() {
+  while game.beat() < beats {
     before = copy game
     card = if rng.chance(0.6) { Card.run } else { game.hand[0] }
     options = card.calls(game.ball, game.score()).filter(call => game.is_in_reach(call))
@@ -495,4 +499,14 @@ test "the field picks the ball that the rules say, after any kind of line" (seed
 
     expect game.ball == ball_by_the_rules(before, game)
   }
+}
+
+test "the field picks the ball that the rules say, after any kind of line" (seed: u32) {
+  set_time_limit(120s)
+  check_each_ball(seed, 15)
+}
+
+test "the field goes by the same rules up to the whistle" {
+  set_time_limit(120s)
+  check_each_ball(each(9, 29, 77, 127), last_beat)
 }

@@ -233,15 +233,25 @@ proof fn only_a_given_goal_is_needed(ball: Ball, glimpses: [Clue], lines: [Line]
       }
     }
   } by {
-    spec now = lines.size
-    spec missed = Scene { ..scenes[now], ball: miss_by(team) }
-    spec other = scenes[..now] + [missed] + scenes[now + 1..]
-    prove now > 0 and scenes[now - 1].can_become(missed)
-    prove if now + 1 < scenes.size { missed.can_become(scenes[now + 1]) }
-    prove if lines[now - 1] is :standing(call, _) { call.is_true_of(scenes[now - 1], missed) }
-    prove pitch.is_match_for(other, [], scenes.size - 1)
-    prove fairness.fits(other, glimpses, lines, scenes.size - 1)
+    last_shot_could_have_missed(team, scenes, glimpses, lines)
   }
+}
+
+proof fn last_shot_could_have_missed(team: Team, scenes: [Scene], glimpses: [Clue], lines: [Line]) {
+  require fairness.fits(scenes, glimpses, lines, scenes.size - 1)
+  require scenes[lines.size].ball == :goal(team),
+    not fairness.is_given(:goal(team), glimpses, lines)
+
+  spec now = lines.size
+  spec missed = Scene { ..scenes[now], ball: miss_by(team) }
+  spec other = scenes[..now] + [missed] + scenes[now + 1..]
+  claim fairness.fits(other, glimpses, lines, scenes.size - 1)
+  claim other[now].ball == miss_by(team) and other[now - 1] == scenes[now - 1]
+
+  prove now > 0 and scenes[now - 1].can_become(missed)
+  prove if now + 1 < scenes.size { missed.can_become(scenes[now + 1]) }
+  prove if lines[now - 1] is :standing(call, _) { call.is_true_of(scenes[now - 1], missed) }
+  prove pitch.is_match_for(other, [], scenes.size - 1)
 }
 
 spec fn miss_by(team: pitch.Team) -> Ball {
