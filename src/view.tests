@@ -390,6 +390,40 @@ test "the preview, the crowd, the points and the final count agree on each bonus
   expect tester.press("").contains(", {earned} of {tester.app.game.glimpses.size} glimpses spot on")
 }
 
+const reminder = "◆ fits your story so far. Reaching the glimpse is up to you."
+
+test "a card that's picked while a glimpse is coming says what a ◆ leaves to me" {
+  var tester = Tester.in_match(19)
+  expect not tester.press("1").contains("Reaching the glimpse")
+  expect not tester.press("w1w1w1w").contains("Reaching the glimpse")
+
+  screen = tester.press("1")
+  expect screen.contains(reminder) and screen.contains("+4 (thrill")
+  expect viewer.squares_with(screen, "◆").has(at("A2"))
+
+  astray = tester.press("hhhhhhkk")
+  expect astray.contains(reminder) and astray.contains("can't go to A1")
+}
+
+test "the reminder about a ◆ leaves room for a refusal" {
+  var tester = Tester.in_match(19)
+  screen = tester.press("1w".repeat(4) + "2d1d")
+  expect screen.contains(reminder) and screen.contains("One swap a call!")
+  expect not screen.contains("…")
+}
+
+// The words on the first three screens of rules, as Tab goes through them.
+fn all_the_rules() -> Text {
+  ["?", "?\t", "?\t\t"].map(keys => screen_after(keys)).join(" ").words().list().join(" ")
+}
+
+test "the rules explain both marks, and that neither looks at the coming glimpse" {
+  text = all_the_rules()
+  expect text.contains("A ◆ means that the call fits")
+    and text.contains("A × means that it doesn't")
+  expect text.contains("Neither mark looks at the coming glimpse, even on its own minute.")
+}
+
 test "an objection quotes the first impossible call, and waits for an apology" {
   var tester = Tester.new()
   screen = tester.press("1w1w2hhh\r1w")
