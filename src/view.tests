@@ -412,6 +412,19 @@ test "the reminder about a ◆ leaves room for a refusal" {
   expect not screen.contains("…")
 }
 
+test "the reminder is there just while a card is picked and a glimpse is coming" (deal: u32) {
+  set_time_limit(120s)
+  var rng = random.new(deal), tester = Tester.in_match(deal)
+  keys = "12345hjkl\t\r\r wwsd?\x1b".char_list()
+  for _ in 0..50 {
+    screen = tester.press("{keys[rng.below(keys.size)]}")
+    is_picked = tester.app.screen is :aiming(_)
+    is_due = is_picked and screen.contains("THE FOG PARTS: ")
+    expect screen.contains(reminder) == is_due and screen.contains("Reaching the") == is_due
+    expect not screen.contains("…")
+  }
+}
+
 // The words on the first three screens of rules, as Tab goes through them.
 fn all_the_rules() -> Text {
   ["?", "?\t", "?\t\t"].map(keys => screen_after(keys)).join(" ").words().list().join(" ")
