@@ -45,6 +45,8 @@
   never paid, so it isn't counted.
 - A square gets ◆ exactly when the call fits my standing calls and the glimpses that my story has
   reached, and otherwise ×. The coming glimpse plays no part, even on its own minute.
+- Just while a card is picked and a glimpse is coming, wherever I aim, the screen says "◆ fits your
+  story so far. Reaching the glimpse is up to you."
 - A × may still be said. It shows a warning in place of points: "Too far!" if the named player can't
   get there from where the field has them, and otherwise "Impossible!"
 - A card is first aimed at its most forward ◆, and is dimmed if it has none.

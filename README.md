@@ -17,7 +17,7 @@ time. Spent cards go under the deck, so in a match with swaps the earliest come 
     tmp/main             # a new match
     tmp/main --seed 7    # the same match and deal each time
 
-It needs a window of 80 by 24, and opens with two pages of rules, which Tab turns.
+It needs a window of 80 by 24, and opens with three pages of rules, which Tab turns.
 
 | Key | During the match | After the whistle |
 |-|-|-|

@@ -6,13 +6,10 @@ import ./replay { Replay }
 
 pub data Aim { slot: Slot, player: Player, target: Square }
 
-pub type Screen =
-  | rules
-  | score_rules
-  | choosing
-  | aiming(Aim)
-  | objection(Objection)
-  | whistle(Replay)
+// The pages of rules, in order.
+pub type Page = play | score | cards
+
+pub type Screen = rules(Page) | choosing | aiming(Aim) | objection(Objection) | whistle(Replay)
 
 // Why a score check or a swap wasn't allowed.
 pub type Refusal = too_soon | second_swap
@@ -30,7 +27,7 @@ pub fn App.new(seed: u32) -> App { App { seed, game: Game.new(seed) } }
 // The broadcast runs from the opening rules to the whistle, even while they're read again.
 pub fn App.is_on_air(self) -> Bool {
   match @screen {
-    :rules | :score_rules => @game.beat() > 0
+    :rules(_) => @game.beat() > 0
     :choosing | :aiming(_) | :objection(_) => true
     :whistle(_) => false
   }

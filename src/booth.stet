@@ -14,6 +14,7 @@ import ./words
 const muted = Style { dim: true }
 const good = Style { color: :green, bold: true }
 const bad = Style { color: :red, bold: true }
+const caution = Style { color: :yellow }
 const chosen = Style { color: :cyan, bold: true }
 
 pub fn show(edit app: App) {
@@ -32,6 +33,10 @@ pub fn show(edit app: App) {
     none => {}
   }
 
+  if app.screen is :aiming(_) and app.game.coming_glimpse() is not none {
+    ui.label(" ◆ fits your story so far. Reaching the glimpse is up to you.", style: caution)
+  }
+
   ui.column(height: :fixed(2), padding: (1, 0), () => prompt(app))
   ui.row(() => {
     for slot in 0..hand_size { card(app, slot) }
@@ -43,7 +48,7 @@ pub fn show(edit app: App) {
 
   if app.screen is :aiming(aim) { aiming_keys(edit app, aim) }
   if ui.is_pressed(:char('s'), help: score_check_help(app)) { app.check_score() }
-  if ui.is_pressed(:char('?'), help: "rules") { app.screen = :rules }
+  if ui.is_pressed(:char('?'), help: "rules") { app.screen = :rules(:play) }
 }
 
 // Their help has to fit on one row of 80, with the score check's and the others.

@@ -1,7 +1,7 @@
 // What every screen shares, and which one to show.
 import extra/term_ui as ui
 import extra/tui { Style }
-import ./app { App }
+import ./app { App, Page }
 import ./booth
 import ./field
 import ./full_time
@@ -11,6 +11,7 @@ import ./words
 const min_rows = 24
 const rules: Str = embed "rules.txt"
 const score_rules: Str = embed "score_rules.txt"
+const card_rules: Str = embed "card_rules.txt"
 
 pub fn show(edit app: App) {
   ui.with_size((columns, rows) => {
@@ -22,7 +23,7 @@ pub fn show(edit app: App) {
     ui.column(height: :fill, padding: ((columns - field.width) / 2, 0), () => {
       header(app)
       match app.screen {
-        :rules | :score_rules => rules_page(edit app)
+        :rules(page) => rules_page(edit app, page)
         :choosing | :aiming(_) | :objection(_) => booth.show(edit app)
         :whistle(_) => after_the_whistle(edit app)
       }
@@ -32,16 +33,21 @@ pub fn show(edit app: App) {
   })
 }
 
-fn rules_page(edit app: App) {
-  is_first = app.screen is :rules
-  page = if is_first { rules } else { score_rules }
-  ui.column(height: :fill, padding: (1, 0), () => ui.text(page))
+// Tab goes round the pages, and the arrows stop at the first and the last.
+fn rules_page(edit app: App, page: Page) {
+  (text, tab_help) = match page {
+    :play => (rules, "page 2: the score")
+    :score => (score_rules, "page 3: the cards")
+    :cards => (card_rules, "page 1")
+  }
+
+  ui.column(height: :fill, padding: (1, 0), () => ui.text(text))
   if ui.is_pressed(:enter, help: "go on air") or ui.is_pressed(:escape) { app.carry_on() }
 
-  help = if is_first { "page 2: the score" } else { "page 1" }
-  if ui.is_pressed(:tab, help: help) or ui.is_pressed(if is_first { :right } else { :left }) {
-    app.screen = if is_first { :score_rules } else { :rules }
-  }
+  (previous, next) = (Page.all.get(Int(page) - 1), Page.all.get(Int(page) + 1))
+  if ui.is_pressed(:tab, help: tab_help) { app.screen = :rules(next else :play) }
+  if ui.is_pressed(:right) { app.screen = :rules(next else page) }
+  if ui.is_pressed(:left) { app.screen = :rules(previous else page) }
 }
 
 fn after_the_whistle(edit app: App) {

@@ -669,8 +669,17 @@ test "the rules page gives the numbers that the game uses" {
 test "the rules have a second page that fits, and Enter goes on air from there too" {
   second = screen_after("?" + each("\t", "\x1b[C"))
   expect score_rules.lines().all(line => second.contains(line))
-  expect screen_after("?\t" + each("\t", "\x1b[D")) == screen_after("?")
+  expect screen_after("?\t\x1b[D") == screen_after("?")
   expect screen_after("5\r?\t1ws\r") == screen_after("5\r")
+}
+
+test "the rules have a third page that fits, from which Tab goes back to the first" {
+  third = screen_after("?\t" + each("\t", "\x1b[C", "\t\x1b[C"))
+  expect card_rules.lines().all(line => third.contains(line))
+  expect screen_after("?\t\t\t") == screen_after("?")
+  expect screen_after("?\t\t\x1b[D") == screen_after("?\t")
+  expect screen_after("?\x1b[D") == screen_after("?")
+  expect screen_after("5\r?\t\t1ws\r") == screen_after("5\r")
 }
 
 test "the second page of rules gives the numbers that the game uses" {

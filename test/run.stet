@@ -29,6 +29,8 @@ fn main() {
   wait_for(terminal, edit screen, "go on air")
   terminal.add("\t".bytes)
   wait_for(terminal, edit screen, "THE SCORE CHECK")
+  terminal.add("\t".bytes)
+  wait_for(terminal, edit screen, "THE MARKS")
   terminal.add("\r".bytes)
   wait_for(terminal, edit screen, "Pick a card")
   terminal.add("1w1w".bytes)

@@ -1,0 +1,9 @@
+THE MARKS
+  Pick a card, and each square that it can go to gets a mark.
+  A ◆ means that the call fits your story so far, which is the calls that
+  stand and the glimpses that you've reached. A × means that it doesn't.
+  You may still say it, but a listener will ring in.
+
+  Neither mark looks at the coming glimpse, even on its own minute. So a call
+  with a ◆ can still draw an objection, and then it earns nothing, whatever
+  its preview said. Getting your story to what you saw is your job.
