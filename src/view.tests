@@ -450,6 +450,26 @@ test "an objection quotes the first impossible call, and waits for an apology" {
   expect tester.press("\r").contains("Pick a card")
 }
 
+test "more Enters leave a listener on the line, and Space apologizes" {
+  var tester = Tester.in_match(19)
+  screen = tester.press("1w".repeat(4) + "1\r\r\r")
+  expect screen.contains("A LISTENER RINGS IN") and screen.contains("impossible on 15'")
+  expect screen.lines()[23] == "space apologize  shift+q quit"
+
+  after = tester.press(" ")
+  expect after.contains("Pick a card") and after.contains("15' of 90'    Points: -10")
+}
+
+test "a listener on 90' waits for Space too, which doesn't pause the replay" {
+  var tester = Tester.in_match(0)
+  _ = tester.press("1w".repeat(29))
+  screen = tester.say("3", :kay, "C2")
+  expect screen.contains("impossible on 90'") and tester.press("\r\r") == screen
+
+  full_time = tester.press(" ")
+  expect full_time.contains("FULL TIME") and full_time.contains("space pause")
+}
+
 test "the call that draws an objection never earned anything, so its points aren't lost" {
   var tester = Tester.new()
   expect tester.press("5\r").contains("Points: 4")
