@@ -460,6 +460,20 @@ test "more Enters leave a listener on the line, and Space apologizes" {
   expect after.contains("Pick a card") and after.contains("15' of 90'    Points: -10")
 }
 
+test "no key that's used during the match dismisses a listener" (choices: List<u8>) {
+  // Each of these ends with an objection: to a call, after a waffle, and to a score check.
+  (number, keys) = each((u32(19), "1w1w1w1w1\r"), (u32(2), "1w1w2hhh\r1w"), (u32(19), "1w1w1w1w1s"))
+  var tester = Tester.in_match(number)
+  _ = tester.press(keys[..keys.size - 1])
+  events = tester.session.active_events()
+  screen = tester.press(keys[keys.size - 1..])
+  expect screen.contains("A LISTENER RINGS IN")
+  for choice in choices {
+    tester.session.send_event(events[choice % events.size])
+    expect tester.press("") == screen
+  }
+}
+
 test "a listener on 90' waits for Space too, which doesn't pause the replay" {
   var tester = Tester.in_match(0)
   _ = tester.press("1w".repeat(29))
