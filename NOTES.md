@@ -39,6 +39,7 @@
 - If my story or the field's ball couldn't reach a glimpse, the fog shows another part of the same real
   moment, or stays down.
 - After an objection the match goes on, without the call that it names or any later one.
+- A listener stays on the line until I apologize with Space, even on 90'. Enter does nothing then.
 - A call that contradicts what the listeners already know draws an objection at once. Its reason may
   cite the coming glimpse. However many calls it takes back, there's one penalty of 10.
 - The points that a listener says I lose are what my points drop by. The call that I've just made was

@@ -30,7 +30,7 @@ It needs a window of 80 by 24, and opens with three pages of rules, which Tab tu
 | d | swap it for the next card, for 2 points | |
 | Esc | put it back | |
 | ? | read the rules | |
-| Space | | play or pause |
+| Space | apologize to a listener | play or pause |
 | n | | start a new match |
 | Shift-Q | quit | quit |
 

@@ -243,5 +243,6 @@ fn objection_panel(edit app: App, objection: Objection) {
     }
   })
 
-  if ui.is_pressed(:enter, help: "apologize") { app.carry_on() }
+  // No other key in the match is Space, so one that's pressed twice can't dismiss the listener.
+  if ui.is_pressed(:char(' '), help: "apologize") { app.carry_on() }
 }

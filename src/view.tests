@@ -289,7 +289,7 @@ fn Tester.with_kay_needed_elsewhere() -> Tester {
   var tester = Tester { ..Tester.new(), app: App.new(946) }
   _ = tester.say("1", :poe, "E2")
   _ = tester.say("5", :poe, "D1")
-  _ = tester.press("\r")
+  _ = tester.press(" ")
 
   // Only Kay can have fetched this ball in time for the first glimpse, which leaves G3 too far.
   _ = tester.say("2", :kay, "A1")
@@ -348,7 +348,7 @@ fn Tester.check_marks(edit self, slot: Slot) {
 test "a card's marks, previews, first aim and dimming go by what fits my story" (deal: u32) {
   set_time_limit(120s)
   var rng = random.new(deal), tester = Tester { ..Tester.new(), app: App.new(deal) }
-  for _ in 0..rng.below(7) { _ = tester.press("{1 + rng.below(5)}\rw\r") }
+  for _ in 0..rng.below(7) { _ = tester.press("{1 + rng.below(5)}\rw ") }
   tester.check_marks(rng.below(5))
 }
 
@@ -369,7 +369,7 @@ test "the preview, the crowd, the points and the final count agree on each bonus
       ((_, call)) => glimpse is some(seen) and reader.meaning_of(call, beat).has(seen)
     )
     (slot, call) = rng.choice(if apt.is_empty() { safe } else { apt }) else {
-      _ = tester.press("1w\r")
+      _ = tester.press("1w ")
       continue
     }
 
@@ -384,7 +384,7 @@ test "the preview, the crowd, the points and the final count agree on each bonus
       expect screen.contains("Points: {game.points() + game.points_for(call) + 12}")
     }
 
-    _ = tester.press("\r")
+    _ = tester.press(" ")
   }
 
   expect tester.press("").contains(", {earned} of {tester.app.game.glimpses.size} glimpses spot on")
@@ -447,7 +447,7 @@ test "an objection quotes the first impossible call, and waits for an apology" {
   expect screen.contains("The crowd saw Lee with the ball at E1.") and not screen.contains("holds")
   expect screen.count("finds Lee at B2. Tidy.") == 2
   expect tester.press("1w") == screen
-  expect tester.press("\r").contains("Pick a card")
+  expect tester.press(" ").contains("Pick a card")
 }
 
 test "more Enters leave a listener on the line, and Space apologizes" {
@@ -528,7 +528,7 @@ test "once a listener rings, the coming glimpse counts too, and I pay once" {
   expect screen.contains("and lose 13 points") and screen.contains("Points: -7")
   expect has_ball(screen, :orr, "F3") or has_ball(screen, :orr, "G2")
 
-  later = tester.press("\r1w")
+  later = tester.press(" 1w")
   expect later.contains("Your story holds") and later.contains("Points: -7")
   expect tester.app.game.objections.size == 1
 }
@@ -546,9 +546,9 @@ test "nobody rings about a lost glimpse until it's due" {
 test "each objection is shown once, when it's raised" {
   var tester = Tester.new()
   expect tester.say("4", :lee, "G3").contains("impossible on 3'")
-  _ = tester.press("\r")
+  _ = tester.press(" ")
   expect tester.say("2", :lee, "F2").contains("impossible on 6'")
-  expect not tester.press("\r1w").contains("A LISTENER RINGS IN")
+  expect not tester.press(" 1w").contains("A LISTENER RINGS IN")
 }
 
 test "an objection to the last call is heard before the whistle" {
@@ -558,7 +558,7 @@ test "an objection to the last call is heard before the whistle" {
   screen = tester.say("3", :kay, "C2")
   expect screen.contains("impossible on 90'") and not screen.contains("FULL TIME")
 
-  full_time = tester.press("\r")
+  full_time = tester.press(" ")
   expect full_time.contains("-10 points, 0 of 6 glimpses spot on, 1 objection")
   expect full_time.contains("The crowd saw Kay at B2.") and not full_time.contains("holds")
 }
@@ -889,7 +889,7 @@ test "a score check that misses a goal draws an objection, and can be made again
   expect screen.contains("15' If you've just joined us, it's Rovers 0, Town 0. taken back")
   expect stands_at(screen, "Rovers 0, Town 1", -10)
 
-  again = tester.press("\r1s")
+  again = tester.press(" 1s")
   expect again.contains("18' If you've just joined us, it's Rovers 0, Town 1. +3")
   expect stands_at(again, "Rovers 0, Town 1", -7)
 }
@@ -961,7 +961,7 @@ test "there's one score: on screen, in my words, in the replay and at full time"
     expect screen.contains(story_score(tester.app.game, beat).0) and not screen.contains("…")
     expect screen.contains("chalked off") == had.any((scored_at, _) => not left.has(scored_at))
     said.push(words.for_line(tester.app.game.lines[beat - 1], beat))
-    _ = tester.press("\r")
+    _ = tester.press(" ")
   }
 
   game = copy tester.app.game
@@ -1096,7 +1096,7 @@ test "an objection neither counts a swap's cost nor gives it back" {
   screen = tester.press("1w1w")
   expect screen.contains("impossible on 6'") and screen.contains("and lose 23 points")
   expect stands_at(screen, "Rovers 0, Town 1", -8) and tester.press("1d") == screen
-  expect stands_at(tester.press("\r1d"), "Rovers 0, Town 1", -10)
+  expect stands_at(tester.press(" 1d"), "Rovers 0, Town 1", -10)
 }
 
 test "the whistle comes after a swap before every call, and a new match starts afresh" {

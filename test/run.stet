@@ -47,7 +47,7 @@ fn main() {
   wait_for(terminal, edit screen, "If you've just joined us")
 
   // Apologize if that missed a goal. A swap before each call that's left then outlasts the deck.
-  terminal.add("\r1d1d".bytes)
+  terminal.add(" 1d1d".bytes)
   wait_for(terminal, edit screen, "One swap a call!")
   terminal.add("1w1d".repeat(25).bytes)
   wait_for(terminal, edit screen, "FULL TIME")
