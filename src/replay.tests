@@ -1,3 +1,5 @@
+import ./helpers { at }
+
 fn silent_replay(seed: u32 = 2) -> Replay {
   var game = Game.new(seed)
   while not game.is_over() { game.waffle(0) }
@@ -20,6 +22,24 @@ test "the replay leaves out the real goals that nobody called or saw" {
       .filled_by(last_beat + 1, beat => replay.told[beat] != replay.real[beat])
       .count(differs => differs)
     == 3
+}
+
+test "two unseen goals change just the ball on their minutes, with or without a score check" {
+  has_check = each(false, true)
+  var game = Game.new(170)
+  for beat in 1..=last_beat {
+    if has_check and beat == 12 { game.check_score(0) } else { game.waffle(0) }
+  }
+
+  expect game.objections.is_empty()
+  replay = Replay.new(game)
+  var expected = copy replay.real
+  for (beat, misses) in [(11, ["C2", "D3"]), (28, ["C2", "D1"])] {
+    expect misses.any(square => replay.told[beat].ball == :loose(at(square)))
+    expected[beat].ball = replay.told[beat].ball
+  }
+
+  expect replay.told == expected
 }
 
 test "a replay rests on every beat in turn, and stops at the whistle" {
