@@ -249,6 +249,35 @@ pub spec fn has_just_the_goals(scenes: [Scene], glimpses: [Clue], lines: [Line])
   }
 }
 
+// The match is the real one, apart from the ball on each beat whose real goal the story lacks.
+pub spec fn changes_only_unseen_goals(
+  scenes: [Scene],
+  real: [Scene],
+  glimpses: [Clue],
+  lines: [Line],
+) -> Bool {
+  scenes.size == real.size and every beat, scene in real {
+    scenes[beat].places == scene.places
+      and (scenes[beat].ball == scene.ball or is_unseen_goal(scene.ball, beat, glimpses, lines))
+  }
+}
+
+// The match is the real one, once each goal that the story lacks has become a miss.
+pub spec fn is_real_but_for_misses(
+  scenes: [Scene],
+  real: [Scene],
+  glimpses: [Clue],
+  lines: [Line],
+) -> Bool {
+  changes_only_unseen_goals(scenes, real, glimpses, lines) and every beat, scene in real {
+    if is_unseen_goal(scene.ball, beat, glimpses, lines) { scenes[beat].ball is :loose(_) }
+  }
+}
+
+pub spec fn is_unseen_goal(ball: Ball, beat: Int, glimpses: [Clue], lines: [Line]) -> Bool {
+  ball is :goal(team) and not has_goal(team, beat, glimpses, lines)
+}
+
 // No call slips a goal into the story by kicking off after it.
 pub spec fn restarts_only_after_its_goals(glimpses: [Clue], lines: [Line]) -> Bool {
   every i, line in lines {

@@ -656,6 +656,20 @@ pub fn Game.replay(self) -> List<Scene> {
     result == @real.scenes
   }
 
+  claim every scenes: List<Scene> {
+    if fairness.fits(scenes, @glimpses, @lines, last_beat)
+        and fairness.changes_only_unseen_goals(scenes, @real.scenes, @glimpses, @lines) {
+      fairness.changes_only_unseen_goals(result, @real.scenes, @glimpses, @lines)
+    }
+  }
+
+  claim every scenes: List<Scene> {
+    if fairness.fits(scenes, @glimpses, @lines, last_beat)
+        and fairness.is_real_but_for_misses(scenes, @real.scenes, @glimpses, @lines) {
+      fairness.is_real_but_for_misses(result, @real.scenes, @glimpses, @lines)
+    }
+  }
+
   claim never panics
   claim terminates
 
