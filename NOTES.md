@@ -30,6 +30,8 @@
     they were.
 13. After a waffle or a score check that draws no objection, the field's ball and whoever has it have
     made a legal move.
+14. Where only unseen goals set the real match apart from my story, the replay changes only the ball on
+    their minutes.
 
 ## Other rules
 *Score* means goals, and *points* are mine.
@@ -76,7 +78,8 @@
 - While nobody has the ball, every card but Run is played as Collect.
 - The fog parts at most six times, on the fourth or fifth beat of each five.
 - Where the commentary left things open, the replay stays near the real match, but it has just my
-  story's goals. If the real match fits all my words and has just those goals, it's the replay.
+  story's goals. If the real match would fit my story once each goal that my story lacks became a miss,
+  that's the replay. On just those minutes the ball is loose, on a square that's legal.
 - Full time gives the result that I called and the real one. That earns nothing.
 - The last call leads straight to full time, unless it draws an objection. A glimpse on 90' gets its
   line from the crowd there, spot on or not.

@@ -73,8 +73,9 @@ tested.
   was before the call that's named. It's only in the net if you've just called or seen a goal.
 - **The replay** is a legal match that fits every glimpse and every standing call. It has just your
   story's goals, on their minutes, so it agrees with every score that a standing call gave and with
-  your final score. If the real match fits your words and has just those goals, it's the replay. The
-  match that you can switch to is the real one.
+  your final score. If the real match fits your words and has just those goals, it's the replay. If it
+  would fit once each goal that your story lacks became a miss, the replay has the ball loose on those
+  minutes, and all else as it really was. The match that you can switch to is the real one.
 - **The whistle.** Until it blows, you can make any call that a card offers, or spend any card on a
   waffle or on a score check that's allowed. Each moves the clock on once. None of those can crash or
   hang, and nor can a swap or the search for the replay.
@@ -97,7 +98,7 @@ tested.
 - That a listener gives the right reason: a player who'd have had to run too far, a goal that a score
   check missed, or else the ball. Only the search for such a player is proved.
 - That the marks on screen, the warnings, a card's first aim and its dimming follow the rule for a ◆.
-- How near the replay stays to a real match that doesn't fit.
+- How near the replay stays to a real match that doesn't fit, even with those misses.
 - Your total points, that being spot on pays 12, that an objection costs 10 on top of the lost calls,
   and that the pages of rules have the game's numbers.
 - That the score in the top row, in a call's words, in the replay's caption and at full time is the

@@ -684,8 +684,53 @@ pub fn Game.replay(self) -> List<Scene> {
   }
 
   prove pitch.has_match(clues, last_beat)
-  solver.find_match(clues, @real_match())
+  guide = @real_match_with_misses()
+  proof guide_fits_if_any_does(self, guide)
+  prove if fairness.fits(guide, @glimpses, @lines, last_beat)
+      and fairness.has_just_the_goals(guide, @glimpses, @lines) {
+    pitch.is_match_for(guide, clues, last_beat)
+  }
+
+  solver.find_match(clues, guide)
     else panic("the story that stands is possible, and needs no goals but its own")
+}
+
+// The real match, with a miss for each goal that the story lacks. If the story says where the ball
+// was on that beat, that's where the shot went.
+fn Game.real_match_with_misses(self) -> List<Scene> {
+  proved require @is_over()
+  claim is_guide(result, self)
+
+  List.filled_by(last_beat + 1, beat => {
+    scene = @real.scenes[beat]
+    if scene.ball is :goal(team) and not @has_goal(team, beat) {
+      Scene { ..scene, ball: ball_given_by(@story.clues, beat) else miss_by(team) }
+    } else {
+      scene
+    }
+  })
+}
+
+fn ball_given_by(clues: [Clue], beat: Size) -> Ball? {
+  claim if result is some(ball) {
+    clues.has(Clue { beat, fact: :ball(ball) })
+  } else {
+    every clue in clues { clue.beat != beat or clue.fact is not :ball(_) }
+  }
+
+  for clue in clues {
+    if clue.beat == beat and clue.fact is :ball(ball) { return ball }
+  }
+
+  none
+}
+
+// It drops a step from the center spot, which any shot can reach and any restart can follow.
+fn miss_by(team: Team) -> Ball {
+  :loose(pitch.Square {
+    ..pitch.center_spot,
+    column: pitch.center_spot.column + team.net_column.sign(),
+  })
 }
 
 fn Game.no_other_goals(self) -> List<Clue> {

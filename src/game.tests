@@ -394,6 +394,23 @@ test "careless commentary still ends with a replay that fits it" (seed: u32) {
   expect game.real_match() == Game.new(seed).real.scenes
 }
 
+test "if I say where the ball went on an unseen goal's minute, the replay's miss goes there" {
+  // Kay really does carry the ball to E2, and then scores.
+  target = each("C2", "D1", "D2", "D3")
+  var game = Game.new(35)
+  game.say(:dribble, :kay, "E2")
+  game.say(:hoof, :kay, target)
+  while not game.is_over() { game.waffle(0) }
+
+  (told, real) = (game.replay(), game.real_match())
+  expect real[2].ball == :goal(:rovers) and told[2].ball == :loose(at(target))
+  for beat, scene in real {
+    expect told[beat].places == scene.places
+    expect told[beat].ball == scene.ball
+      or (scene.ball is :goal(_) and told[beat].ball is :loose(_))
+  }
+}
+
 fn check_first_bonus(seed: u32) {
   var rng = random.new(seed), game = Game.new(seed)
   while game.beat() < 5 {

@@ -253,10 +253,3 @@ proof fn last_shot_could_have_missed(team: Team, scenes: [Scene], glimpses: [Clu
   prove if lines[now - 1] is :standing(call, _) { call.is_true_of(scenes[now - 1], missed) }
   prove pitch.is_match_for(other, [], scenes.size - 1)
 }
-
-spec fn miss_by(team: pitch.Team) -> Ball {
-  :loose(pitch.Square {
-    ..pitch.center_spot,
-    column: pitch.center_spot.column + team.net_column.sign(),
-  })
-}
