@@ -1105,3 +1105,16 @@ test "the whistle comes after a swap before every call, and a new match starts a
   expect screen.contains("-60 points,") and screen.contains("0.0 out of 10")
   expect stands_at(tester.press("n1d"), "Rovers 0, Town 0", -2)
 }
+
+test "a card that was swapped at the kickoff comes round again, as the rules say" {
+  var tester = Tester.in_match(120)
+  expect hand_on(tester.press("")).contains("4 Finish")
+
+  screen = tester.press("4d4w".repeat(15) + "4d")
+  expect hand_on(screen).contains("4 Finish") and screen.contains("45' of 90'    Points: -32")
+
+  text = all_the_rules()
+  expect text.contains("Each card that you play, discard or swap goes under the deck.")
+  expect text.contains("with swaps, the earliest come round again")
+  expect text.contains("a hand and {reality.last_beat} calls")
+}
