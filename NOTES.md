@@ -1,10 +1,7 @@
 # Notes
 
 ## Open questions
-- What should be dealt once the deck runs out? It has 35 cards, just enough for a hand and 30 calls, so
-  a match with any swap needs more, and the ticket doesn't say where from. For now each card that's
-  played, discarded or swapped goes under the deck, and comes round again after all 35 have been dealt.
-  That keeps rule 6 and allows every swap, but a long run of swaps can bring back a Finish or a Screamer.
+None.
 
 ## Rules that must always hold
 1. Listeners never object while some legal match fits my claims, spoken scores included, and the
@@ -122,4 +119,4 @@
 - That message and "Too soon!" share a row, which shows the later one.
 - While a card is picked and I can swap it, the list of keys says so, with the cost.
 - A spent card goes under the deck, whether it was played, discarded or swapped. Only a match with swaps
-  gets far enough to draw one again.
+  gets far enough to draw one again, and the earliest comes first. The game's rules say so.

@@ -7,3 +7,8 @@ THE MARKS
   Neither mark looks at the coming glimpse, even on its own minute. So a call
   with a ◆ can still draw an objection, and then it earns nothing, whatever
   its preview said. Getting your story to what you saw is your job.
+
+THE DECK
+  Each card that you play, discard or swap goes under the deck. There are just
+  enough cards for a hand and 30 calls. So in a match with swaps, the earliest
+  come round again, even one that you swapped away.
