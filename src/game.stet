@@ -300,13 +300,11 @@ fn Game.face_listeners(edit self, line: Line) {
 
   raised = @objection_to(line)
   following = @balls_that_follow_on(line)
-  proof next_line_keeps_the_score(@glimpses, @lines, line)
   @lines.push(line)
   objection = raised else {
     @story = story_of(@glimpses, @lines)
     @ball = nearest_ball(@ball, following) else find_ball(@ball, @story, @glimpses, @lines)
     proof only_a_given_goal_follows_on(@ball, (old self).ball, @glimpses, @lines)
-    proof what_follows_on_will_do(@ball, (old self).ball, @glimpses, @lines)
     return
   }
 
@@ -336,7 +334,6 @@ fn Game.objection_to(self, line: Line) -> Objection? {
       and objection.chalked_off.is_empty() == calls_no_goal(@lines, objection.culprit_beat - 1)
   }
 
-  proof spoken_scores_can_be_met(@glimpses, @lines + [line], @lines.size + 1)
   if @would_stand(line) { return none }
 
   // A glimpse that's still ahead never makes them ring, but it counts once they have.
@@ -473,7 +470,7 @@ fn Game.balls_that_follow_on(self, line: Line) -> List<Ball> {
   more = @clues_added_by(line)
   onward = @story.next(more + [@ball_on_show()])
   spec said = @lines + [line]
-  proof ball_joins_the_story(onward, @story.clues + more, @ball, @glimpses, said, next)
+  proof ball_joins_the_story(onward, @story.clues + more, @ball, @glimpses, said)
   if @coming_glimpse() is some(coming) and coming.beat > next {
     proof ball_leads_to(coming, onward, @story.clues + more, @ball, @glimpses, said)
     if @story.is_possible(more + [coming], coming.beat) {

@@ -14,26 +14,24 @@ spec fn is_held_to(had: Ball, onward: Checkpoint, clues: [Clue]) -> Bool {
   onward.beat > 0 and onward.clues == clues + [Clue { beat: onward.beat - 1, fact: :ball(had) }]
 }
 
+// With no glimpse to reach, the balls that `onward` can have are those that could follow `had`.
 proof fn ball_joins_the_story(
   onward: Checkpoint,
   clues: [Clue],
   had: Ball,
   glimpses: [Clue],
   lines: [Line],
-  now: Int,
 ) {
   require are_story_of(clues, glimpses, lines), is_held_to(had, onward, clues)
-  require onward.beat == lines.size == now
+  require onward.beat == lines.size
+
+  spec now = lines.size
   claim every ball: Ball {
     onward.can_have(ball, [], now) == fairness.could_move(had, ball, glimpses, lines, now)
   }
-
-  prove every scenes: List<Scene> {
-    pitch.is_match_for(scenes, onward.clues + [], now)
-      == (fairness.fits(scenes, glimpses, lines, now) and scenes[now - 1].ball == had)
-  }
 }
 
+// While the story can reach a glimpse, the balls that lead `onward` to it are those that follow on.
 proof fn ball_leads_to(
   coming: Clue,
   onward: Checkpoint,
@@ -76,12 +74,7 @@ proof fn ball_leads_to(
   }
 }
 
-proof fn what_follows_on_will_do(ball: Ball, had: Ball, glimpses: [Clue], lines: [Line]) {
-  claim if fairness.follows_on(ball, had, glimpses, lines) {
-    fairness.will_do(ball, glimpses, lines)
-  }
-}
-
+// Where a goal that nobody called or saw follows on, so does a miss.
 proof fn only_a_given_goal_follows_on(ball: Ball, had: Ball, glimpses: [Clue], lines: [Line]) {
   claim if fairness.follows_on(ball, had, glimpses, lines)
       and ball is :goal(team)
@@ -117,11 +110,6 @@ proof fn some_ball_follows_on(game: Game, line: Line) {
   }
 
   if not fairness.is_possible(game.glimpses, said, now + 1) { return }
-  prove every scenes: List<Scene> {
-    if fairness.fits(scenes, game.glimpses, said, scenes.size - 1) {
-      fairness.fits(scenes, game.glimpses, game.lines, scenes.size - 1)
-    }
-  }
 
   if game.coming_glimpse() is some(coming)
       and fairness.is_possible(game.glimpses, game.lines, coming.beat) {
@@ -165,16 +153,12 @@ proof fn match_has_a_next_ball(scenes: [Scene], glimpses: [Clue], lines: [Line],
   spec waffled = lines + [Line.waffle]
   prove fairness.fits(scenes, glimpses, waffled, last)
   if line is not :waffle and scenes[now + 1].ball is :goal(team) {
-    prove not fairness.is_given(:goal(team), glimpses, waffled)
     last_shot_could_have_missed(team, scenes, glimpses, waffled)
     spec missed = Scene { ..scenes[now + 1], ball: miss_by(team) }
     spec other = scenes[..now + 1] + [missed] + scenes[now + 2..]
-    prove fairness.fits(other, glimpses, said, last)
     prove fairness.fits(other[..=now + 1], glimpses, said, now + 1)
     prove fairness.follows_on(miss_by(team), scenes[now].ball, glimpses, said)
   } else {
-    prove fairness.fits(scenes, glimpses, said, last)
     prove fairness.fits(scenes[..=now + 1], glimpses, said, now + 1)
-    prove fairness.follows_on(scenes[now + 1].ball, scenes[now].ball, glimpses, said)
   }
 }
