@@ -1,4 +1,6 @@
 # Reviews
+The owner has decided all five points below, in the ticket "Stop the ball jumping, and four smaller
+faults". NOTES.md has the rules as they now stand.
 
 ## 2027-01-08, after the swap was added (bc7823f)
 **No bug found.**
