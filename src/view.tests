@@ -90,6 +90,23 @@ test "nothing is said with no card, or at a square that the card can't reach" {
   expect screen_after("5llllll").contains("can't go to G2")
 }
 
+test "a card that has no call says what it needs, and can only be discarded" {
+  var tester = Tester.in_match(120)
+  screen = tester.press("4")
+  expect screen.contains("This card needs the ball 1-2 from net. Pick another, or waffle.")
+  expect viewer.squares_with(screen, each("◆", "×")).is_empty()
+  expect viewer.squares_with(screen, "[") == [at("D2")] and not screen.lines()[23].contains("tab")
+  expect tester.press("\t") == screen and tester.press("\r") == screen
+  expect tester.press("w").contains(" 3' of 90'    Points: 0")
+}
+
+test "the preview lists danger before flow, and the call earns their sum" {
+  var tester = Tester.in_match(2)
+  _ = tester.say("5", :kay, "E2")
+  expect tester.aim("1", :kay, "F2").contains("+5 (thrill 2 + danger 2 + flow 1)")
+  expect stands_at(tester.press("\r"), "Rovers 0, Town 0", 9)
+}
+
 test "Tab names another player, and a call that's out of reach has a warning" {
   expect screen_after("4\t") != screen_after("4") and screen_after("4\t\t\t") == screen_after("4")
   expect screen_after("2ll").contains("Too far! Lee was at C1 on 0'")
@@ -450,6 +467,17 @@ test "an objection quotes the first impossible call, and waits for an apology" {
   expect tester.press(" ").contains("Pick a card")
 }
 
+test "a ◆ on a glimpse's minute can put a player in two places at once" {
+  var tester = Tester.in_match(2)
+  _ = tester.press("1w1w1w")
+  preview = tester.aim("4", :lee, "D1")
+  expect viewer.squares_with(preview, "◆").has(at("D1")) and preview.contains("+1 (thrill 1)")
+
+  screen = tester.press("\r")
+  expect screen.contains("impossible on 12'") and stands_at(screen, "Rovers 0, Town 0", -10)
+  expect screen.contains("Lee at E1 on 12', and at D1 on 12'? That's two places at once!")
+}
+
 test "more Enters leave a listener on the line, and Space apologizes" {
   var tester = Tester.in_match(19)
   screen = tester.press("1w".repeat(4) + "1\r\r\r")
@@ -593,6 +621,19 @@ test "a small window asks for more room, and takes no cards" (columns: u8, rows:
   expect (tester.app.game.beat() == 1) == (columns >= 80 and rows >= 24)
 }
 
+test "a card stays aimed while the window is too small" {
+  var tester = Tester.in_match(2)
+  aimed = tester.aim("5", :kay, "C2")
+  tester.session.resize((79, 24))
+  expect tester.press("").contains("Please make the window at least 80 by 24.")
+  _ = tester.press("\r")
+
+  tester.session.resize((80, 24))
+  expect tester.press("") == aimed and aimed.contains(" 0' of 90'")
+  expect viewer.squares_with(aimed, "[") == [at("C2")]
+  expect tester.app.screen is :aiming(aim) and aim.slot == 4
+}
+
 // Says each card as it's first aimed, until the whistle.
 fn Tester.play_to_the_end(edit self) {
   while not @app.game.is_over() {
@@ -619,6 +660,15 @@ test "the whistle brings a rating and a replay, and then a new match" {
   expect tester.press("\x1b[C".repeat(40) + "\t").contains("WHAT REALLY HAPPENED   90'")
   expect tester.press(" ").contains("WHAT REALLY HAPPENED    0'")
   expect tester.press("n").contains("Match 3") and tester.app.game.beat() == 0
+}
+
+test "the match after the last is match 0, and it starts without the rules" {
+  var tester = Tester.in_match(4294967295)
+  expect tester.press("1w".repeat(30)).contains("FULL TIME")
+
+  screen = tester.press("n")
+  expect screen.contains("Match 0 ") and screen.contains(" 0' of 90'    Points: 0")
+  expect screen.contains("Pick a card")
 }
 
 test "the stars and the review go with the rating" {
@@ -757,6 +807,17 @@ test "the score is on screen while I choose, aim, hear a listener or read the ru
   expect stands_at(careless.say("4", :lee, "G3"), "Rovers 0, Town 0", -10)
 }
 
+test "the rules have the title above them until the first call, even if they're read again" {
+  var tester = Tester.in_match(2)
+  expect stands_at(tester.press("5?"), "COMMENTARY IN THICK FOG", 0)
+
+  screen = tester.press("\x1b")
+  expect screen.contains("Pick a card") and stands_at(screen, "Rovers 0, Town 0", 0)
+
+  later = tester.press("1w?")
+  expect later.contains("go on air") and stands_at(later, "Rovers 0, Town 0", 0)
+}
+
 test "a goal in the fog counts from its minute, and only once if I call it too" {
   var tester = Tester.in_match(19)
   expect stands_at(tester.press("1w".repeat(4)), "Rovers 0, Town 0", 0)
@@ -863,6 +924,30 @@ test "full time gives the result that I called and the real one, for no points" 
   expect screen.contains("You called it {called}. It really ended {real}.")
   expect screen.contains(" 0 points,")
   expect tester.press("\x1b[C".repeat(30)).contains("fits your words   90'  {called}")
+}
+
+test "a goal that I made up changes only what it has to of the replay" {
+  var tester = Tester.in_match(120)
+  screen = tester.press("5\r5\r" + "1w".repeat(28))
+  expect screen.contains("You called it Rovers 1, Town 0. It really ended Rovers 0, Town 1.")
+  expect screen.contains(" 17 points,")
+
+  (told, real) = (tester.app.game.replay(), tester.app.game.real_match())
+  changes: List<(Int, Ball)> = [
+    (1, :held(:kay, at("E2"))),
+    (2, :goal(:rovers)),
+    (3, :held(:poe, at("D2"))),
+    (8, :loose(at("C2"))),
+  ]
+
+  var expected = copy real
+  for (beat, ball) in changes {
+    expect told[beat] != real[beat]
+    expected[beat].ball = ball
+  }
+
+  expected[3].places[Int(Player.poe)] = at("D2")
+  expect told == expected and real[3].place_of(:poe) == at("E2")
 }
 
 test "a score check that's too soon plays nothing, and says when it's allowed" {
