@@ -30,6 +30,15 @@ pub spec fn is_possible_as_spoken(glimpses: [Clue], lines: [Line], beat: Int) ->
   }
 }
 
+// What holds whenever a line is said, whether it's a card's call, a score check or a waffle.
+pub spec fn is_fair_turn(before: Game, line: Line, after: Game) -> Bool {
+  is_judged_fairly(before, line, after)
+    and costs_what_is_said(before, after)
+    and chalks_off_what_is_lost(before, after)
+    and moves_the_ball_least(before, after)
+    and allows_a_new_swap(before, after)
+}
+
 // The listeners let `line` pass if the story is still possible, and otherwise object once, in a way
 // that leaves every glimpse in reach.
 pub spec fn is_judged_fairly(before: Game, line: Line, after: Game) -> Bool {

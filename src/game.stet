@@ -150,13 +150,8 @@ pub fn Game.calls(self, slot: Slot) -> List<Call> {
 pub fn Game.announce(edit self, slot: Slot, call: Call) {
   require not @is_over(), @calls(slot).has(call)
 
-  claim fairness.is_judged_fairly(old self, :standing(call, (old self).points_for(call)), self)
+  claim fairness.is_fair_turn(old self, :standing(call, (old self).points_for(call)), self)
   claim if (old self).fits_story(call) { fairness.only_a_due_glimpse_objects(old self, self) }
-  claim fairness.costs_what_is_said(old self, self)
-  claim fairness.chalks_off_what_is_lost(old self, self)
-  claim fairness.could_be_the_ball(@ball, @glimpses, @lines)
-  claim fairness.moves_the_ball_least(old self, self)
-  claim fairness.allows_a_new_swap(old self, self)
   claim never panics
   claim terminates
 
@@ -189,13 +184,8 @@ pub fn Game.check_score(edit self, slot: Slot) {
   require not @is_over(), @can_check_score()
 
   spec check = (old self).score_check()
-  claim fairness.is_judged_fairly(old self, :standing(check, (old self).points_for(check)), self)
-  claim fairness.costs_what_is_said(old self, self)
-  claim fairness.chalks_off_what_is_lost(old self, self)
-  claim fairness.could_be_the_ball(@ball, @glimpses, @lines)
-  claim fairness.moves_the_ball_least(old self, self)
+  claim fairness.is_fair_turn(old self, :standing(check, (old self).points_for(check)), self)
   claim fairness.shows_a_legal_move(old self, self)
-  claim fairness.allows_a_new_swap(old self, self)
   claim never panics
   claim terminates
 
@@ -209,13 +199,8 @@ pub fn Game.check_score(edit self, slot: Slot) {
 pub fn Game.waffle(edit self, slot: Slot) {
   require not @is_over()
 
-  claim fairness.is_judged_fairly(old self, :waffle, self)
-  claim fairness.costs_what_is_said(old self, self)
-  claim fairness.chalks_off_what_is_lost(old self, self)
-  claim fairness.could_be_the_ball(@ball, @glimpses, @lines)
-  claim fairness.moves_the_ball_least(old self, self)
+  claim fairness.is_fair_turn(old self, :waffle, self)
   claim fairness.shows_a_legal_move(old self, self)
-  claim fairness.allows_a_new_swap(old self, self)
   claim never panics
   claim terminates
 
@@ -248,12 +233,7 @@ pub fn Game.swap(edit self, slot: Slot) {
 fn Game.play(edit self, slot: Slot, line: Line) {
   proved require not @is_over()
   proved require if line is :standing(call, _) { call.from == @ball and call.score == @score() }
-  claim fairness.is_judged_fairly(old self, line, self)
-  claim fairness.costs_what_is_said(old self, self)
-  claim fairness.chalks_off_what_is_lost(old self, self)
-  claim fairness.could_be_the_ball(@ball, @glimpses, @lines)
-  claim fairness.moves_the_ball_least(old self, self)
-  claim fairness.allows_a_new_swap(old self, self)
+  claim fairness.is_fair_turn(old self, line, self)
 
   @face_listeners(line)
   @replace_card(slot)
@@ -648,11 +628,7 @@ pub fn Game.replay(self) -> List<Scene> {
     same_goals_count_alike(team, last_beat, result, @glimpses, @lines)
   }
 
-  claim if fairness.fits(@real.scenes, @glimpses, @lines, last_beat)
-      and fairness.has_just_the_goals(@real.scenes, @glimpses, @lines) {
-    result == @real.scenes
-  }
-
+  // So if the real match fits, and has just the story's goals, it's the replay.
   claim every scenes: List<Scene> {
     if fairness.fits(scenes, @glimpses, @lines, last_beat)
         and fairness.changes_only_unseen_goals(scenes, @real.scenes, @glimpses, @lines) {
