@@ -1,4 +1,5 @@
 // One broadcast: the hand, the story so far, the glimpses and the points. Each line takes a beat.
+part game/ball, game/replay
 part proofs/ball, proofs/game, proofs/goals
 
 import random
@@ -412,72 +413,6 @@ fn story_of(glimpses: [Clue], lines: [Line]) -> Checkpoint {
   Checkpoint.new(listeners.gather(heard, claims, lines.size), lines.size)
 }
 
-// The ball that's most like the one that the field `had`, of those that will do. If a call or a
-// glimpse gives the ball, no other will.
-fn find_ball(had: Ball, story: Checkpoint, glimpses: [Clue], lines: [Line]) -> Ball {
-  proved require is_under_way(glimpses, lines), is_story_of(story, glimpses, lines)
-  claim fairness.is_nearest_that_will_do(result, had, glimpses, lines)
-  claim if result is :goal(_) { fairness.is_given(result, glimpses, lines) }
-
-  nearest = nearest_ball(had, balls_that_will_do(story, glimpses, lines))
-    else panic("the story that stands is possible")
-
-  proof only_a_given_goal_is_needed(nearest, glimpses, lines)
-  nearest
-}
-
-fn nearest_ball(had: Ball, balls: [Ball]) -> Ball? {
-  claim if result is some(nearest) {
-    balls.has(nearest) and every other in balls { fairness.is_as_near(nearest, other, had) }
-  } else {
-    balls.is_empty()
-  }
-
-  start = if had is :goal(_) { Ball.loose(pitch.center_spot) } else { had }
-  balls.min_by(ball => {
-    (ball is :goal(_), ball.holder() != start.holder(), start.square().steps_to(ball.square()))
-  })
-}
-
-// The balls that would do after this line, in a match that also has the one that's on the field.
-fn Game.balls_that_follow_on(self, line: Line) -> List<Ball> {
-  proved require not @is_over()
-  claim every ball: Ball {
-    result.has(ball) == fairness.follows_on(ball, @ball, @glimpses, @lines + [line])
-  }
-
-  next = @beat() + 1
-  more = @clues_added_by(line)
-  onward = @story.next(more + [@ball_on_show()])
-  spec said = @lines + [line]
-  proof ball_joins_the_story(onward, @story.clues + more, @ball, @glimpses, said)
-  if @coming_glimpse() is some(coming) and coming.beat > next {
-    proof ball_leads_to(coming, onward, @story.clues + more, @ball, @glimpses, said)
-    if @story.is_possible(more + [coming], coming.beat) {
-      return onward.possible_balls([coming], coming.beat)
-    }
-  }
-
-  onward.possible_balls([], next)
-}
-
-fn balls_that_will_do(story: Checkpoint, glimpses: [Clue], lines: [Line]) -> List<Ball> {
-  proved require is_under_way(glimpses, lines), is_story_of(story, glimpses, lines)
-  claim every ball: Ball { result.has(ball) == fairness.will_do(ball, glimpses, lines) }
-  claim not result.is_empty()
-
-  if glimpses.first_where(glimpse => glimpse.beat > lines.size) is some(coming) {
-    proof story_leads_to(coming, story, glimpses, lines)
-    on_the_way = story.possible_balls([coming], coming.beat)
-    if not on_the_way.is_empty() { return on_the_way }
-  }
-
-  proof story_has_a_ball(story, glimpses, lines)
-  story.possible_balls([], lines.size)
-}
-
-fn Game.ball_on_show(self) -> Clue { Clue { beat: @beat(), fact: :ball(@ball) } }
-
 // Where and when the story last placed a player.
 pub fn Game.last_seen(self, player: Player) -> Sighting {
   clues = @story.clues + lineup + [@ball_on_show()]
@@ -609,115 +544,4 @@ pub fn Game.spot_on_count(self) -> Size { @glimpses.count(glimpse => @is_spot_on
 pub fn Game.points(self) -> Int {
   costs = objection_cost * @objections.size + swap_cost * @swaps.size
   points_in(@lines) + spot_on_bonus * @spot_on_count() - costs
-}
-
-// A match that fits the commentary, and has just its goals. Where that leaves things open, it leans
-// on the real one.
-pub fn Game.replay(self) -> List<Scene> {
-  require @is_over()
-
-  claim fairness.fits(result, @glimpses, @lines, last_beat)
-  claim fairness.has_just_the_goals(result, @glimpses, @lines)
-  claim fairness.has_the_spoken_scores(result, @lines) by {
-    its_goals_give_its_scores(result, @glimpses, @lines, last_beat)
-  }
-
-  claim every team: Team {
-    fairness.match_goals(team, last_beat, result) == @score().goals_for(team)
-  } by {
-    same_goals_count_alike(team, last_beat, result, @glimpses, @lines)
-  }
-
-  // So if the real match fits, and has just the story's goals, it's the replay.
-  claim every scenes: List<Scene> {
-    if fairness.fits(scenes, @glimpses, @lines, last_beat)
-        and fairness.changes_only_unseen_goals(scenes, @real.scenes, @glimpses, @lines) {
-      fairness.changes_only_unseen_goals(result, @real.scenes, @glimpses, @lines)
-    }
-  }
-
-  claim every scenes: List<Scene> {
-    if fairness.fits(scenes, @glimpses, @lines, last_beat)
-        and fairness.is_real_but_for_misses(scenes, @real.scenes, @glimpses, @lines) {
-      fairness.is_real_but_for_misses(result, @real.scenes, @glimpses, @lines)
-    }
-  }
-
-  claim never panics
-  claim terminates
-
-  no_others = @no_other_goals()
-  proof only_its_goals_are_left(no_others, @glimpses, @lines)
-  proof story_needs_only_its_goals(@glimpses, @lines, last_beat)
-  clues = @story.clues + no_others
-  prove every scenes: List<Scene> {
-    if fairness.fits(scenes, @glimpses, @lines, last_beat) {
-      pitch.is_match_for(with_misses(scenes, @glimpses, @lines), clues, last_beat)
-    }
-  }
-
-  prove pitch.has_match(clues, last_beat)
-  guide = @real_match_with_misses()
-  proof guide_fits_if_any_does(self, guide)
-  prove if fairness.fits(guide, @glimpses, @lines, last_beat)
-      and fairness.has_just_the_goals(guide, @glimpses, @lines) {
-    pitch.is_match_for(guide, clues, last_beat)
-  }
-
-  solver.find_match(clues, guide)
-    else panic("the story that stands is possible, and needs no goals but its own")
-}
-
-// The real match, with a miss for each goal that the story lacks. If the story says where the ball
-// was on that beat, that's where the shot went.
-fn Game.real_match_with_misses(self) -> List<Scene> {
-  proved require @is_over()
-  claim is_guide(result, self)
-
-  List.filled_by(last_beat + 1, beat => {
-    scene = @real.scenes[beat]
-    if scene.ball is :goal(team) and not @has_goal(team, beat) {
-      Scene { ..scene, ball: ball_given_by(@story.clues, beat) else miss_by(team) }
-    } else {
-      scene
-    }
-  })
-}
-
-fn ball_given_by(clues: [Clue], beat: Size) -> Ball? {
-  claim if result is some(ball) {
-    clues.has(Clue { beat, fact: :ball(ball) })
-  } else {
-    every clue in clues { clue.beat != beat or clue.fact is not :ball(_) }
-  }
-
-  for clue in clues {
-    if clue.beat == beat and clue.fact is :ball(ball) { return ball }
-  }
-
-  none
-}
-
-// It drops a step from the center spot, which any shot can reach and any restart can follow.
-fn miss_by(team: Team) -> Ball {
-  :loose(pitch.Square {
-    ..pitch.center_spot,
-    column: pitch.center_spot.column + team.net_column.sign(),
-  })
-}
-
-fn Game.no_other_goals(self) -> List<Clue> {
-  claim rule_out_other_goals(result, @glimpses, @lines)
-
-  List
-    .filled_by(@beat(), i => Clue { beat: i + 1, fact: :no_goal })
-    .filter(clue => not @has_goal(:rovers, clue.beat) and not @has_goal(:town, clue.beat))
-}
-
-pub fn Game.real_match(self) -> [Scene] {
-  require @is_over()
-
-  claim result == @real.scenes
-
-  @real.scenes
 }
