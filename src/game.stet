@@ -1,5 +1,5 @@
 // One broadcast: the hand, the story so far, the glimpses and the points. Each line takes a beat.
-part game/ball, game/replay
+part game/ball, game/goals, game/hand, game/points, game/replay
 part proofs/ball, proofs/game, proofs/goals
 
 import random
@@ -11,28 +11,7 @@ import ./reality { Reality, delay, last_beat }
 import ./score { Drama, Score }
 import ./solver { Checkpoint }
 
-pub const hand_size = 5
-pub const danger_bonus = 2
-pub const max_flow_bonus = 3
-pub const spot_on_bonus = 12
-pub const hat_trick_bonus = 15
 pub const objection_cost = 10
-pub const swap_cost = 2
-
-// Drama doubles from this beat on.
-pub const first_late_beat = 26
-
-// How many beats a score check has to come after the kickoff, a goal call or another check.
-pub const score_check_wait = 5
-
-pub type Slot = Int where 0 <= it < hand_size
-
-const max_thrill: Size = Card.all.map(card => card.thrill).max() else panic("there are cards")
-const max_drama: Size = 2 * Drama.equalizer.points
-
-// What one call can earn, apart from being spot on.
-pub type Points = Int
-  where 0 <= it <= max_thrill + danger_bonus + max_flow_bonus + max_drama + hat_trick_bonus
 
 // What was said on one beat. A call that stands holds the points that it earned.
 pub type Line = waffle | standing(Call, Points) | withdrawn(Call)
@@ -112,42 +91,6 @@ pub fn Game.beat(self) -> Size { @lines.size }
 
 pub fn Game.is_over(self) -> Bool { @beat() >= last_beat }
 
-// The story's score, from the goals that stand and those that it has seen.
-pub fn Game.score(self) -> Score {
-  claim every team: Team {
-    result.goals_for(team) == fairness.story_goals(team, @lines.size, @glimpses, @lines)
-  }
-
-  Score { rovers: @goals_for(:rovers), town: @goals_for(:town) }
-}
-
-fn Game.goals_for(self, team: Team) -> Size {
-  claim result == fairness.story_goals(team, @lines.size, @glimpses, @lines)
-
-  var goals = 0
-  for i in 0..@beat() {
-    if @has_goal(team, i + 1) { goals += 1 }
-  }
-
-  goals
-}
-
-fn Game.has_goal(self, team: Team, beat: Size) -> Bool {
-  proved require 1 <= beat <= @lines.size
-  claim result == fairness.has_goal(team, beat, @glimpses, @lines)
-
-  (@lines[beat - 1] is :standing(call, _) and call.is_goal_for(team))
-    or @glimpses.has(Clue { beat, fact: :ball(:goal(team)) })
-}
-
-pub fn Game.calls(self, slot: Slot) -> List<Call> {
-  claim every call in result {
-    call.from == @ball and call.score == @score() and call.card == @hand[slot].played_on(@ball)
-  }
-
-  @hand[slot].calls(@ball, @score())
-}
-
 pub fn Game.announce(edit self, slot: Slot, call: Call) {
   require not @is_over(), @calls(slot).has(call)
 
@@ -160,24 +103,6 @@ pub fn Game.announce(edit self, slot: Slot, call: Call) {
   proof next_line_keeps_the_score(@glimpses, @lines, line)
   proof spoken_scores_can_be_met(@glimpses, @lines + [line], @lines.size + 1)
   @play(slot, line)
-}
-
-pub fn Game.score_check(self) -> Call { Call.score_check(@ball, @score()) }
-
-// The first beat that a score check may be on, which may have passed or be after the whistle.
-pub fn Game.first_check_beat(self) -> Int {
-  claim every beat: Int {
-    fairness.is_time_for_a_check(beat, @lines) == (beat >= result)
-  }
-
-  latest = @lines.find_last_where(line => line is :standing(call, _) and call.speaks_score())
-  score_check_wait + if latest is some(position) { position + 1 } else { 0 }
-}
-
-pub fn Game.can_check_score(self) -> Bool {
-  claim result == fairness.is_time_for_a_check(@lines.size + 1, @lines)
-
-  @beat() + 1 >= @first_check_beat()
 }
 
 // Throws a card away, and gives the score.
@@ -209,28 +134,6 @@ pub fn Game.waffle(edit self, slot: Slot) {
   proof some_ball_follows_on(old self, :waffle)
 }
 
-pub fn Game.can_swap(self) -> Bool { not @is_over() and not @swaps.has(@beat()) }
-
-// Pays to change a card, which takes no time.
-pub fn Game.swap(edit self, slot: Slot) {
-  require @can_swap()
-
-  spec before = old self
-  claim identical(self, Game { ..before, hand: @hand, deck: @deck, swaps: @swaps })
-  claim every other: Slot {
-    @hand[other]
-      == if other == slot { before.deck[before.deck.size - 1] } else { before.hand[other] }
-  }
-
-  claim @points() == before.points() - 2
-  claim not @can_swap()
-  claim never panics
-  claim terminates
-
-  @replace_card(slot)
-  @swaps.push(@beat())
-}
-
 fn Game.play(edit self, slot: Slot, line: Line) {
   proved require not @is_over()
   proved require if line is :standing(call, _) { call.from == @ball and call.score == @score() }
@@ -239,12 +142,6 @@ fn Game.play(edit self, slot: Slot, line: Line) {
   @face_listeners(line)
   @replace_card(slot)
   @watch_the_fog()
-}
-
-// The spent card goes under the deck, so it only comes round again once the rest have been dealt.
-fn Game.replace_card(edit self, slot: Slot) {
-  next = @deck.pop() else panic("the deck never runs out")
-  @deck.insert(0, replace(edit @hand[slot], next))
 }
 
 fn Game.watch_the_fog(edit self) {
@@ -355,22 +252,6 @@ fn take_back(edit lines: List<Line>, first: Size) {
   }
 }
 
-fn Line.points(self) -> Int {
-  if self is :standing(_, points) { points } else { 0 }
-}
-
-fn points_in(lines: [Line]) -> Int { lines.sum(line => line.points()) }
-
-fn goals_called_in(lines: [Line]) -> List<Call> {
-  claim result.is_empty() == calls_no_goal(lines, 0)
-
-  lines.filter_map(line => if line is :standing(call, _) and call.is_goal() {
-    some(call)
-  } else {
-    none
-  })
-}
-
 fn Line.clues(self, beat: Size) -> List<Clue> {
   claim are_clues_of(result, self, beat)
 
@@ -436,90 +317,6 @@ pub fn Game.is_in_reach(self, call: Call) -> Bool {
   seen.square.steps_to(place) <= @beat() + 1 - seen.beat
 }
 
-// The bonus for the calls in a row that have stood, with no waffle between them.
-pub fn Game.flow(self) -> Size {
-  // The numbers in the claims about points are the rules page's, so don't use the constants there.
-  claim result <= min(@lines.size, 3)
-  claim every i in @lines.size - result..@lines.size { @lines[i] is :standing(_, _) }
-  claim if result < min(@lines.size, 3) { @lines[@lines.size - 1 - result] is not :standing(_, _) }
-
-  gap = @lines.find_last_where(line => line is not :standing(_, _)) else -1
-  min(@lines.size - 1 - gap, max_flow_bonus)
-}
-
-// What a goal adds for the difference that it makes.
-pub fn Game.drama_for(self, call: Call) -> Size {
-  spec ours = call.score.goals_for(call.player.team)
-  spec theirs = call.score.rovers + call.score.town - ours
-  spec times = if 3 * (@lines.size + 1) >= 78 { 2 } else { 1 }
-  claim if not call.is_goal() or ours > theirs { result == 0 }
-  claim if call.is_goal() and ours == theirs { result == 4 * times }
-  claim if call.is_goal() and ours + 1 == theirs { result == 8 * times }
-  claim if call.is_goal() and ours + 1 < theirs { result == 2 * times }
-
-  drama = call.drama() else return 0
-  if @beat() + 1 >= first_late_beat { 2 * drama.points } else { drama.points }
-}
-
-// Returns whether the call would be its player's third standing goal.
-pub fn Game.is_hat_trick(self, call: Call) -> Bool {
-  claim result
-    == (call.is_goal()
-      and @lines.count(line => {
-        line is :standing(earlier, _) and earlier.is_goal() and earlier.player == call.player
-      }) == 2)
-
-  call.is_goal() and goals_called_in(@lines).count(goal => goal.player == call.player) == 2
-}
-
-pub fn Game.points_for(self, call: Call) -> Points {
-  claim result - call.card.thrill - @flow() - @drama_for(call)
-    == if call.is_dangerous() { 2 } else if @is_hat_trick(call) { 15 } else { 0 }
-
-  danger = if call.is_dangerous() { danger_bonus } else { 0 }
-  hat_trick = if @is_hat_trick(call) { hat_trick_bonus } else { 0 }
-  call.card.thrill + @flow() + danger + @drama_for(call) + hat_trick
-}
-
-// Returns whether the call on a glimpse's own beat stands, and said what was seen.
-pub fn Game.is_spot_on(self, glimpse: Clue) -> Bool {
-  claim if @lines.get(glimpse.beat - 1) is some(:standing(call, _)) {
-    pitch.has_scene(call.clues(glimpse.beat), glimpse.beat)
-      and result == pitch.leave_no_doubt(call.clues(glimpse.beat), glimpse)
-  } else {
-    not result
-  }
-
-  claim if @glimpses.has(glimpse)
-      and @lines.get(glimpse.beat - 1) is some(:standing(call, _))
-      and call.card is :score_check {
-    not result
-  }
-
-  // Any match that fits the story has such a scene. Without this, the search is slow.
-  prove every scenes: List<Scene> {
-    if @lines.get(glimpse.beat - 1) is some(:standing(call, _))
-        and fairness.fits(scenes, @glimpses, @lines, @lines.size) {
-      pitch.fits_beat(scenes[glimpse.beat], call.clues(glimpse.beat), glimpse.beat)
-    }
-  }
-
-  @lines.get(glimpse.beat - 1) is some(line) and pitch.say(line.clues(glimpse.beat), glimpse)
-}
-
-// Returns whether making this call now would earn the bonus. A call that's in reach can still be
-// impossible, so this asks the solver.
-pub fn Game.would_be_spot_on(self, call: Call) -> Bool {
-  claim result
-    == (@would_stand(:standing(call, 0)) and any glimpse in @glimpses {
-      glimpse.beat == @beat() + 1 and pitch.say(call.clues(@beat() + 1), glimpse)
-    })
-
-  @coming_glimpse() is some(glimpse)
-    and pitch.say(call.clues(@beat() + 1), glimpse)
-    and @would_stand(:standing(call, 0))
-}
-
 fn Game.would_stand(self, line: Line) -> Bool {
   claim result == fairness.is_possible(@glimpses, @lines + [line], @beat() + 1)
 
@@ -537,11 +334,4 @@ fn Game.clues_added_by(self, line: Line) -> List<Clue> {
   next = @beat() + 1
   proof story_is_a_beginning(@story, @glimpses, @lines, next)
   line.clues(next) + @glimpses.filter(glimpse => glimpse.beat == next)
-}
-
-pub fn Game.spot_on_count(self) -> Size { @glimpses.count(glimpse => @is_spot_on(glimpse)) }
-
-pub fn Game.points(self) -> Int {
-  costs = objection_cost * @objections.size + swap_cost * @swaps.size
-  points_in(@lines) + spot_on_bonus * @spot_on_count() - costs
 }
