@@ -2,7 +2,7 @@
 // have a subject each, and those in proofs/ have their lemmas.
 part game/ball, game/fog, game/goals, game/hand, game/objections, game/points, game/replay
 part game/story
-part proofs/ball, proofs/game, proofs/goals
+part proofs/ball, proofs/goals, proofs/objections, proofs/replay, proofs/story
 
 import random
 import ./cards { Call, Card }

@@ -1,4 +1,4 @@
-// The lemmas behind the claims that the field's ball follows on.
+// The lemmas behind the claims about the field's ball.
 part of game
 
 // `clues` mean just what's been said, and the glimpses that the story has reached.
@@ -161,4 +161,96 @@ proof fn match_has_a_next_ball(scenes: [Scene], glimpses: [Clue], lines: [Line],
   } else {
     prove fairness.fits(scenes[..=now + 1], glimpses, said, now + 1)
   }
+}
+
+// The story is possible, and has at most one glimpse ahead of it before the whistle.
+spec fn is_under_way(glimpses: [Clue], lines: [Line]) -> Bool {
+  fairness.is_possible(glimpses, lines, lines.size)
+    and lines.size <= last_beat
+    and every one in glimpses {
+      one.beat <= last_beat and every other in glimpses {
+        if one.beat > lines.size and other.beat > lines.size { one == other }
+      }
+    }
+}
+
+proof fn story_has_a_ball(story: Checkpoint, glimpses: [Clue], lines: [Line]) {
+  require is_under_way(glimpses, lines), is_story_of(story, glimpses, lines)
+  claim every ball: Ball {
+    story.can_have(ball, [], lines.size) == fairness.could_be_the_ball(ball, glimpses, lines)
+  }
+
+  claim any ball: Ball { story.can_have(ball, [], lines.size) }
+
+  prove every scenes: List<Scene> {
+    if fairness.fits(scenes, glimpses, lines, lines.size) {
+      story.can_have(scenes[lines.size].ball, [], lines.size)
+    }
+  }
+}
+
+// The story's clues mean the same for a match that goes on to the coming glimpse.
+proof fn story_leads_to(coming: Clue, story: Checkpoint, glimpses: [Clue], lines: [Line]) {
+  require is_under_way(glimpses, lines), is_story_of(story, glimpses, lines)
+  require glimpses.has(coming), coming.beat > lines.size
+  claim fairness.is_possible(glimpses, lines, coming.beat)
+    == any ball: Ball { story.can_have(ball, [coming], coming.beat) }
+  claim every ball: Ball {
+    if fairness.is_possible(glimpses, lines, coming.beat) {
+      story.can_have(ball, [coming], coming.beat) == fairness.will_do(ball, glimpses, lines)
+    }
+  }
+
+  spec now = lines.size
+  prove every scenes: List<Scene> {
+    pitch.is_match_for(scenes, story.clues + [coming], coming.beat)
+      == fairness.fits(scenes, glimpses, lines, coming.beat)
+  } by {
+    story_is_a_beginning(story, glimpses, lines, coming.beat)
+  }
+
+  prove every scenes: List<Scene> {
+    if fairness.fits(scenes, glimpses, lines, coming.beat) {
+      fairness.fits(scenes[..=now], glimpses, lines, now)
+        and story.can_have(scenes[now].ball, [coming], coming.beat)
+    }
+  }
+}
+
+// A shot that nobody called or saw could as well have dropped a step from the center spot.
+proof fn only_a_given_goal_is_needed(ball: Ball, glimpses: [Clue], lines: [Line]) {
+  require fairness.will_do(ball, glimpses, lines)
+  claim if ball is :goal(team) and not fairness.is_given(ball, glimpses, lines) {
+    fairness.will_do(miss_by(team), glimpses, lines)
+  }
+
+  :goal(team) = ball else return
+  if fairness.is_given(ball, glimpses, lines) { return }
+  prove every scenes: List<Scene> {
+    if fairness.fits(scenes, glimpses, lines, scenes.size - 1) and scenes[lines.size].ball == ball {
+      any other: List<Scene> {
+        fairness.fits(other, glimpses, lines, scenes.size - 1)
+          and other[lines.size].ball == miss_by(team)
+      }
+    }
+  } by {
+    last_shot_could_have_missed(team, scenes, glimpses, lines)
+  }
+}
+
+proof fn last_shot_could_have_missed(team: Team, scenes: [Scene], glimpses: [Clue], lines: [Line]) {
+  require fairness.fits(scenes, glimpses, lines, scenes.size - 1)
+  require scenes[lines.size].ball == :goal(team),
+    not fairness.is_given(:goal(team), glimpses, lines)
+
+  spec now = lines.size
+  spec missed = Scene { ..scenes[now], ball: miss_by(team) }
+  spec other = scenes[..now] + [missed] + scenes[now + 1..]
+  claim fairness.fits(other, glimpses, lines, scenes.size - 1)
+  claim other[now].ball == miss_by(team) and other[now - 1] == scenes[now - 1]
+
+  prove now > 0 and scenes[now - 1].can_become(missed)
+  prove if now + 1 < scenes.size { missed.can_become(scenes[now + 1]) }
+  prove if lines[now - 1] is :standing(call, _) { call.is_true_of(scenes[now - 1], missed) }
+  prove pitch.is_match_for(other, [], scenes.size - 1)
 }
