@@ -19,17 +19,18 @@ pub fn Checkpoint.new(take clues: List<Clue>, beat: Size) -> Checkpoint {
   Checkpoint { clues, beat, theories: layers[beat] }
 }
 
-// The checkpoint a beat later, which fits `more` clues as well.
-pub fn Checkpoint.next(self, more: [Clue]) -> Checkpoint {
+// Moves on a beat, and fits `more` clues as well.
+pub fn Checkpoint.add_beat(edit self, more: [Clue]) {
   proved require @beat + 1 < Size.max_items()
   proved require every clue in more { @beat <= clue.beat <= @beat + 1 }
-  claim result.clues == @clues + more and result.beat == @beat + 1
+  claim @clues == old @clues + more and @beat == old @beat + 1
 
-  clues = @clues + more
   theories = narrow(@theories, facts_at(more, @beat))
   proof later_clues_only_narrow(@clues, more, @beat)
-  proof next_layer_follows(theories, clues, @beat)
-  Checkpoint { clues, beat: @beat + 1, theories: advance(theories, facts_at(more, @beat + 1)) }
+  @clues.extend(more)
+  proof next_layer_follows(theories, @clues, @beat)
+  @beat += 1
+  @theories = advance(theories, facts_at(more, @beat))
 }
 
 // Returns whether some legal match that ends at `last_beat` fits `more` clues as well.

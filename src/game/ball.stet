@@ -3,18 +3,63 @@ part of game
 
 fn Game.ball_on_show(self) -> Clue { Clue { beat: @beat(), fact: :ball(@ball) } }
 
-// The ball that's most like the one that the field `had`, of those that will do. If a call or a
-// glimpse gives the ball, no other will.
-fn find_ball(had: Ball, story: Checkpoint, glimpses: [Clue], lines: [Line]) -> Ball {
+// The ball after a line that has drawn no objection. A Run can leave none that follows on.
+fn next_ball(had: Ball, story: Checkpoint, glimpses: [Clue], lines: [Line]) -> Ball {
+  proved require is_under_way(glimpses, lines), is_story_of(story, glimpses, lines), lines.size > 0
+  claim fairness.follows_on_if_it_can(result, had, glimpses, lines)
+  claim if result is :goal(_) { fairness.is_given(result, glimpses, lines) }
+
+  nearest = nearest_ball(had, balls_to_pick_from(had, story, glimpses, lines))
+    else return fresh_ball(had, story, glimpses, lines)
+
+  proof only_a_given_goal_is_needed(nearest, had, glimpses, lines)
+  nearest
+}
+
+// The ball that's most like the one that the field `had`, though it needn't follow on from that.
+fn fresh_ball(had: Ball, story: Checkpoint, glimpses: [Clue], lines: [Line]) -> Ball {
   proved require is_under_way(glimpses, lines), is_story_of(story, glimpses, lines)
   claim fairness.is_nearest_that_will_do(result, had, glimpses, lines)
   claim if result is :goal(_) { fairness.is_given(result, glimpses, lines) }
 
-  nearest = nearest_ball(had, balls_that_will_do(story, glimpses, lines))
+  proof some_ball_will_do(glimpses, lines)
+  nearest = nearest_ball(had, balls_to_pick_from(none, story, glimpses, lines))
     else panic("the story that stands is possible")
 
-  proof only_a_given_goal_is_needed(nearest, glimpses, lines)
+  proof only_a_given_goal_is_needed(nearest, none, glimpses, lines)
   nearest
+}
+
+// The balls that fit the story's latest beat, and lead on to the coming glimpse unless the story
+// has lost that. If there's a `previous` ball, the same match has to have it on the beat before.
+fn balls_to_pick_from(
+  previous: Ball?,
+  story: Checkpoint,
+  glimpses: [Clue],
+  lines: [Line],
+) -> List<Ball> {
+  proved require is_under_way(glimpses, lines), is_story_of(story, glimpses, lines)
+  proved require previous is none or lines.size > 0
+  claim every ball: Ball {
+    result.has(ball) == may_pick(ball, previous, glimpses, lines)
+  }
+
+  now = story.beat
+  held = if previous is some(ball) {
+    Checkpoint.new(story.clues + [Clue { beat: now - 1, fact: :ball(ball) }], now)
+  } else {
+    story
+  }
+
+  if glimpse_after(now, glimpses) is some(coming) {
+    proof story_leads_to(coming, previous, held, story, glimpses, lines)
+    if story.is_possible([coming], coming.beat) {
+      return held.possible_balls([coming], coming.beat)
+    }
+  }
+
+  proof story_has_its_balls(previous, held, story, glimpses, lines)
+  held.possible_balls([], now)
 }
 
 fn nearest_ball(had: Ball, balls: [Ball]) -> Ball? {
@@ -28,43 +73,6 @@ fn nearest_ball(had: Ball, balls: [Ball]) -> Ball? {
   balls.min_by(ball => {
     (ball is :goal(_), ball.holder() != start.holder(), start.square().steps_to(ball.square()))
   })
-}
-
-// The balls that would do after this line, in a match that also has the one that's on the field.
-fn Game.balls_that_follow_on(self, line: Line) -> List<Ball> {
-  proved require not @is_over()
-  claim every ball: Ball {
-    result.has(ball) == fairness.follows_on(ball, @ball, @glimpses, @lines + [line])
-  }
-
-  next = @beat() + 1
-  more = @clues_added_by(line)
-  onward = @story.next(more + [@ball_on_show()])
-  spec said = @lines + [line]
-  proof ball_joins_the_story(onward, @story.clues + more, @ball, @glimpses, said)
-  if @coming_glimpse() is some(coming) and coming.beat > next {
-    proof ball_leads_to(coming, onward, @story.clues + more, @ball, @glimpses, said)
-    if @story.is_possible(more + [coming], coming.beat) {
-      return onward.possible_balls([coming], coming.beat)
-    }
-  }
-
-  onward.possible_balls([], next)
-}
-
-fn balls_that_will_do(story: Checkpoint, glimpses: [Clue], lines: [Line]) -> List<Ball> {
-  proved require is_under_way(glimpses, lines), is_story_of(story, glimpses, lines)
-  claim every ball: Ball { result.has(ball) == fairness.will_do(ball, glimpses, lines) }
-  claim not result.is_empty()
-
-  if glimpses.first_where(glimpse => glimpse.beat > lines.size) is some(coming) {
-    proof story_leads_to(coming, story, glimpses, lines)
-    on_the_way = story.possible_balls([coming], coming.beat)
-    if not on_the_way.is_empty() { return on_the_way }
-  }
-
-  proof story_has_a_ball(story, glimpses, lines)
-  story.possible_balls([], lines.size)
 }
 
 // It drops a step from the center spot, which any shot can reach and any restart can follow.

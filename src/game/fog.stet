@@ -7,7 +7,11 @@ pub fn Game.coming_glimpse(self) -> Clue? {
     (result == glimpse) == (@glimpses.has(glimpse) and glimpse.beat > @lines.size)
   }
 
-  @glimpses.first_where(glimpse => glimpse.beat > @beat())
+  glimpse_after(@beat(), @glimpses)
+}
+
+fn glimpse_after(beat: Size, glimpses: [Clue]) -> Clue? {
+  glimpses.first_where(glimpse => glimpse.beat > beat)
 }
 
 // The glimpse that the story has just reached.

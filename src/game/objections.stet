@@ -23,17 +23,15 @@ fn Game.face_listeners(edit self, line: Line) {
   claim fairness.chalks_off_what_is_lost(old self, self)
   claim fairness.moves_the_ball_least(old self, self)
 
-  raised = @objection_to(line)
-  following = @balls_that_follow_on(line)
-  @lines.push(line)
-  objection = raised else {
-    @story = story_of(@glimpses, @lines)
-    @ball = nearest_ball(@ball, following) else find_ball(@ball, @story, @glimpses, @lines)
-    proof only_a_given_goal_follows_on(@ball, (old self).ball, @glimpses, @lines)
+  objection = @objection_to(line) else {
+    @story.add_beat(@clues_added_by(line))
+    @lines.push(line)
+    @ball = next_ball(@ball, @story, @glimpses, @lines)
     return
   }
 
   first = objection.culprit_beat - 1
+  @lines.push(line)
   @objections.push(objection)
   take_back(edit @lines, first)
   proof only_standing_calls_bind(@glimpses, (old self).lines + [line], first, @lines)
@@ -41,7 +39,7 @@ fn Game.face_listeners(edit self, line: Line) {
   proof beginning_keeps_the_score(@glimpses, (old self).lines + [line], first, @lines)
   proof spoken_scores_can_be_met(@glimpses, @lines, last_beat)
   @story = story_of(@glimpses, @lines)
-  @ball = find_ball(objection.culprit.from, @story, @glimpses, @lines)
+  @ball = fresh_ball(objection.culprit.from, @story, @glimpses, @lines)
   proof only_withdrawn_points_are_lost((old self).lines, @lines, first)
   proof no_bonus_is_lost(old self, self, first)
   proof only_called_goals_are_lost(@glimpses, (old self).lines, first, @lines)
