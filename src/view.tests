@@ -1,4 +1,3 @@
-// A Session runs the view with no terminal.
 import random
 import ./cards { Call }
 import ./game {
@@ -10,45 +9,9 @@ import ./pitch { Ball, Player, Scene, Team }
 import ./reader
 import ./score { Drama }
 import ./solver
+import ./tester { Tester, screen_after }
 import ./verdict
-import ./viewer
-
-// This seed deals Dribble, Pass, Pass, Run and Dribble. Its first glimpse is of Lee with the ball
-// at E1 on 12'.
-const seed = 2
-
-type Tester { app: App, session: ui.Session }
-
-fn Tester.new() -> Tester {
-  Tester { app: App.new(seed), session: ui.Session.new((80, 24)) }
-}
-
-// Returns the text on the screen after these keys are typed.
-fn Tester.press(edit self, keys: Str) -> Text {
-  @session.send_keys(keys)
-  @session.render((edit provider) => with ui.View = edit provider { show(edit @app) }).text()
-}
-
-// Picks a card by its key, and aims it with Tab and the arrows. Returns the text on the screen.
-fn Tester.aim(edit self, key: Str, player: Player, target: Str) -> Text {
-  _ = @press(key)
-  for _ in Player.all {
-    if @app.screen is :aiming(aim) and aim.player != player { _ = @press("\t") }
-  }
-
-  to_a1 = "hhhhhhkk"
-  @press(to_a1 + "l".repeat(at(target).column) + "j".repeat(at(target).row))
-}
-
-fn Tester.say(edit self, key: Str, player: Player, target: Str) -> Text {
-  _ = @aim(key, player, target)
-  @press("\r")
-}
-
-fn screen_after(keys: Str) -> Text {
-  var tester = Tester.new()
-  tester.press(keys)
-}
+import ./viewer { hand_on, has_ball, stands_at }
 
 test "a card is aimed, previewed and said" {
   expect screen_after("5").contains("Say: Kay carries it from D2 to E2")
@@ -137,7 +100,7 @@ test "the field shows the story, and how long ago it placed each player" {
 }
 
 test "a glimpse stays on the field until the story reaches it" {
-  var tester = Tester { ..Tester.new(), app: App.new(12) }
+  var tester = Tester.in_match(12)
   expect viewer.glimpses_on(tester.press("")).is_empty()
   for _ in 0..3 {
     expect viewer.glimpses_on(tester.press("1w")) == [:player(:lee, at("D1"))]
@@ -149,74 +112,69 @@ test "a glimpse stays on the field until the story reaches it" {
 
 test "the fog doesn't show what's out of reach of the ball that's on the field" {
   // Kay really gets to G3 by 15', which is four steps from where two waffles have left the ball.
-  var tester = Tester { ..Tester.new(), app: App.new(83) }
+  var tester = Tester.in_match(83)
   screen = tester.press("3w2w")
-  expect viewer.play_on(screen).has(:ball(:held(:kay, at("D2"))))
+  expect has_ball(screen, :held(:kay, at("D2")))
   expect screen.contains("on 15'. 3 calls to get there.")
   expect not screen.contains("Kay at G3")
 }
 
-fn has_ball(screen: Str, player: Player, square: Str) -> Bool {
-  viewer.play_on(screen).has(:ball(:held(player, at(square))))
-}
-
 test "the ball moves toward a glimpse when it must, so a call can still get there" {
-  var tester = Tester { ..Tester.new(), app: App.new(24) }
+  var tester = Tester.in_match(24)
   screen = tester.press("1w1w")
-  expect screen.contains("Kay with the ball at F2 on 12'") and has_ball(screen, :kay, "D2")
-  expect has_ball(tester.press("1w"), :kay, "E2")
+  expect screen.contains("Kay with the ball at F2 on 12'")
+    and has_ball(screen, :held(:kay, at("D2")))
+  expect has_ball(tester.press("1w"), :held(:kay, at("E2")))
   expect tester.say("2", :kay, "F2").contains("SPOT ON! +12") and tester.app.game.points() == 16
 }
 
 test "waffle doesn't take the ball off a player who could keep it" {
-  var tester = Tester { ..Tester.new(), app: App.new(21) }
+  var tester = Tester.in_match(21)
   for square in ["D2", "D2", "D2", "E2", "F2", "F2"] {
-    expect has_ball(tester.press("1w"), :kay, square)
+    expect has_ball(tester.press("1w"), :held(:kay, at(square)))
   }
 }
 
 test "the ball changes hands if that's the only way to a glimpse" {
-  var tester = Tester { ..Tester.new(), app: App.new(19) }
+  var tester = Tester.in_match(19)
   before = tester.press("1w1w1w")
-  expect before.contains("a goal for Town on 15'") and has_ball(before, :kay, "D2")
+  expect before.contains("a goal for Town on 15'") and has_ball(before, :held(:kay, at("D2")))
 
   after = tester.press("1w")
-  expect has_ball(after, :orr, "C2") or has_ball(after, :poe, "C2")
+  expect has_ball(after, :held(:orr, at("C2"))) or has_ball(after, :held(:poe, at("C2")))
   expect tester.press("2\r").contains("SPOT ON! +12") and tester.app.game.points() == 24
 }
 
 test "a loose ball is picked up during a run, if that's the only way to a glimpse" {
-  var tester = Tester { ..Tester.new(), app: App.new(159) }
+  var tester = Tester.in_match(159)
   expect tester.say("1", :kay, "A2").contains("the ball loose at F3 on 12'")
-  expect has_ball(tester.say("3", :kay, "C2"), :lee, "B2") and tester.app.game.points() == 3
-}
-
-fn has_loose_ball(screen: Str, square: Str) -> Bool {
-  viewer.play_on(screen).has(:ball(:loose(at(square))))
+  expect has_ball(tester.say("3", :kay, "C2"), :held(:lee, at("B2")))
+    and tester.app.game.points() == 3
 }
 
 // In match 29, Orr has the ball at F2, with two calls left before Town score at the other end.
 fn Tester.with_orr_far_from_goal() -> Tester {
   var tester = Tester.in_match(29)
   screen = tester.press("1w".repeat(13))
-  expect screen.contains("a goal for Town on 45'") and has_ball(screen, :orr, "F2")
+  expect screen.contains("a goal for Town on 45'") and has_ball(screen, :held(:orr, at("F2")))
   tester
 }
 
 test "the ball is passed if its player can't carry it far enough" {
   var tester = Tester.with_orr_far_from_goal()
   (keys, points) = each(("1w", 0), ("1s", 3))
-  expect has_ball(tester.press(keys), :poe, "C2")
+  expect has_ball(tester.press(keys), :held(:poe, at("C2")))
   expect tester.app.game.points() == points and tester.app.game.objections.is_empty()
 }
 
 test "a loose ball is picked up if it can't roll far enough" {
   var tester = Tester.with_orr_far_from_goal()
-  expect has_loose_ball(tester.press("1w1w1w"), "D2")
+  expect has_ball(tester.press("1w1w1w"), :loose(at("D2")))
 
   screen = tester.press("1w")
-  expect screen.contains("Kay with the ball at G2 on 57'") and has_loose_ball(screen, "D2")
-  expect has_ball(tester.press("1w"), :lee, "D2") and tester.app.game.objections.is_empty()
+  expect screen.contains("Kay with the ball at G2 on 57'") and has_ball(screen, :loose(at("D2")))
+  expect has_ball(tester.press("1w"), :held(:lee, at("D2")))
+    and tester.app.game.objections.is_empty()
 }
 
 test "the ball follows on from the one that the field showed" {
@@ -226,13 +184,13 @@ test "the ball follows on from the one that the field showed" {
   )
 
   var tester = Tester.in_match(number)
-  expect viewer.play_on(tester.press("1w".repeat(waffles))).has(:ball(had))
-  expect viewer.play_on(tester.press("1w")).has(:ball(next))
+  expect has_ball(tester.press("1w".repeat(waffles)), had)
+  expect has_ball(tester.press("1w"), next)
 }
 
 test "if a run leaves no ball that follows on, the field's still leads to the glimpse" {
   var tester = Tester.with_orr_far_from_goal()
-  expect has_ball(tester.say("2", :poe, "G1"), :orr, "C2")
+  expect has_ball(tester.say("2", :poe, "G1"), :held(:orr, at("C2")))
   expect tester.app.game.points() == 1 and tester.app.game.objections.is_empty()
 }
 
@@ -258,16 +216,6 @@ test "a pass that names both the glimpsed ball and its holder is spot on once" {
   _ = tester.press("1w1w1w")
   expect tester.say("2", :lee, "E1").contains("SPOT ON! +12")
   expect tester.app.game.points() == 14 and tester.app.game.spot_on_count() == 1
-}
-
-// In match 12, Lee has the ball at E1, with one call left to get to D1.
-fn Tester.with_lee_due_at_d1() -> Tester {
-  var tester = Tester { ..Tester.new(), app: App.new(12) }
-  _ = tester.say("5", :lee, "C1")
-  _ = tester.say("2", :kay, "C2")
-  screen = tester.say("2", :lee, "E1")
-  expect screen.contains("Lee at D1 on 12'. That's this call!") and screen.contains("Points: 13")
-  tester
 }
 
 test "a nutmeg onto a glimpse of its player is spot on" {
@@ -301,23 +249,6 @@ test "naming a glimpse a call early isn't offered as spot on" {
   expect preview.contains("+2 (thrill 2)") and not preview.contains("spot on")
 }
 
-// In match 946, Orr has the ball at G3, and the field has Kay near enough to be there too.
-fn Tester.with_kay_needed_elsewhere() -> Tester {
-  var tester = Tester { ..Tester.new(), app: App.new(946) }
-  _ = tester.say("1", :poe, "E2")
-  _ = tester.say("5", :poe, "D1")
-  _ = tester.press(" ")
-
-  // Only Kay can have fetched this ball in time for the first glimpse, which leaves G3 too far.
-  _ = tester.say("2", :kay, "A1")
-  _ = tester.press("4w2w")
-  _ = tester.say("2", :lee, "D2")
-  _ = tester.say("3", :lee, "E2")
-  screen = tester.say("2", :orr, "G3")
-  expect screen.contains("Orr at F3 on 27'. That's this call!") and screen.contains("Points: 20")
-  tester
-}
-
 test "a call that's in reach but can't stand has a × and a warning, and no points or bonus" {
   var tester = Tester.with_kay_needed_elsewhere()
   preview = tester.aim("5", :kay, "F3")
@@ -341,8 +272,7 @@ fn deserves_diamond(game: Game, call: Call) -> Bool {
 
 // For each card in the hand, whether it's drawn dim.
 fn Tester.dimmed_cards(edit self) -> List<Bool> {
-  frame = @session.render((edit provider) => with ui.View = edit provider { show(edit @app) })
-  runs = frame.runs().flat_map(row => row)
+  runs = @frame().runs().flat_map(row => row)
   runs.flat_map(run => List.filled(run.text.count(" thrill "), run.style.dim))
 }
 
@@ -364,7 +294,7 @@ fn Tester.check_marks(edit self, slot: Slot) {
 
 test "a card's marks, previews, first aim and dimming go by what fits my story" (deal: u32) {
   set_time_limit(120s)
-  var rng = random.new(deal), tester = Tester { ..Tester.new(), app: App.new(deal) }
+  var rng = random.new(deal), tester = Tester.in_match(deal)
   for _ in 0..rng.below(7) { _ = tester.press("{1 + rng.below(5)}\rw ") }
   tester.check_marks(rng.below(5))
 }
@@ -376,7 +306,7 @@ test "every card's marks allow for a player whom the ball needed elsewhere" {
 
 test "the preview, the crowd, the points and the final count agree on each bonus" (deal: u32) {
   set_time_limit(120s)
-  var rng = random.new(deal), tester = Tester { ..Tester.new(), app: App.new(deal) }, earned = 0
+  var rng = random.new(deal), tester = Tester.in_match(deal), earned = 0
   for beat in 1..=reality.last_beat {
     game = copy tester.app.game
     glimpse = game.glimpses.first_where(seen => seen.beat == beat)
@@ -522,7 +452,7 @@ test "the call that draws an objection never earned anything, so its points aren
 }
 
 test "a listener doesn't blame what came after a call for what came before it" {
-  var tester = Tester { ..Tester.new(), app: App.new(159) }
+  var tester = Tester.in_match(159)
   _ = tester.say("1", :kay, "A2")
   _ = tester.say("3", :kay, "C2")
   expect tester.press("3w2w").contains("The crowd saw the ball loose at F3.")
@@ -537,7 +467,7 @@ test "a listener doesn't blame what came after a call for what came before it" {
 
 // In match 0, Orr has dribbled too far from the glimpse, and there are two calls left before it.
 fn Tester.with_the_glimpse_lost() -> Tester {
-  var tester = Tester { ..Tester.new(), app: App.new(0) }
+  var tester = Tester.in_match(0)
   expect tester.say("3", :orr, "E2").contains("Orr at G3 on 12'")
   expect viewer.squares_with(tester.aim("4", :orr, "D2"), "◆").has(at("D2"))
 
@@ -554,7 +484,7 @@ test "once a listener rings, the coming glimpse counts too, and I pay once" {
   expect screen.contains("impossible on 6'")
     and screen.contains("Orr at D2 on 6', and at G3 on 12'?")
   expect screen.contains("and lose 13 points") and screen.contains("Points: -7")
-  expect has_ball(screen, :orr, "F3") or has_ball(screen, :orr, "G2")
+  expect has_ball(screen, :held(:orr, at("F3"))) or has_ball(screen, :held(:orr, at("G2")))
 
   later = tester.press(" 1w")
   expect later.contains("Your story holds") and later.contains("Points: -7")
@@ -564,11 +494,11 @@ test "once a listener rings, the coming glimpse counts too, and I pay once" {
 test "nobody rings about a lost glimpse until it's due" {
   var tester = Tester.with_the_glimpse_lost()
   early = tester.press("1w")
-  expect not early.contains("A LISTENER RINGS IN") and has_ball(early, :orr, "D2")
+  expect not early.contains("A LISTENER RINGS IN") and has_ball(early, :held(:orr, at("D2")))
 
   screen = tester.press("1w")
   expect screen.contains("impossible on 6'") and screen.contains("Points: -7")
-  expect has_ball(screen, :orr, "G3")
+  expect has_ball(screen, :held(:orr, at("G3")))
 }
 
 test "each objection is shown once, when it's raised" {
@@ -580,7 +510,7 @@ test "each objection is shown once, when it's raised" {
 }
 
 test "an objection to the last call is heard before the whistle" {
-  var tester = Tester { ..Tester.new(), app: App.new(0) }
+  var tester = Tester.in_match(0)
   expect tester.press("1w".repeat(29)).contains("Kay at B2 on 90'. That's this call!")
 
   screen = tester.say("3", :kay, "C2")
@@ -592,7 +522,7 @@ test "an objection to the last call is heard before the whistle" {
 }
 
 test "full time says that a glimpse on 90' was spot on" {
-  var tester = Tester { ..Tester.new(), app: App.new(7) }
+  var tester = Tester.in_match(7)
   _ = tester.press("1w".repeat(29))
   screen = tester.say("4", :lee, "C2")
   expect screen.contains("FULL TIME") and screen.contains("13 points, 1 of 6 glimpses spot on")
@@ -602,7 +532,7 @@ test "full time says that a glimpse on 90' was spot on" {
 test "the crowd has a line for each glimpse on its minute, up to full time, and at no other time" {
   // The first of these matches has its last glimpse on 90', and the second on 87'.
   (deal, latest) = each((u32(7), 30), (u32(2), 29))
-  var tester = Tester { ..Tester.new(), app: App.new(deal) }
+  var tester = Tester.in_match(deal)
   for beat in 1..=reality.last_beat {
     screen = tester.press("1w")
     if tester.app.game.glimpses.first_where(seen => seen.beat == beat) is some(glimpse) {
@@ -672,7 +602,7 @@ test "the match after the last is match 0, and it starts without the rules" {
 }
 
 test "the stars and the review go with the rating" {
-  var tester = Tester { ..Tester.new(), app: App.new(each(2, 7, 12)) }
+  var tester = Tester.in_match(each(2, 7, 12))
   tester.play_to_the_end()
   tenths = tester.app.game.points() / 3
   screen = tester.press("")
@@ -700,7 +630,7 @@ fn goals_in(scenes: [Scene]) -> Text {
 
 test "the replay on screen fits my words, and Tab shows the real match" {
   set_time_limit(120s)
-  var tester = Tester { ..Tester.new(), app: App.new(each(2, 7, 12)) }
+  var tester = Tester.in_match(each(2, 7, 12))
   tester.play_to_the_end()
   game = copy tester.app.game
   (told, real) = (game.replay(), game.real_match())
@@ -789,14 +719,6 @@ test "no run of keys breaks a screen" (choices: List<u8>) {
   }
 }
 
-fn Tester.in_match(number: u32) -> Tester { Tester { ..Tester.new(), app: App.new(number) } }
-
-// Returns whether the top row has this score and these points.
-fn stands_at(screen: Str, score: Str, points: Int) -> Bool {
-  top = screen.lines()[0].trim()
-  top.starts_with("{score} ") and top.ends_with("Points: {points}")
-}
-
 test "the score is on screen while I choose, aim, hear a listener or read the rules" {
   var tester = Tester.in_match(120)
   expect stands_at(tester.press(""), "Rovers 0, Town 0", 0)
@@ -823,14 +745,6 @@ test "a goal in the fog counts from its minute, and only once if I call it too" 
   expect stands_at(tester.press("1w".repeat(4)), "Rovers 0, Town 0", 0)
   (keys, points) = each(("2\r", 24), ("1w", 0))
   expect stands_at(tester.press(keys), "Rovers 0, Town 1", points)
-}
-
-// In match 690, Kay has scored on 6', which leaves no time for the goal that Town get on 12'.
-fn Tester.with_a_doomed_goal() -> Tester {
-  var tester = Tester.in_match(690)
-  expect tester.say("1", :kay, "E2").contains("a goal for Town on 12'")
-  expect stands_at(tester.press("4\r"), "Rovers 1, Town 0", 17)
-  tester
 }
 
 test "a goal that's taken back leaves the score, and keeps its words" {
@@ -1061,12 +975,6 @@ test "there's one score: on screen, in my words, in the replay and at full time"
 
   expect tester.press("")
     .contains("You called it {goals_in(told)}. It really ended {goals_in(game.real_match())}.")
-}
-
-// The titles of the cards on screen.
-fn hand_on(screen: Str) -> Text {
-  tops = screen.lines().first_where(line => line.starts_with("╭ 1 ")) else panic("no hand")
-  tops.replace("─", "").replace("╭", "").replace("╮", "").words().list().join(" ")
 }
 
 // In match 120, Hoof has been swapped at the kickoff.

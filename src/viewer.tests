@@ -1,5 +1,5 @@
-// Reads the field off a screen as a player would, by the letters and numbers along its edges.
-import ./pitch { Fact, Player, Scene, Square, squares }
+// Reads a screen as a player would, and the field by the letters and numbers along its edges.
+import ./pitch { Ball, Fact, Player, Scene, Square, squares }
 
 // The three rows of text in a square.
 pub fn rows_of(screen: Str, square: Square) -> List<Text> {
@@ -33,6 +33,8 @@ pub fn play_on(screen: Str) -> Set<Fact> {
   facts
 }
 
+pub fn has_ball(screen: Str, ball: Ball) -> Bool { play_on(screen).has(:ball(ball)) }
+
 // What's drawn through a gap in the fog. A goal isn't on a square, so `play_on` finds that.
 pub fn glimpses_on(screen: Str) -> List<Fact> {
   var facts = List<Fact>()
@@ -55,4 +57,16 @@ pub fn glimpses_on(screen: Str) -> List<Fact> {
 pub fn facts_of(scene: Scene) -> Set<Fact> {
   places = Player.all.map(player => Fact.player(player, scene.place_of(player)))
   Set.of(places + [Fact.ball(scene.ball)])
+}
+
+// Returns whether the top row has this score, or the title, and these points.
+pub fn stands_at(screen: Str, headline: Str, points: Int) -> Bool {
+  top = screen.lines()[0].trim()
+  top.starts_with("{headline} ") and top.ends_with("Points: {points}")
+}
+
+// The titles of the cards on screen.
+pub fn hand_on(screen: Str) -> Text {
+  tops = screen.lines().first_where(line => line.starts_with("╭ 1 ")) else panic("no hand")
+  tops.replace("─", "").replace("╭", "").replace("╮", "").words().list().join(" ")
 }
