@@ -374,7 +374,7 @@ test "the reminder is there just while a card is picked and a glimpse is coming"
 
 // The words on the first three screens of rules, as Tab goes through them.
 fn all_the_rules() -> Text {
-  ["?", "?\t", "?\t\t"].map(keys => screen_after(keys)).join(" ").words().list().join(" ")
+  [0, 1, 2].map(turns => screen_after(keys_to_page(turns))).join(" ").words().list().join(" ")
 }
 
 test "the rules explain both marks, and that neither looks at the coming glimpse" {
@@ -430,16 +430,6 @@ test "no key that's used during the match dismisses a listener" (choices: List<u
     tester.session.send_event(events[choice % events.size])
     expect tester.press("") == screen
   }
-}
-
-test "a listener on 90' waits for Space too, which doesn't pause the replay" {
-  var tester = Tester.in_match(0)
-  _ = tester.press("1w".repeat(29))
-  screen = tester.say("3", :kay, "C2")
-  expect screen.contains("impossible on 90'") and tester.press("\r\r") == screen
-
-  full_time = tester.press(" ")
-  expect full_time.contains("FULL TIME") and full_time.contains("space pause")
 }
 
 test "the call that draws an objection never earned anything, so its points aren't lost" {
@@ -509,14 +499,16 @@ test "each objection is shown once, when it's raised" {
   expect not tester.press(" 1w").contains("A LISTENER RINGS IN")
 }
 
-test "an objection to the last call is heard before the whistle" {
+test "a listener on 90' is heard before the whistle, and Space then doesn't pause the replay" {
   var tester = Tester.in_match(0)
   expect tester.press("1w".repeat(29)).contains("Kay at B2 on 90'. That's this call!")
 
   screen = tester.say("3", :kay, "C2")
   expect screen.contains("impossible on 90'") and not screen.contains("FULL TIME")
+  expect tester.press(each("", "\r\r")) == screen
 
   full_time = tester.press(" ")
+  expect full_time.contains("FULL TIME") and full_time.contains("space pause")
   expect full_time.contains("-10 points, 0 of 6 glimpses spot on, 1 objection")
   expect full_time.contains("The crowd saw Kay at B2.") and not full_time.contains("holds")
 }
@@ -662,12 +654,23 @@ test "the replay on screen fits my words, and Tab shows the real match" {
   }
 }
 
-test "the rules fit on one screen, and the match waits for them" {
-  expect rules.lines().all(line => screen_after("?").contains(line))
-  expect screen_after("5\r?1w\r") == screen_after("5\r")
+// The keys that open the rules, and turn this many pages.
+fn keys_to_page(turns: Size) -> Text { "?" + "\t".repeat(turns) }
+
+test "each page of rules fits on one screen, and the match waits for it" {
+  (turns, text) = each((0, rules), (1, score_rules), (2, card_rules))
+  screen = screen_after(keys_to_page(turns))
+  expect text.lines().all(line => screen.contains(line))
+  expect screen_after("5\r{keys_to_page(turns)}1ws\r") == screen_after("5\r")
 }
 
-test "the rules page gives the numbers that the game uses" {
+test "Tab goes round the pages of rules, and the arrows stop at the first and the last" {
+  from = each(0..3)
+  (key, ends) = each(("\t", [1, 2, 0]), ("\x1b[C", [1, 2, 2]), ("\x1b[D", [0, 0, 1]))
+  expect screen_after(keys_to_page(from) + key) == screen_after(keys_to_page(ends[from]))
+}
+
+test "the first page of rules gives the numbers that the game uses" {
   page = rules.words().list().join(" ")
   expect page.contains("and {reality.last_beat} calls take you to the final whistle")
   expect page.contains("A kick goes up to {pitch.kick_range} steps")
@@ -678,22 +681,6 @@ test "the rules page gives the numbers that the game uses" {
   expect page.contains("up to +{max_flow_bonus} for calls in a row")
   expect page.contains("that you saw it, for +{spot_on_bonus}.")
   expect page.contains("press d to swap it for the next. That costs {swap_cost} points")
-}
-
-test "the rules have a second page that fits, and Enter goes on air from there too" {
-  second = screen_after("?" + each("\t", "\x1b[C"))
-  expect score_rules.lines().all(line => second.contains(line))
-  expect screen_after("?\t\x1b[D") == screen_after("?")
-  expect screen_after("5\r?\t1ws\r") == screen_after("5\r")
-}
-
-test "the rules have a third page that fits, from which Tab goes back to the first" {
-  third = screen_after("?\t" + each("\t", "\x1b[C", "\t\x1b[C"))
-  expect card_rules.lines().all(line => third.contains(line))
-  expect screen_after("?\t\t\t") == screen_after("?")
-  expect screen_after("?\t\t\x1b[D") == screen_after("?\t")
-  expect screen_after("?\x1b[D") == screen_after("?")
-  expect screen_after("5\r?\t\t1ws\r") == screen_after("5\r")
 }
 
 test "the second page of rules gives the numbers that the game uses" {
@@ -1099,13 +1086,15 @@ test "the whistle comes after a swap before every call, and a new match starts a
   expect stands_at(tester.press("n1d"), "Rovers 0, Town 0", -2)
 }
 
-test "a card that was swapped at the kickoff comes round again, as the rules say" {
+test "a card that was swapped at the kickoff comes round again" {
   var tester = Tester.in_match(120)
   expect hand_on(tester.press("")).contains("4 Finish")
 
   screen = tester.press("4d4w".repeat(15) + "4d")
   expect hand_on(screen).contains("4 Finish") and screen.contains("45' of 90'    Points: -32")
+}
 
+test "the rules say that spent cards come round again" {
   text = all_the_rules()
   expect text.contains("Each card that you play, discard or swap goes under the deck.")
   expect text.contains("with swaps, the earliest come round again")
