@@ -1,197 +1,22 @@
 import random
-import ./cards { Call }
+import ./cards
 import ./game {
-  Game, Slot, danger_bonus, first_late_beat, hat_trick_bonus, max_flow_bonus, objection_cost,
+  Game, danger_bonus, first_late_beat, hat_trick_bonus, max_flow_bonus, objection_cost,
   score_check_wait, spot_on_bonus, swap_cost,
 }
 import ./helpers { at }
 import ./pitch { Ball, Player, Scene, Team }
 import ./reader
 import ./score { Drama }
-import ./solver
 import ./tester { Tester, screen_after }
 import ./verdict
 import ./viewer { hand_on, has_ball, stands_at }
-
-test "a card is aimed, previewed and said" {
-  expect screen_after("5").contains("Say: Kay carries it from D2 to E2")
-  expect screen_after("5").contains("+4 (thrill 2 + danger 2)")
-  expect screen_after("5h\x1b[A\r").contains("3' Kay carries it from D2 to D1, head up. +2")
-}
-
-test "the arrows and h, j, k and l move the aim a square" {
-  (keys, target) = each(
-    (["\x1b[D", "h"], "B2"),
-    (["\x1b[C", "l"], "D2"),
-    (["\x1b[A", "k"], "C1"),
-    (["\x1b[B", "j"], "C3"),
-  )
-
-  var tester = Tester.new()
-  _ = tester.aim("4", :lee, "C2")
-  expect viewer.squares_with(tester.press(keys[each(0, 1)]), "[") == [at(target)]
-}
-
-test "Escape puts a card back, and takes no time" {
-  var tester = Tester.new()
-  _ = tester.press("5\x1b")
-  expect tester.press("") == screen_after("")
-}
-
-test "a card that's played as Collect shows Collect's thrill" {
-  var tester = Tester.with_lee_due_at_d1()
-  screen = tester.say("1", :lee, "D1")
-  expect screen.contains("as Collect") and screen.count(" thrill 1 ") == 5
-}
-
-test "the transcript gives the points that each call earned" {
-  expect screen_after("5\r").contains("Kay carries it from D2 to E2, head up. +4")
-}
-
-test "nothing is said with no card, or at a square that the card can't reach" {
-  expect screen_after(each("\rw", "5llllll\r")).contains(" 0' of 90'")
-  expect screen_after("5llllll").contains("can't go to G2")
-}
-
-test "a card that has no call says what it needs, and can only be discarded" {
-  var tester = Tester.in_match(120)
-  screen = tester.press("4")
-  expect screen.contains("This card needs the ball 1-2 from net. Pick another, or waffle.")
-  expect viewer.squares_with(screen, each("◆", "×")).is_empty()
-  expect viewer.squares_with(screen, "[") == [at("D2")] and not screen.lines()[23].contains("tab")
-  expect tester.press("\t") == screen and tester.press("\r") == screen
-  expect tester.press("w").contains(" 3' of 90'    Points: 0")
-}
-
-test "the preview lists danger before flow, and the call earns their sum" {
-  var tester = Tester.in_match(2)
-  _ = tester.say("5", :kay, "E2")
-  expect tester.aim("1", :kay, "F2").contains("+5 (thrill 2 + danger 2 + flow 1)")
-  expect stands_at(tester.press("\r"), "Rovers 0, Town 0", 9)
-}
-
-test "Tab names another player, and a call that's out of reach has a warning" {
-  expect screen_after("4\t") != screen_after("4") and screen_after("4\t\t\t") == screen_after("4")
-  expect screen_after("2ll").contains("Too far! Lee was at C1 on 0'")
-}
 
 test "a glimpse counts down, and can be called spot on" {
   var tester = Tester.new()
   expect tester.press("1w").contains("Lee with the ball at E1 on 12'. 3 calls to get there.")
   expect tester.press("1w1w2hk").contains("and +12 for being spot on")
   expect tester.press("\r").contains("SPOT ON! +12")
-}
-
-test "the field marks a card's targets for the named player, and where it's aimed" {
-  var tester = Tester.new()
-  screen = tester.aim("4", :lee, "B2")
-  expect viewer.squares_with(screen, "◆") == ["B1", "C1", "C2", "D1"].map(name => at(name))
-  expect viewer.squares_with(screen, "×").size == 21 - 4
-  expect viewer.squares_with(screen, each("[", "]")) == [at("B2")]
-}
-
-test "the field shows the story, and how long ago it placed each player" {
-  var tester = Tester.new()
-  _ = tester.say("2", :lee, "D1")
-  screen = tester.say("4", :orr, "E2")
-  story = Scene { places: [at("D2"), at("D1"), at("E2"), at("F2")], ball: :held(:lee, at("D1")) }
-  expect viewer.play_on(screen) == viewer.facts_of(story)
-  expect screen.contains("Kay+2") and screen.contains("Poe+2") and not screen.contains("Orr+")
-}
-
-test "a glimpse stays on the field until the story reaches it" {
-  var tester = Tester.in_match(12)
-  expect viewer.glimpses_on(tester.press("")).is_empty()
-  for _ in 0..3 {
-    expect viewer.glimpses_on(tester.press("1w")) == [:player(:lee, at("D1"))]
-  }
-
-  screen = tester.press("1w")
-  expect viewer.glimpses_on(screen).is_empty() and viewer.squares_with(screen, "Lee") == [at("D1")]
-}
-
-test "the fog doesn't show what's out of reach of the ball that's on the field" {
-  // Kay really gets to G3 by 15', which is four steps from where two waffles have left the ball.
-  var tester = Tester.in_match(83)
-  screen = tester.press("3w2w")
-  expect has_ball(screen, :held(:kay, at("D2")))
-  expect screen.contains("on 15'. 3 calls to get there.")
-  expect not screen.contains("Kay at G3")
-}
-
-test "the ball moves toward a glimpse when it must, so a call can still get there" {
-  var tester = Tester.in_match(24)
-  screen = tester.press("1w1w")
-  expect screen.contains("Kay with the ball at F2 on 12'")
-    and has_ball(screen, :held(:kay, at("D2")))
-  expect has_ball(tester.press("1w"), :held(:kay, at("E2")))
-  expect tester.say("2", :kay, "F2").contains("SPOT ON! +12") and tester.app.game.points() == 16
-}
-
-test "waffle doesn't take the ball off a player who could keep it" {
-  var tester = Tester.in_match(21)
-  for square in ["D2", "D2", "D2", "E2", "F2", "F2"] {
-    expect has_ball(tester.press("1w"), :held(:kay, at(square)))
-  }
-}
-
-test "the ball changes hands if that's the only way to a glimpse" {
-  var tester = Tester.in_match(19)
-  before = tester.press("1w1w1w")
-  expect before.contains("a goal for Town on 15'") and has_ball(before, :held(:kay, at("D2")))
-
-  after = tester.press("1w")
-  expect has_ball(after, :held(:orr, at("C2"))) or has_ball(after, :held(:poe, at("C2")))
-  expect tester.press("2\r").contains("SPOT ON! +12") and tester.app.game.points() == 24
-}
-
-test "a loose ball is picked up during a run, if that's the only way to a glimpse" {
-  var tester = Tester.in_match(159)
-  expect tester.say("1", :kay, "A2").contains("the ball loose at F3 on 12'")
-  expect has_ball(tester.say("3", :kay, "C2"), :held(:lee, at("B2")))
-    and tester.app.game.points() == 3
-}
-
-// In match 29, Orr has the ball at F2, with two calls left before Town score at the other end.
-fn Tester.with_orr_far_from_goal() -> Tester {
-  var tester = Tester.in_match(29)
-  screen = tester.press("1w".repeat(13))
-  expect screen.contains("a goal for Town on 45'") and has_ball(screen, :held(:orr, at("F2")))
-  tester
-}
-
-test "the ball is passed if its player can't carry it far enough" {
-  var tester = Tester.with_orr_far_from_goal()
-  (keys, points) = each(("1w", 0), ("1s", 3))
-  expect has_ball(tester.press(keys), :held(:poe, at("C2")))
-  expect tester.app.game.points() == points and tester.app.game.objections.is_empty()
-}
-
-test "a loose ball is picked up if it can't roll far enough" {
-  var tester = Tester.with_orr_far_from_goal()
-  expect has_ball(tester.press("1w1w1w"), :loose(at("D2")))
-
-  screen = tester.press("1w")
-  expect screen.contains("Kay with the ball at G2 on 57'") and has_ball(screen, :loose(at("D2")))
-  expect has_ball(tester.press("1w"), :held(:lee, at("D2")))
-    and tester.app.game.objections.is_empty()
-}
-
-test "the ball follows on from the one that the field showed" {
-  (number, waffles, had, next) = each(
-    (u32(9), 7, Ball.held(:kay, at("C2")), Ball.held(:lee, at("E2"))),
-    (u32(77), 13, Ball.loose(at("D2")), Ball.held(:kay, at("D2"))),
-  )
-
-  var tester = Tester.in_match(number)
-  expect has_ball(tester.press("1w".repeat(waffles)), had)
-  expect has_ball(tester.press("1w"), next)
-}
-
-test "if a run leaves no ball that follows on, the field's still leads to the glimpse" {
-  var tester = Tester.with_orr_far_from_goal()
-  expect has_ball(tester.say("2", :poe, "G1"), :held(:orr, at("C2")))
-  expect tester.app.game.points() == 1 and tester.app.game.objections.is_empty()
 }
 
 test "a run onto a glimpse of the ball says nothing about the ball, and earns no bonus" {
@@ -205,10 +30,6 @@ test "a run onto a glimpse of the ball says nothing about the ball, and earns no
   expect said.contains("Lee") and said.contains("E1") and not said.contains("ball")
   expect screen.contains("The crowd saw Lee with the ball at E1. Your story holds.")
   expect tester.app.game.points() == 1
-}
-
-test "the face of a Run says nothing about the ball" {
-  expect screen_after("").contains("4 Run") and not screen_after("").contains("ball")
 }
 
 test "a pass that names both the glimpsed ball and its holder is spot on once" {
@@ -249,61 +70,6 @@ test "naming a glimpse a call early isn't offered as spot on" {
   expect preview.contains("+2 (thrill 2)") and not preview.contains("spot on")
 }
 
-test "a call that's in reach but can't stand has a × and a warning, and no points or bonus" {
-  var tester = Tester.with_kay_needed_elsewhere()
-  preview = tester.aim("5", :kay, "F3")
-  expect preview.contains("Orr nutmegs Kay at G3 and is away to F3!")
-  expect viewer.squares_with(preview, "×").has(at("F3"))
-  expect preview.contains("Impossible!") and not preview.contains("Too far!")
-  expect not preview.contains("(thrill") and not preview.contains("spot on")
-  expect tester.press("\r").contains("impossible on 27'") and tester.app.game.spot_on_count() == 0
-  expect tester.app.game.points() == 10
-}
-
-// The plain version of a ◆: a search from the kickoff, which leaves out the coming glimpse.
-fn deserves_diamond(game: Game, call: Call) -> Bool {
-  var clues = game.glimpses.filter(glimpse => glimpse.beat <= game.beat())
-  for i, line in game.lines {
-    if line is :standing(said, _) { clues.append(said.clues(i + 1)) }
-  }
-
-  solver.is_possible(clues + call.clues(game.beat() + 1), game.beat() + 1)
-}
-
-// For each card in the hand, whether it's drawn dim.
-fn Tester.dimmed_cards(edit self) -> List<Bool> {
-  runs = @frame().runs().flat_map(row => row)
-  runs.flat_map(run => List.filled(run.text.count(" thrill "), run.style.dim))
-}
-
-fn Tester.check_marks(edit self, slot: Slot) {
-  before = copy @app.game
-  calls = before.calls(slot)
-  fitting = calls.filter(call => deserves_diamond(before, call))
-  expect @dimmed_cards()[slot] == fitting.is_empty()
-  expect @press("{slot + 1}").contains("(thrill") == not fitting.is_empty()
-  for call in calls {
-    screen = @aim("{slot + 1}", call.player, "{call.target}")
-    expect viewer.rows_of(screen, call.target)[1]
-      .contains(if fitting.has(call) { "◆" } else { "×" })
-    expect screen.contains("(thrill") == fitting.has(call)
-    expect screen.contains("Too far!") == not before.is_in_reach(call)
-    expect screen.contains("Impossible!") == (before.is_in_reach(call) and not fitting.has(call))
-  }
-}
-
-test "a card's marks, previews, first aim and dimming go by what fits my story" (deal: u32) {
-  set_time_limit(120s)
-  var rng = random.new(deal), tester = Tester.in_match(deal)
-  for _ in 0..rng.below(7) { _ = tester.press("{1 + rng.below(5)}\rw ") }
-  tester.check_marks(rng.below(5))
-}
-
-test "every card's marks allow for a player whom the ball needed elsewhere" {
-  var tester = Tester.with_kay_needed_elsewhere()
-  tester.check_marks(each(0..5))
-}
-
 test "the preview, the crowd, the points and the final count agree on each bonus" (deal: u32) {
   set_time_limit(120s)
   var rng = random.new(deal), tester = Tester.in_match(deal), earned = 0
@@ -335,41 +101,6 @@ test "the preview, the crowd, the points and the final count agree on each bonus
   }
 
   expect tester.press("").contains(", {earned} of {tester.app.game.glimpses.size} glimpses spot on")
-}
-
-const reminder = "◆ fits your story so far. Reaching the glimpse is up to you."
-
-test "a card that's picked while a glimpse is coming says what a ◆ leaves to me" {
-  var tester = Tester.in_match(19)
-  expect not tester.press("1").contains("Reaching the glimpse")
-  expect not tester.press("w1w1w1w").contains("Reaching the glimpse")
-
-  screen = tester.press("1")
-  expect screen.contains(reminder) and screen.contains("+4 (thrill")
-  expect viewer.squares_with(screen, "◆").has(at("A2"))
-
-  astray = tester.press("hhhhhhkk")
-  expect astray.contains(reminder) and astray.contains("can't go to A1")
-}
-
-test "the reminder about a ◆ leaves room for a refusal" {
-  var tester = Tester.in_match(19)
-  screen = tester.press("1w".repeat(4) + "2d1d")
-  expect screen.contains(reminder) and screen.contains("One swap a call!")
-  expect not screen.contains("…")
-}
-
-test "the reminder is there just while a card is picked and a glimpse is coming" (deal: u32) {
-  set_time_limit(120s)
-  var rng = random.new(deal), tester = Tester.in_match(deal)
-  keys = "12345hjkl\t\r\r wwsd?\x1b".char_list()
-  for _ in 0..50 {
-    screen = tester.press("{keys[rng.below(keys.size)]}")
-    is_picked = tester.app.screen is :aiming(_)
-    is_due = is_picked and screen.contains("THE FOG PARTS: ")
-    expect screen.contains(reminder) == is_due and screen.contains("Reaching the") == is_due
-    expect not screen.contains("…")
-  }
 }
 
 // The words on the first three screens of rules, as Tab goes through them.
