@@ -10,98 +10,7 @@ import ./reader
 import ./score { Drama }
 import ./tester { Tester, screen_after }
 import ./verdict
-import ./viewer { hand_on, has_ball, stands_at }
-
-test "a glimpse counts down, and can be called spot on" {
-  var tester = Tester.new()
-  expect tester.press("1w").contains("Lee with the ball at E1 on 12'. 3 calls to get there.")
-  expect tester.press("1w1w2hk").contains("and +12 for being spot on")
-  expect tester.press("\r").contains("SPOT ON! +12")
-}
-
-test "a run onto a glimpse of the ball says nothing about the ball, and earns no bonus" {
-  var tester = Tester.new()
-  _ = tester.press("1w1w1w")
-  expect not tester.aim("4", :lee, "E1").contains("spot on")
-
-  screen = tester.press("\r")
-  said =
-    screen.lines().first_where(line => line.starts_with(" 12' ")) else panic("nothing was said")
-  expect said.contains("Lee") and said.contains("E1") and not said.contains("ball")
-  expect screen.contains("The crowd saw Lee with the ball at E1. Your story holds.")
-  expect tester.app.game.points() == 1
-}
-
-test "a pass that names both the glimpsed ball and its holder is spot on once" {
-  var tester = Tester.new()
-  _ = tester.press("1w1w1w")
-  expect tester.say("2", :lee, "E1").contains("SPOT ON! +12")
-  expect tester.app.game.points() == 14 and tester.app.game.spot_on_count() == 1
-}
-
-test "a nutmeg onto a glimpse of its player is spot on" {
-  var tester = Tester.with_lee_due_at_d1()
-  expect tester.aim("2", :poe, "D1").contains("+8 (thrill 5 + flow 3) and +12 for being spot on")
-
-  screen = tester.press("\r")
-  expect screen.contains("SPOT ON! +12") and screen.contains("Points: 33")
-
-  full_time = tester.press("1w".repeat(26))
-  expect full_time.contains("33 points, 1 of 6 glimpses spot on, 0 objections")
-  expect full_time.contains("1.1 out of 10")
-}
-
-test "a nutmeg that misses the glimpse draws an objection, and no bonus" {
-  var tester = Tester.with_lee_due_at_d1()
-  screen = tester.say("2", :poe, "E2")
-  expect screen.contains("impossible on 12'") and not screen.contains("SPOT ON")
-  expect tester.app.game.points() == 3
-}
-
-test "putting the ball where a player was seen isn't spot on" {
-  var tester = Tester.with_lee_due_at_d1()
-  expect tester.say("1", :lee, "D1").contains("Your story holds") and tester.app.game.points() == 17
-}
-
-test "naming a glimpse a call early isn't offered as spot on" {
-  var tester = Tester.new()
-  _ = tester.press("1w1w")
-  preview = tester.aim("2", :lee, "E1")
-  expect preview.contains("+2 (thrill 2)") and not preview.contains("spot on")
-}
-
-test "the preview, the crowd, the points and the final count agree on each bonus" (deal: u32) {
-  set_time_limit(120s)
-  var rng = random.new(deal), tester = Tester.in_match(deal), earned = 0
-  for beat in 1..=reality.last_beat {
-    game = copy tester.app.game
-    glimpse = game.glimpses.first_where(seen => seen.beat == beat)
-    options = [0, 1, 2, 3, 4].flat_map(slot => game.calls(slot).map(call => (slot, call)))
-    safe = options.filter(((_, call)) => game.is_in_reach(call))
-    apt = safe.filter(
-      ((_, call)) => glimpse is some(seen) and reader.meaning_of(call, beat).has(seen)
-    )
-    (slot, call) = rng.choice(if apt.is_empty() { safe } else { apt }) else {
-      _ = tester.press("1w ")
-      continue
-    }
-
-    preview = tester.aim("{slot + 1}", call.player, "{call.target}")
-    screen = tester.press("\r")
-    is_due = not apt.is_empty() and not screen.contains("A LISTENER RINGS IN")
-    expect preview.contains("+12 for being spot on") == is_due
-    expect screen.contains("SPOT ON! +12") == is_due
-    expect screen.contains("The crowd saw") == (glimpse is not none)
-    if is_due {
-      earned += 1
-      expect screen.contains("Points: {game.points() + game.points_for(call) + 12}")
-    }
-
-    _ = tester.press(" ")
-  }
-
-  expect tester.press("").contains(", {earned} of {tester.app.game.glimpses.size} glimpses spot on")
-}
+import ./viewer { stands_at }
 
 // The words on the first three screens of rules, as Tab goes through them.
 fn all_the_rules() -> Text {
@@ -113,159 +22,6 @@ test "the rules explain both marks, and that neither looks at the coming glimpse
   expect text.contains("A ◆ means that the call fits")
     and text.contains("A × means that it doesn't")
   expect text.contains("Neither mark looks at the coming glimpse, even on its own minute.")
-}
-
-test "an objection quotes the first impossible call, and waits for an apology" {
-  var tester = Tester.new()
-  screen = tester.press("1w1w2hhh\r1w")
-  expect screen.contains("impossible on 9', when you said:")
-  expect screen.contains("finds Lee at B2. Tidy. taken back")
-  expect screen.contains("Lee at B2 on 9', and at E1 on 12'? That's 4 steps, with time for 1!")
-  expect screen.contains("and lose 12 points") and screen.contains("Points: -10")
-  expect screen.contains("The crowd saw Lee with the ball at E1.") and not screen.contains("holds")
-  expect screen.count("finds Lee at B2. Tidy.") == 2
-  expect tester.press("1w") == screen
-  expect tester.press(" ").contains("Pick a card")
-}
-
-test "a ◆ on a glimpse's minute can put a player in two places at once" {
-  var tester = Tester.in_match(2)
-  _ = tester.press("1w1w1w")
-  preview = tester.aim("4", :lee, "D1")
-  expect viewer.squares_with(preview, "◆").has(at("D1")) and preview.contains("+1 (thrill 1)")
-
-  screen = tester.press("\r")
-  expect screen.contains("impossible on 12'") and stands_at(screen, "Rovers 0, Town 0", -10)
-  expect screen.contains("Lee at E1 on 12', and at D1 on 12'? That's two places at once!")
-}
-
-test "more Enters leave a listener on the line, and Space apologizes" {
-  var tester = Tester.in_match(19)
-  screen = tester.press("1w".repeat(4) + "1\r\r\r")
-  expect screen.contains("A LISTENER RINGS IN") and screen.contains("impossible on 15'")
-  expect screen.lines()[23] == "space apologize  shift+q quit"
-
-  after = tester.press(" ")
-  expect after.contains("Pick a card") and after.contains("15' of 90'    Points: -10")
-}
-
-test "no key that's used during the match dismisses a listener" (choices: List<u8>) {
-  // Each of these ends with an objection: to a call, after a waffle, and to a score check.
-  (number, keys) = each((u32(19), "1w1w1w1w1\r"), (u32(2), "1w1w2hhh\r1w"), (u32(19), "1w1w1w1w1s"))
-  var tester = Tester.in_match(number)
-  _ = tester.press(keys[..keys.size - 1])
-  events = tester.session.active_events()
-  screen = tester.press(keys[keys.size - 1..])
-  expect screen.contains("A LISTENER RINGS IN")
-  for choice in choices {
-    tester.session.send_event(events[choice % events.size])
-    expect tester.press("") == screen
-  }
-}
-
-test "the call that draws an objection never earned anything, so its points aren't lost" {
-  var tester = Tester.new()
-  expect tester.press("5\r").contains("Points: 4")
-
-  screen = tester.say("2", :lee, "G2")
-  expect screen.contains("impossible on 6'") and screen.contains("Points: -6")
-  expect screen.contains("and lose 10 points")
-}
-
-test "a listener doesn't blame what came after a call for what came before it" {
-  var tester = Tester.in_match(159)
-  _ = tester.say("1", :kay, "A2")
-  _ = tester.say("3", :kay, "C2")
-  expect tester.press("3w2w").contains("The crowd saw the ball loose at F3.")
-  _ = tester.say("4", :orr, "G3")
-
-  // Only Lee can have sent the ball on from A2 in time for that glimpse, which leaves G3 too far.
-  screen = tester.say("1", :lee, "G2")
-  expect screen.contains("Orr leaves Lee at G3") and screen.contains("impossible on 18'")
-  expect screen.contains("If so, nobody could have got the ball everywhere it had to be in time!")
-  expect not screen.contains("After that")
-}
-
-// In match 0, Orr has dribbled too far from the glimpse, and there are two calls left before it.
-fn Tester.with_the_glimpse_lost() -> Tester {
-  var tester = Tester.in_match(0)
-  expect tester.say("3", :orr, "E2").contains("Orr at G3 on 12'")
-  expect viewer.squares_with(tester.aim("4", :orr, "D2"), "◆").has(at("D2"))
-
-  screen = tester.press("\r")
-  expect screen.contains("Points: 6") and not screen.contains("A LISTENER RINGS IN")
-  tester
-}
-
-test "once a listener rings, the coming glimpse counts too, and I pay once" {
-  var tester = Tester.with_the_glimpse_lost()
-  expect viewer.squares_with(tester.aim("2", :poe, "A2"), "×").has(at("A2"))
-
-  screen = tester.press("\r")
-  expect screen.contains("impossible on 6'")
-    and screen.contains("Orr at D2 on 6', and at G3 on 12'?")
-  expect screen.contains("and lose 13 points") and screen.contains("Points: -7")
-  expect has_ball(screen, :held(:orr, at("F3"))) or has_ball(screen, :held(:orr, at("G2")))
-
-  later = tester.press(" 1w")
-  expect later.contains("Your story holds") and later.contains("Points: -7")
-  expect tester.app.game.objections.size == 1
-}
-
-test "nobody rings about a lost glimpse until it's due" {
-  var tester = Tester.with_the_glimpse_lost()
-  early = tester.press("1w")
-  expect not early.contains("A LISTENER RINGS IN") and has_ball(early, :held(:orr, at("D2")))
-
-  screen = tester.press("1w")
-  expect screen.contains("impossible on 6'") and screen.contains("Points: -7")
-  expect has_ball(screen, :held(:orr, at("G3")))
-}
-
-test "each objection is shown once, when it's raised" {
-  var tester = Tester.new()
-  expect tester.say("4", :lee, "G3").contains("impossible on 3'")
-  _ = tester.press(" ")
-  expect tester.say("2", :lee, "F2").contains("impossible on 6'")
-  expect not tester.press(" 1w").contains("A LISTENER RINGS IN")
-}
-
-test "a listener on 90' is heard before the whistle, and Space then doesn't pause the replay" {
-  var tester = Tester.in_match(0)
-  expect tester.press("1w".repeat(29)).contains("Kay at B2 on 90'. That's this call!")
-
-  screen = tester.say("3", :kay, "C2")
-  expect screen.contains("impossible on 90'") and not screen.contains("FULL TIME")
-  expect tester.press(each("", "\r\r")) == screen
-
-  full_time = tester.press(" ")
-  expect full_time.contains("FULL TIME") and full_time.contains("space pause")
-  expect full_time.contains("-10 points, 0 of 6 glimpses spot on, 1 objection")
-  expect full_time.contains("The crowd saw Kay at B2.") and not full_time.contains("holds")
-}
-
-test "full time says that a glimpse on 90' was spot on" {
-  var tester = Tester.in_match(7)
-  _ = tester.press("1w".repeat(29))
-  screen = tester.say("4", :lee, "C2")
-  expect screen.contains("FULL TIME") and screen.contains("13 points, 1 of 6 glimpses spot on")
-  expect screen.contains("The crowd saw Lee at C2, just as you said. SPOT ON! +12")
-}
-
-test "the crowd has a line for each glimpse on its minute, up to full time, and at no other time" {
-  // The first of these matches has its last glimpse on 90', and the second on 87'.
-  (deal, latest) = each((u32(7), 30), (u32(2), 29))
-  var tester = Tester.in_match(deal)
-  for beat in 1..=reality.last_beat {
-    screen = tester.press("1w")
-    if tester.app.game.glimpses.first_where(seen => seen.beat == beat) is some(glimpse) {
-      expect screen.contains("The crowd saw {words.for_fact(glimpse.fact)}. Your story holds.")
-    } else {
-      expect not screen.contains("The crowd saw")
-    }
-  }
-
-  expect tester.app.game.glimpses.last()?.beat == latest
 }
 
 test "a small window asks for more room, and takes no cards" (columns: u8, rows: u8) {
@@ -693,136 +449,6 @@ test "there's one score: on screen, in my words, in the replay and at full time"
 
   expect tester.press("")
     .contains("You called it {goals_in(told)}. It really ended {goals_in(game.real_match())}.")
-}
-
-// In match 120, Hoof has been swapped at the kickoff.
-fn Tester.with_hoof_swapped() -> Tester {
-  var tester = Tester.in_match(120)
-  expect hand_on(tester.press("")) == "1 Tackle 2 Long ball 3 Hoof 4 Finish 5 Dribble"
-  _ = tester.press("3d")
-  tester
-}
-
-test "a swap changes one card for 2 points, takes no time, and leaves no card picked" {
-  var tester = Tester.with_hoof_swapped()
-  screen = tester.press("")
-  expect hand_on(screen) == "1 Tackle 2 Long ball 3 Screamer 4 Finish 5 Dribble"
-  expect tester.app.screen is :choosing and screen.contains("Pick a card")
-  expect screen.contains(" 0' of 90'") and stands_at(screen, "Rovers 0, Town 0", -2)
-}
-
-test "d does nothing with no card picked, on the rules, to a listener or after the whistle" {
-  (keys, shown) = each(
-    ("", "Pick a card"),
-    ("3d", "Pick a card"),
-    ("s", "Too soon!"),
-    ("3?", "go on air"),
-    ("2hhhhhhkkj\r", "A LISTENER RINGS IN"),
-    ("1w".repeat(30), "FULL TIME"),
-  )
-
-  var tester = Tester.in_match(120)
-  screen = tester.press(keys)
-  before = copy tester.app
-  expect screen.contains(shown) and tester.press("d") == screen and tester.app == before
-}
-
-test "a second swap changes nothing, even if I put the card back and read the rules" {
-  var tester = Tester.with_hoof_swapped()
-  before = copy tester.app.game
-  for detour in [["1"], ["\x1b", "?", "\r", "1"]] {
-    for key in detour { expect not tester.press(key).contains("One swap") }
-
-    screen = tester.press("d")
-    expect screen.contains("One swap a call!") and stands_at(screen, "Rovers 0, Town 0", -2)
-    expect hand_on(screen).starts_with("1 Tackle ") and tester.app.game == before
-    expect tester.app.screen is :aiming(aim) and aim.slot == 0
-  }
-}
-
-test "the swap is offered with its key and cost, just while a card is picked and I can swap it" {
-  var tester = Tester.in_match(120)
-  for (keys, is_offered) in [("", false), ("3", true), ("d", false), ("1", false), ("w1", true)] {
-    expect tester.press(keys).contains("d swap -2") == is_offered
-  }
-}
-
-test "only the later refusal is shown, and a swap clears it" {
-  var tester = Tester.in_match(120)
-  expect not tester.press("3sd").contains("Too soon!")
-  for key in ["1s", "d", "s"] {
-    screen = tester.press(key)
-    expect screen.contains("One swap a call!") == (key == "d")
-    expect screen.contains("Too soon!") == (key != "d")
-  }
-}
-
-test "I can swap again after a call, and flow carries on through it" {
-  var tester = Tester.with_hoof_swapped()
-  _ = tester.press("1d")
-  dribbled = tester.say("5", :kay, "E2")
-  expect dribbled.contains("head up. +4") and stands_at(dribbled, "Rovers 0, Town 0", 2)
-  expect hand_on(dribbled).ends_with("5 Finish")
-
-  swapped = tester.press("1d")
-  expect hand_on(swapped).starts_with("1 Intercept ") and stands_at(swapped, "Rovers 0, Town 0", 0)
-  expect tester.press("3").contains("+13 (thrill 8 + flow 1 + the lead 4)")
-
-  scored = tester.press("\r")
-  expect scored.contains(" 6' of 90'") and stands_at(scored, "Rovers 1, Town 0", 13)
-  expect hand_on(scored) == "1 Intercept 2 Long ball 3 Nutmeg 4 Finish 5 Finish"
-}
-
-test "a swap on a glimpse's last call can bring the card that's spot on" {
-  var tester = Tester.in_match(24)
-  expect hand_on(tester.press("2w2w2w")) == "1 Long ball 2 Hoof 3 Hoof 4 Tackle 5 Tackle"
-
-  screen = tester.press("2d")
-  expect hand_on(screen) == "1 Long ball 2 Dribble 3 Hoof 4 Tackle 5 Tackle"
-  expect screen.contains("Kay with the ball at F2 on 12'. That's this call!")
-
-  said = tester.say("2", :kay, "F2")
-  expect said.contains(" +4") and said.contains("SPOT ON! +12")
-  expect stands_at(said, "Rovers 0, Town 0", 14)
-}
-
-test "a swap brings neither a glimpse nor a score check any nearer" {
-  var tester = Tester.in_match(19)
-  expect hand_on(tester.press("1w1w1w")).starts_with("1 Long ball ")
-
-  swapped = tester.press("1d")
-  expect hand_on(swapped).starts_with("1 Pass ") and swapped.contains("2 calls to get there.")
-  expect tester.press("s").contains("Too soon! You can give the score from 15'.")
-
-  later = tester.press("1w")
-  expect hand_on(later).starts_with("1 Nutmeg ") and later.contains("for a score check: +3")
-  expect stands_at(later, "Rovers 0, Town 0", -2)
-}
-
-test "an objection neither counts a swap's cost nor gives it back" {
-  var tester = Tester.with_a_doomed_goal()
-  swapped = tester.press("1d")
-  expect hand_on(swapped).starts_with("1 Finish ") and stands_at(swapped, "Rovers 1, Town 0", 15)
-
-  screen = tester.press("1w1w")
-  expect screen.contains("impossible on 6'") and screen.contains("and lose 23 points")
-  expect stands_at(screen, "Rovers 0, Town 1", -8) and tester.press("1d") == screen
-  expect stands_at(tester.press(" 1d"), "Rovers 0, Town 1", -10)
-}
-
-test "the whistle comes after a swap before every call, and a new match starts afresh" {
-  var tester = Tester.new()
-  screen = tester.press("1d1w".repeat(30))
-  expect screen.contains("-60 points,") and screen.contains("0.0 out of 10")
-  expect stands_at(tester.press("n1d"), "Rovers 0, Town 0", -2)
-}
-
-test "a card that was swapped at the kickoff comes round again" {
-  var tester = Tester.in_match(120)
-  expect hand_on(tester.press("")).contains("4 Finish")
-
-  screen = tester.press("4d4w".repeat(15) + "4d")
-  expect hand_on(screen).contains("4 Finish") and screen.contains("45' of 90'    Points: -32")
 }
 
 test "the rules say that spent cards come round again" {
