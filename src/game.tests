@@ -11,6 +11,25 @@ fn Game.say(edit self, card: Card, player: Player, target: Str) {
   @announce(0, call_of(self, card, player, target))
 }
 
+// One of a card's calls at random. Only a careless commentator picks one that's too far, and
+// seldom.
+fn Game.draw_call(self, card: Card, edit rng: random.Rng, is_careless: Bool = false) -> Call? {
+  calls = card.calls(@ball, @score())
+  rng.choice(calls.filter(call => (is_careless and rng.chance(0.1)) or @is_in_reach(call)))
+}
+
+// A card to spend, and the call to make with it. With no call, it goes on a waffle.
+type Turn { slot: Slot, call: Call? }
+
+fn Game.draw_turn(self, edit rng: random.Rng, is_careless: Bool = false) -> Turn {
+  slot = rng.below(hand_size)
+  Turn { slot, call: @draw_call(@hand[slot], edit rng, is_careless) }
+}
+
+fn Game.take_turn(edit self, turn: Turn) {
+  if turn.call is some(call) { @announce(turn.slot, call) } else { @waffle(turn.slot) }
+}
+
 expect cards.full_deck().size == hand_size + last_beat
 
 // With this seed, the first glimpse is of Orr at G3 on beat 4.
@@ -195,11 +214,10 @@ test "a call that's marked as too far never stands" {
   seed = each(u32(0), u32(2), u32(12))
   var rng = random.new(seed), game = Game.new(seed)
   while game.beat() < 6 {
-    slot = rng.below(hand_size)
-    expect game.calls(slot)
+    turn = game.draw_turn(edit rng)
+    expect game.calls(turn.slot)
       .all(call => game.is_in_reach(call) or not game.would_stand(:standing(call, 0)))
-    options = game.calls(slot).filter(call => game.is_in_reach(call))
-    if rng.choice(options) is some(call) { game.announce(slot, call) } else { game.waffle(slot) }
+    game.take_turn(turn)
   }
 }
 
@@ -299,17 +317,10 @@ test "a story goes just as it would without the swaps, apart from 2 points for e
       swaps += 1
     }
 
-    slot = rng.below(hand_size)
-    plain.hand[slot] = game.hand[slot]
-    options = game.calls(slot).filter(call => rng.chance(0.1) or game.is_in_reach(call))
-    if rng.choice(options) is some(call) {
-      game.announce(slot, call)
-      plain.announce(slot, call)
-    } else {
-      game.waffle(slot)
-      plain.waffle(slot)
-    }
-
+    turn = game.draw_turn(edit rng, is_careless: true)
+    plain.hand[turn.slot] = game.hand[turn.slot]
+    game.take_turn(turn)
+    plain.take_turn(turn)
     expect Game { ..game, hand: plain.hand, deck: plain.deck, swaps: [] } == plain
     expect game.points() == plain.points() - 2 * swaps
   }
@@ -339,18 +350,11 @@ test "listeners object just when the story is impossible, and to its first bad c
   set_time_limit(120s)
   var rng = random.new(seed), game = Game.new(seed)
   for beat in 1..=10 {
-    slot = rng.below(hand_size)
-    options = game.calls(slot).filter(call => rng.chance(0.1) or game.is_in_reach(call))
+    turn = game.draw_turn(edit rng, is_careless: true)
     (points, shown) = (game.points(), game.glimpses)
-    var said = copy game.lines, earned = 0
-    if rng.choice(options) is some(call) {
-      earned += game.points_for(call)
-      said.push(:standing(call, 0))
-      game.announce(slot, call)
-    } else {
-      said.push(:waffle)
-      game.waffle(slot)
-    }
+    said = game.lines + [if turn.call is some(call) { Line.standing(call, 0) } else { :waffle }]
+    var earned: Int = if turn.call is some(call) { game.points_for(call) } else { 0 }
+    game.take_turn(turn)
 
     objection = game.objections.first_where(raised => raised.beat == beat)
     expect objection?.culprit_beat == beat_objected_to(said, shown)
@@ -376,11 +380,7 @@ test "listeners object just when the story is impossible, and to its first bad c
 test "careless commentary still ends with a replay that fits it" (seed: u32) {
   set_time_limit(120s)
   var rng = random.new(seed), game = Game.new(seed)
-  while not game.is_over() {
-    slot = rng.below(hand_size)
-    options = game.calls(slot).filter(call => rng.chance(0.1) or game.is_in_reach(call))
-    if rng.choice(options) is some(call) { game.announce(slot, call) } else { game.waffle(slot) }
-  }
+  while not game.is_over() { game.take_turn(game.draw_turn(edit rng, is_careless: true)) }
 
   replay = game.replay()
   expect pitch.is_legal(replay) and replay.size == last_beat + 1
@@ -433,9 +433,7 @@ fn check_first_bonus(seed: u32) {
       }
     }
 
-    slot = rng.below(hand_size)
-    options = game.calls(slot).filter(call => game.is_in_reach(call))
-    if rng.choice(options) is some(call) { game.announce(slot, call) } else { game.waffle(slot) }
+    game.take_turn(game.draw_turn(edit rng))
   }
 }
 
@@ -449,15 +447,11 @@ test "the bonus goes by the same rule after an early goal" { check_first_bonus(4
 test "falling silent as soon as the fog parts is always safe" (seed: u32) {
   var rng = random.new(seed), game = Game.new(seed)
   while game.beat() < 10 {
-    slot = rng.below(hand_size)
-    options = game.calls(slot).filter(call => game.is_in_reach(call))
-    if game.coming_glimpse() is none and rng.choice(options) is some(call) {
-      game.announce(slot, call)
-    } else {
-      objections = game.objections.size
-      game.waffle(slot)
-      expect game.objections.size == objections
-    }
+    var turn = game.draw_turn(edit rng)
+    if game.coming_glimpse() is not none { turn.call = none }
+    objections = game.objections.size
+    game.take_turn(turn)
+    if turn.call is none { expect game.objections.size == objections }
   }
 }
 
@@ -504,8 +498,7 @@ fn check_each_ball(seed: u32, beats: Size) {
   while game.beat() < beats {
     before = copy game
     card = if rng.chance(0.6) { Card.run } else { game.hand[0] }
-    options = card.calls(game.ball, game.score()).filter(call => game.is_in_reach(call))
-    if rng.chance(0.25) and rng.choice(options) is some(call) {
+    if rng.chance(0.25) and game.draw_call(card, edit rng) is some(call) {
       game.hand[0] = card
       game.announce(0, call)
     } else if game.can_check_score() and rng.chance(0.5) {
