@@ -1,5 +1,5 @@
 // The state of the interface: which screen is up, and where the chosen card is aimed.
-import ./cards { Call }
+import ./cards { CardCall }
 import ./game { Game, Objection, Slot }
 import ./pitch { Column, Player, Row, Square }
 import ./replay { Replay }
@@ -43,7 +43,7 @@ pub fn App.choose(edit self, slot: Slot) {
   }))
 }
 
-fn steps_from_scoring(call: Call) -> Int {
+fn steps_from_scoring(call: CardCall) -> Int {
   mover = if call.ball_after() is some(:held(holder, _)) { holder } else { call.player }
   mover.team.steps_to_net(call.target)
 }
@@ -69,7 +69,7 @@ pub fn App.next_player(edit self) {
   @go_to(:aiming(Aim { ..aim, player: players[(position + 1) % players.size] }))
 }
 
-pub fn App.call_for(self, aim: Aim) -> Call? {
+pub fn App.call_for(self, aim: Aim) -> CardCall? {
   @game.calls(aim.slot).first_where(call => call.player == aim.player and call.target == aim.target)
 }
 

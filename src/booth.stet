@@ -2,7 +2,7 @@
 import extra/term_ui as ui
 import extra/tui { Run, Style }
 import ./app { Aim, App }
-import ./cards { Call }
+import ./cards { CardCall }
 import ./field { Field }
 import ./game {
   Game, Objection, Slot, danger_bonus, hand_size, hat_trick_bonus, spot_on_bonus, swap_cost,
@@ -168,7 +168,7 @@ fn too_soon(game: Game) {
   }
 }
 
-fn points_preview(game: Game, call: Call) {
+fn points_preview(game: Game, call: CardCall) {
   var sum = "thrill {call.card.thrill}"
   if call.is_dangerous() { sum.add(" + danger {danger_bonus}") }
   if game.flow() > 0 { sum.add(" + flow {game.flow()}") }
@@ -187,7 +187,7 @@ fn points_preview(game: Game, call: Call) {
   ui.styled_text(runs, wraps: false)
 }
 
-fn warning(game: Game, call: Call) {
+fn warning(game: Game, call: CardCall) {
   if game.is_in_reach(call) {
     ui.label(
       "     Impossible! That doesn't fit what you've said and the crowd has seen.",

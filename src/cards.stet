@@ -29,17 +29,17 @@ pub fn Card.played_on(self, ball: Ball) -> Card {
 // One announcement. `from` and `score` are the ball and the score on the beat before. `player` is
 // whom the commentator picks out, which is the holder if the card involves nobody else. A goal's
 // `target` is where it's shot from.
-pub data Call { card: Card, from: Ball, score: Score, player: Player, target: Square }
+pub data CardCall { card: Card, from: Ball, score: Score, player: Player, target: Square }
   where card is not :nutmeg or from is :held(_, _)
 
 // It names no player or square, so those that it holds mean nothing.
-pub fn Call.score_check(from: Ball, score: Score) -> Call {
-  Call { card: :score_check, from, score, player: :kay, target: from.square() }
+pub fn CardCall.score_check(from: Ball, score: Score) -> CardCall {
+  CardCall { card: :score_check, from, score, player: :kay, target: from.square() }
 }
 
 // All the calls that a card can make. They move the ball legally, but whether the players could be
 // where they're needed is for the commentator to work out.
-pub fn Card.calls(self, from: Ball, score: Score) -> List<Call> {
+pub fn Card.calls(self, from: Ball, score: Score) -> List<CardCall> {
   claim every call in result {
     call.from == from and call.score == score and call.card == @played_on(from)
   }
@@ -56,11 +56,11 @@ pub fn Card.calls(self, from: Ball, score: Score) -> List<Call> {
 
   card = @played_on(from)
   Player.all
-    .flat_map(player => pitch.squares.map(target => Call { card, from, score, player, target }))
+    .flat_map(player => pitch.squares.map(target => CardCall { card, from, score, player, target }))
     .filter(call => call.suits_card())
 }
 
-fn Call.suits_card(self) -> Bool {
+fn CardCall.suits_card(self) -> Bool {
   :held(holder, square) =
     @from else return @card is :run or @from.can_become(:held(@player, @target))
 
@@ -87,7 +87,7 @@ fn Call.suits_card(self) -> Bool {
 }
 
 // Where the call leaves the ball. A run or a score check says nothing about it.
-pub fn Call.ball_after(self) -> Ball? {
+pub fn CardCall.ball_after(self) -> Ball? {
   match @card {
     :run | :score_check => none
     :pass | :long_ball | :dribble | :tackle | :intercept | :collect => :held(@player, @target)
@@ -97,23 +97,23 @@ pub fn Call.ball_after(self) -> Ball? {
   }
 }
 
-pub fn Call.is_goal(self) -> Bool { @card is :finish | :screamer }
+pub fn CardCall.is_goal(self) -> Bool { @card is :finish | :screamer }
 
-pub fn Call.is_goal_for(self, team: Team) -> Bool { @is_goal() and @player.team == team }
+pub fn CardCall.is_goal_for(self, team: Team) -> Bool { @is_goal() and @player.team == team }
 
-pub fn Call.speaks_score(self) -> Bool { @is_goal() or @card is :score_check }
+pub fn CardCall.speaks_score(self) -> Bool { @is_goal() or @card is :score_check }
 
 // How many goals a team has once the call is made. A goal or a score check says it of both.
-pub fn Call.goals_after(self, team: Team) -> Int {
+pub fn CardCall.goals_after(self, team: Team) -> Int {
   @score.goals_for(team) + if @is_goal_for(team) { 1 } else { 0 }
 }
 
-pub fn Call.drama(self) -> Drama? {
+pub fn CardCall.drama(self) -> Drama? {
   if @is_goal() { @score.drama_of_goal(@player.team) } else { none }
 }
 
 // Where the call needs its `player` to be. Someone who kicks the ball away is free to go.
-pub fn Call.player_place(self) -> Square? {
+pub fn CardCall.player_place(self) -> Square? {
   match @card {
     :run | :pass | :long_ball | :dribble | :tackle | :intercept | :collect => @target
     :nutmeg => @from.square()
@@ -123,7 +123,7 @@ pub fn Call.player_place(self) -> Square? {
 
 // What it means for a call to be true, if play went from `before` to `after` on its beat. The
 // claims about the story rest on this, so it mustn't share code with `clues`.
-pub spec fn Call.is_true_of(self, before: Scene, after: Scene) -> Bool {
+pub spec fn CardCall.is_true_of(self, before: Scene, after: Scene) -> Bool {
   opaque
 
   holder = @from.holder() else @player
@@ -142,7 +142,7 @@ pub spec fn Call.is_true_of(self, before: Scene, after: Scene) -> Bool {
 
 // All that the commentator is held to by making this call at `beat`. A spoken score also rules out
 // earlier goals that nobody called or saw, but no story needs one, so that takes no clue.
-pub fn Call.clues(self, beat: Size) -> List<Clue> {
+pub fn CardCall.clues(self, beat: Size) -> List<Clue> {
   require beat > 0
 
   claim every clue in result { beat - 1 <= clue.beat <= beat }
@@ -170,6 +170,6 @@ pub fn Call.clues(self, beat: Size) -> List<Clue> {
 }
 
 // Returns whether the call leaves someone on the ball and near enough to shoot.
-pub fn Call.is_dangerous(self) -> Bool {
+pub fn CardCall.is_dangerous(self) -> Bool {
   @ball_after() is some(:held(player, square)) and player.team.steps_to_net(square) <= kick_range
 }

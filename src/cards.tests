@@ -48,14 +48,14 @@ test "any card but a run collects a ball that nobody has" {
 
 test "a call claims what it says, and no more" {
   from = Ball.held(:kay, at("D2"))
-  call = Call { card: :tackle, from, score: goalless, player: :orr, target: at("E2") }
+  call = CardCall { card: :tackle, from, score: goalless, player: :orr, target: at("E2") }
   won: List<Clue> = [ball_at(4, from), ball_at(5, :held(:orr, at("E2"))), player_at(5, :orr, "E2")]
   expect call.clues(5) == won + [player_at(5, :kay, "E2")]
-  expect Call { ..call, card: :intercept }.clues(5) == won
-  expect Call { ..call, card: :run }.clues(5) == [player_at(5, :orr, "E2")]
-  expect Call { ..call, card: :hoof, player: :kay }.clues(5)
+  expect CardCall { ..call, card: :intercept }.clues(5) == won
+  expect CardCall { ..call, card: :run }.clues(5) == [player_at(5, :orr, "E2")]
+  expect CardCall { ..call, card: :hoof, player: :kay }.clues(5)
     == [ball_at(4, from), ball_at(5, :loose(at("E2")))]
-  expect Call { ..call, card: :nutmeg }.clues(5)
+  expect CardCall { ..call, card: :nutmeg }.clues(5)
     == [ball_at(4, from), ball_at(5, :held(:kay, at("E2"))), player_at(5, :orr, "D2")]
 }
 
@@ -84,7 +84,7 @@ test "the more exciting the card, the more it earns" {
 fn dangerous_targets(card: Card, player: Player) -> Text {
   pitch.squares
     .filter(
-      target => Call {
+      target => CardCall {
         card,
         from: pitch.kickoff.ball,
         score: goalless,

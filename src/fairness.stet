@@ -1,7 +1,7 @@
 // What a fair broadcast is, in the terms that the game's claims use. None of this is built. It goes
 // straight from the lines and glimpses to the laws, and mustn't share the game's way of gathering
 // clues, since that's what it checks.
-import ./cards { Call }
+import ./cards { CardCall }
 import ./game { Game, Line, Objection }
 import ./pitch { Ball, Clue, Scene, Team }
 import ./reality { last_beat }
@@ -65,7 +65,7 @@ pub spec fn names_first_impossible(objection: Objection, glimpses: [Clue], said:
 }
 
 // A legal match fits the story, with the glimpses that it has reached, and then has this call.
-pub spec fn fits_what_is_known(call: Call, glimpses: [Clue], lines: [Line]) -> Bool {
+pub spec fn fits_what_is_known(call: CardCall, glimpses: [Clue], lines: [Line]) -> Bool {
   now = lines.size
   any scenes: List<Scene> {
     pitch.is_match_for(scenes, [], now + 1)

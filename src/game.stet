@@ -5,7 +5,7 @@ part game/story
 part proofs/ball, proofs/goals, proofs/objections, proofs/replay, proofs/story
 
 import random
-import ./cards { Call, Card }
+import ./cards { CardCall, Card }
 import ./fairness
 import ./listeners { Reason, Sighting }
 import ./pitch { Ball, Clue, Player, Scene, Team }
@@ -78,7 +78,7 @@ pub fn Game.beat(self) -> Size { @lines.size }
 pub fn Game.is_over(self) -> Bool { @beat() >= last_beat }
 
 // Plays a card, to make one of its calls.
-pub fn Game.announce(edit self, slot: Slot, call: Call) {
+pub fn Game.announce(edit self, slot: Slot, call: CardCall) {
   require not @is_over(), @calls(slot).has(call)
 
   claim fairness.is_fair_turn(old self, :standing(call, (old self).points_for(call)), self)

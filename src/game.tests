@@ -7,8 +7,8 @@ const orr_in_the_corner = 0
 // With this one, it's of Lee with the ball at E1 on beat 4.
 const lee_on_the_ball = 2
 
-fn call_of(game: Game, card: Card, player: Player, target: Str) -> Call {
-  Call { card, from: game.ball, score: game.score(), player, target: at(target) }
+fn call_of(game: Game, card: Card, player: Player, target: Str) -> CardCall {
+  CardCall { card, from: game.ball, score: game.score(), player, target: at(target) }
 }
 
 // Makes a call with a card from up the sleeve.
@@ -18,13 +18,13 @@ fn Game.say(edit self, card: Card, player: Player, target: Str) {
 }
 
 // One of a card's calls at random. Only a careless commentator ever picks one that's too far.
-fn Game.draw_call(self, card: Card, edit rng: random.Rng, is_careless: Bool = false) -> Call? {
+fn Game.draw_call(self, card: Card, edit rng: random.Rng, is_careless: Bool = false) -> CardCall? {
   calls = card.calls(@ball, @score())
   rng.choice(calls.filter(call => (is_careless and rng.chance(0.1)) or @is_in_reach(call)))
 }
 
 // A card to spend, and the call to make with it. With no call, it goes on a waffle.
-type Turn { slot: Slot, call: Call? }
+type Turn { slot: Slot, call: CardCall? }
 
 fn Game.draw_turn(self, edit rng: random.Rng, is_careless: Bool = false) -> Turn {
   slot = rng.below(hand_size)

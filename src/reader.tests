@@ -1,6 +1,6 @@
 // Reads a call's words as a listener would, without looking at what the game holds the call to.
 // New words fail until they're listed here, so list them by what they mean in plain English.
-import ./cards { Call }
+import ./cards { CardCall }
 import ./helpers { ball_at }
 import ./pitch { Clue, Team }
 import ./words
@@ -38,8 +38,8 @@ fn Reading.hear(edit self, meaning: [Clue], wordings: [Text]) {
 }
 
 // All that the words of a call at `beat` tell a listener about the players and the ball.
-pub fn meaning_of(call: Call, beat: Size) -> Set<Clue> {
-  Call { player, target, .. } = call
+pub fn meaning_of(call: CardCall, beat: Size) -> Set<Clue> {
+  CardCall { player, target, .. } = call
   (holder, from) = (call.from.holder() else player, call.from.square())
   (h, p) = (holder.title, player.title)
   had_it = ball_at(beat - 1, :held(holder, from))

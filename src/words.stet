@@ -1,6 +1,6 @@
 // What the commentator and the listeners say. A call's words give all that it claims, and say
 // nothing more about the players or the ball.
-import ./cards { Call, Card }
+import ./cards { CardCall, Card }
 import ./game { Line, Objection }
 import ./listeners { Dash, Sighting }
 import ./pitch { Ball, Fact, Team }
@@ -79,7 +79,7 @@ const waffles = [
   "It's a game of two halves, and this is one of them.",
 ]
 
-pub fn for_call(call: Call, beat: Size) -> Text {
+pub fn for_call(call: CardCall, beat: Size) -> Text {
   phrases(call.card, call.from)[beat % 2]
     .replace("HOLDER", (call.from.holder() else call.player).title)
     .replace("PLAYER", call.player.title)

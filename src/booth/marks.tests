@@ -1,6 +1,6 @@
 // The ◆ and × marks, with the warnings, the dimming and the reminder that go with them.
 import random
-import ../cards { Call }
+import ../cards { CardCall }
 import ../game { Game, Slot }
 import ../helpers { at }
 import ../solver
@@ -27,7 +27,7 @@ test "a call that's in reach but can't stand has a × and a warning, and no poin
 }
 
 // The plain version of a ◆: a search from the kickoff, which leaves out the coming glimpse.
-fn deserves_diamond(game: Game, call: Call) -> Bool {
+fn deserves_diamond(game: Game, call: CardCall) -> Bool {
   var clues = game.glimpses.filter(glimpse => glimpse.beat <= game.beat())
   for i, line in game.lines {
     if line is :standing(said, _) { clues.append(said.clues(i + 1)) }

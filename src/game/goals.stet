@@ -32,7 +32,7 @@ fn Game.has_goal(self, team: Team, beat: Size) -> Bool {
     or @glimpses.has(Clue { beat, fact: :ball(:goal(team)) })
 }
 
-fn goals_called_in(lines: [Line]) -> List<Call> {
+fn goals_called_in(lines: [Line]) -> List<CardCall> {
   claim result.is_empty() == calls_no_goal(lines, 0)
 
   lines.filter_map(line => if line is :standing(call, _) and call.is_goal() {
@@ -42,7 +42,7 @@ fn goals_called_in(lines: [Line]) -> List<Call> {
   })
 }
 
-pub fn Game.score_check(self) -> Call { Call.score_check(@ball, @score()) }
+pub fn Game.score_check(self) -> CardCall { CardCall.score_check(@ball, @score()) }
 
 // The first beat that a score check may be on, which may have passed or be after the whistle.
 pub fn Game.first_check_beat(self) -> Int {

@@ -6,7 +6,7 @@ pub const swap_cost = 2
 
 pub type Slot = Int where 0 <= it < hand_size
 
-pub fn Game.calls(self, slot: Slot) -> List<Call> {
+pub fn Game.calls(self, slot: Slot) -> List<CardCall> {
   claim every call in result {
     call.from == @ball and call.score == @score() and call.card == @hand[slot].played_on(@ball)
   }

@@ -7,11 +7,11 @@ pub const objection_cost = 10
 pub data Objection {
   beat: Size,
   culprit_beat: Size,
-  culprit: Call,
+  culprit: CardCall,
   reason: Reason,
   cost: Int,
   // The goals that it takes off the score.
-  chalked_off: List<Call> = [],
+  chalked_off: List<CardCall> = [],
 }
 
 // Adds a line to the story, takes back whatever the listeners object to, and places the ball.

@@ -27,7 +27,7 @@ fn Line.points(self) -> Int {
 
 fn points_in(lines: [Line]) -> Int { lines.sum(line => line.points()) }
 
-pub fn Game.points_for(self, call: Call) -> Points {
+pub fn Game.points_for(self, call: CardCall) -> Points {
   claim result - call.card.thrill - @flow() - @drama_for(call)
     == if call.is_dangerous() { 2 } else if @is_hat_trick(call) { 15 } else { 0 }
 
@@ -48,7 +48,7 @@ pub fn Game.flow(self) -> Size {
 }
 
 // What a goal adds for the difference that it makes.
-pub fn Game.drama_for(self, call: Call) -> Size {
+pub fn Game.drama_for(self, call: CardCall) -> Size {
   spec ours = call.score.goals_for(call.player.team)
   spec theirs = call.score.rovers + call.score.town - ours
   spec times = if 3 * (@lines.size + 1) >= 78 { 2 } else { 1 }
@@ -62,7 +62,7 @@ pub fn Game.drama_for(self, call: Call) -> Size {
 }
 
 // Returns whether the call would be its player's third standing goal.
-pub fn Game.is_hat_trick(self, call: Call) -> Bool {
+pub fn Game.is_hat_trick(self, call: CardCall) -> Bool {
   claim result
     == (call.is_goal()
       and @lines.count(line => {
@@ -100,7 +100,7 @@ pub fn Game.is_spot_on(self, glimpse: Clue) -> Bool {
 
 // Returns whether making this call now would earn the bonus. A call that's in reach can still be
 // impossible, so this asks the solver.
-pub fn Game.would_be_spot_on(self, call: Call) -> Bool {
+pub fn Game.would_be_spot_on(self, call: CardCall) -> Bool {
   claim result
     == (@would_stand(:standing(call, 0)) and any glimpse in @glimpses {
       glimpse.beat == @beat() + 1 and pitch.say(call.clues(@beat() + 1), glimpse)

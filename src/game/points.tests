@@ -19,7 +19,7 @@ test "the bonus for calls in a row stops at 3, and starts again after a waffle o
   expect game.lines.map(line => line.points()) == [1, 2, 3, 4, 4, 0, 1, 2]
 }
 
-fn goal_by(player: Player) -> Call {
+fn goal_by(player: Player) -> CardCall {
   square = at(if player.team is :rovers { "F2" } else { "B2" })
   Card.finish.calls(:held(player, square), goalless)[0]
 }

@@ -2,7 +2,7 @@
 part of game
 
 // What was said on one beat. A call that stands holds the points that it earned.
-pub type Line = waffle | standing(Call, Points) | withdrawn(Call)
+pub type Line = waffle | standing(CardCall, Points) | withdrawn(CardCall)
 
 fn Line.clues(self, beat: Size) -> List<Clue> {
   claim are_clues_of(result, self, beat)
@@ -50,7 +50,7 @@ fn Game.would_stand(self, line: Line) -> Bool {
 }
 
 // Returns whether the call gets a ◆. The coming glimpse is for the commentator to work out.
-pub fn Game.fits_story(self, call: Call) -> Bool {
+pub fn Game.fits_story(self, call: CardCall) -> Bool {
   claim result == fairness.fits_what_is_known(call, @glimpses, @lines)
 
   next = @beat() + 1
@@ -70,7 +70,7 @@ pub fn Game.last_seen(self, player: Player) -> Sighting {
 }
 
 // Returns whether the call's player has had time to get there since the story last placed them.
-pub fn Game.is_in_reach(self, call: Call) -> Bool {
+pub fn Game.is_in_reach(self, call: CardCall) -> Bool {
   place = call.player_place() else return true
   seen = @last_seen(call.player)
   seen.square.steps_to(place) <= @beat() + 1 - seen.beat

@@ -153,7 +153,7 @@ proof fn spoken_scores_can_be_met(glimpses: [Clue], lines: [Line], beat: Int) {
 // fits the story fits those too, once the goals that nobody called or saw are made misses.
 pub proof fn spoken_scores_rule_out_nothing_else(
   game: Game,
-  call: Call,
+  call: CardCall,
   scenes: List<Scene>,
   beat: Int,
 ) {
@@ -179,7 +179,7 @@ pub proof fn spoken_scores_rule_out_nothing_else(
   }
 }
 
-proof fn call_joins_what_is_heard(call: Call, heard: [Clue], glimpses: [Clue], lines: [Line]) {
+proof fn call_joins_what_is_heard(call: CardCall, heard: [Clue], glimpses: [Clue], lines: [Line]) {
   require every clue: Clue {
     heard.has(clue) == (glimpses.has(clue) and clue.beat <= lines.size)
   }
