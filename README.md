@@ -38,7 +38,7 @@ It needs a window of 80 by 24, and opens with three pages of rules, which Tab tu
 Your *story* is the glimpses that you've reached and the calls that *stand*, which are those that you
 haven't had to take back. It's *possible* if a legal match fits it, including every score that those
 calls gave. The laws of a legal match are in src/pitch.stet, what makes a call true is
-`CardCall.is_true_of` in src/cards.stet, and src/fairness.stet has the exact terms.
+`Call.is_true_of` in src/calls.stet, and src/fairness.stet has the exact terms.
 
 The proofs are about the game's state. The keys, and all that's said or drawn on screen, are only
 tested.

@@ -142,7 +142,7 @@ fn transcript_line(game: Game, beat: Size) {
 fn prompt(app: App) {
   :aiming(aim) = app.screen else return invitation(app.game)
   if app.call_for(aim) is some(call) {
-    ui.label("Say: {words.for_call(call, app.game.beat() + 1)}", style: chosen)
+    ui.label("Say: {words.for_card_call(call, app.game.beat() + 1)}", style: chosen)
     if app.game.fits_story(call) { points_preview(app.game, call) } else { warning(app.game, call) }
   } else if app.game.calls(aim.slot).is_empty() {
     ui.label("This card needs the ball {app.game.hand[aim.slot].hint}. Pick another, or waffle.")
@@ -175,7 +175,7 @@ fn points_preview(game: Game, call: CardCall) {
   if call.drama() is some(drama) { sum.add(" + {drama.title} {game.drama_for(call)}") }
   if game.is_hat_trick(call) { sum.add(" + hat trick {hat_trick_bonus}") }
   var runs: List<Run> = [
-    Run { text: "     +{game.points_for(call)} ", style: good },
+    Run { text: "     +{game.points_for(:card(call))} ", style: good },
     Run { text: "({sum})", style: muted },
   ]
   if game.would_be_spot_on(call) {

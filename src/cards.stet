@@ -2,22 +2,20 @@
 import ./pitch { Ball, Clue, Fact, Player, Scene, Square, Team, kick_range }
 import ./score { Drama, Score }
 
-// Collect isn't in the deck. Other cards are played as it while nobody has the ball. Nor is Score
-// check, for which any card can be discarded.
-pub table Card | title: Str    | hint: Str       | thrill: Size | copies: Size {
-  pass         | "Pass"        | "1-2 steps"     | 2            | 5
-  long_ball    | "Long ball"   | "2-3 steps"     | 4            | 4
-  dribble      | "Dribble"     | "carry it 1"    | 2            | 4
-  nutmeg       | "Nutmeg"      | "past a rival"  | 5            | 2
-  run          | "Run"         | "move a player" | 1            | 4
-  tackle       | "Tackle"      | "win it, 0-1"   | 4            | 4
-  intercept    | "Intercept"   | "win it, 1-3"   | 3            | 3
-  hoof         | "Hoof"        | "loose, 1-3"    | 1            | 3
-  woodwork     | "Woodwork"    | "1-3 from net"  | 8            | 2
-  finish       | "Finish"      | "1-2 from net"  | 8            | 2
-  screamer     | "Screamer"    | "3 from net"    | 8            | 2
-  collect      | "Collect"     | "loose, 0-1"    | 1            | 0
-  score_check  | "Score check" | "any card"      | 3            | 0
+// Collect isn't in the deck. Other cards are played as it while nobody has the ball.
+pub table Card | title: Str  | hint: Str       | thrill: Size | copies: Size {
+  pass         | "Pass"      | "1-2 steps"     | 2            | 5
+  long_ball    | "Long ball" | "2-3 steps"     | 4            | 4
+  dribble      | "Dribble"   | "carry it 1"    | 2            | 4
+  nutmeg       | "Nutmeg"    | "past a rival"  | 5            | 2
+  run          | "Run"       | "move a player" | 1            | 4
+  tackle       | "Tackle"    | "win it, 0-1"   | 4            | 4
+  intercept    | "Intercept" | "win it, 1-3"   | 3            | 3
+  hoof         | "Hoof"      | "loose, 1-3"    | 1            | 3
+  woodwork     | "Woodwork"  | "1-3 from net"  | 8            | 2
+  finish       | "Finish"    | "1-2 from net"  | 8            | 2
+  screamer     | "Screamer"  | "3 from net"    | 8            | 2
+  collect      | "Collect"   | "loose, 0-1"    | 1            | 0
 }
 
 pub fn full_deck() -> List<Card> { Card.all.flat_map(card => List.filled(card.copies, card)) }
@@ -26,16 +24,11 @@ pub fn Card.played_on(self, ball: Ball) -> Card {
   if self is :run or ball is :held(_, _) { self } else { :collect }
 }
 
-// One announcement. `from` and `score` are the ball and the score on the beat before. `player` is
-// whom the commentator picks out, which is the holder if the card involves nobody else. A goal's
-// `target` is where it's shot from.
+// A call that's made with a card. `from` and `score` are the ball and the score on the beat before.
+// `player` is whom the commentator picks out, which is the holder if the card involves nobody else.
+// A goal's `target` is where it's shot from.
 pub data CardCall { card: Card, from: Ball, score: Score, player: Player, target: Square }
   where card is not :nutmeg or from is :held(_, _)
-
-// It names no player or square, so those that it holds mean nothing.
-pub fn CardCall.score_check(from: Ball, score: Score) -> CardCall {
-  CardCall { card: :score_check, from, score, player: :kay, target: from.square() }
-}
 
 // All the calls that a card can make. They move the ball legally, but whether the players could be
 // where they're needed is for the commentator to work out.
@@ -82,14 +75,14 @@ fn CardCall.suits_card(self) -> Bool {
       is_holder and max(range, steps) <= kick_range and holder.team.steps_to_net(@target) <= 2
     :finish => is_holder and steps == 0 and range < kick_range
     :screamer => is_holder and steps == 0 and range == kick_range
-    :collect | :score_check => false
+    :collect => false
   }
 }
 
-// Where the call leaves the ball. A run or a score check says nothing about it.
+// Where the call leaves the ball. A run says nothing about it.
 pub fn CardCall.ball_after(self) -> Ball? {
   match @card {
-    :run | :score_check => none
+    :run => none
     :pass | :long_ball | :dribble | :tackle | :intercept | :collect => :held(@player, @target)
     :nutmeg => :held(@from.holder() else panic("a nutmeg starts with the ball held"), @target)
     :hoof | :woodwork => :loose(@target)
@@ -101,9 +94,7 @@ pub fn CardCall.is_goal(self) -> Bool { @card is :finish | :screamer }
 
 pub fn CardCall.is_goal_for(self, team: Team) -> Bool { @is_goal() and @player.team == team }
 
-pub fn CardCall.speaks_score(self) -> Bool { @is_goal() or @card is :score_check }
-
-// How many goals a team has once the call is made. A goal or a score check says it of both.
+// How many goals a team has once the call is made. A goal's words say it of both.
 pub fn CardCall.goals_after(self, team: Team) -> Int {
   @score.goals_for(team) + if @is_goal_for(team) { 1 } else { 0 }
 }
@@ -117,31 +108,28 @@ pub fn CardCall.player_place(self) -> Square? {
   match @card {
     :run | :pass | :long_ball | :dribble | :tackle | :intercept | :collect => @target
     :nutmeg => @from.square()
-    :hoof | :woodwork | :finish | :screamer | :score_check => none
+    :hoof | :woodwork | :finish | :screamer => none
   }
 }
 
-// What it means for a call to be true, if play went from `before` to `after` on its beat. The
-// claims about the story rest on this, so it mustn't share code with `clues`.
+// A card's part of `Call.is_true_of`, so this too mustn't share code with `clues`.
 pub spec fn CardCall.is_true_of(self, before: Scene, after: Scene) -> Bool {
   opaque
 
   holder = @from.holder() else @player
   is_at_target = after.place_of(@player) == @target
   gets_ball = is_at_target and after.ball == :held(@player, @target)
-  (@card is :run | :score_check or before.ball == @from) and match @card {
+  (@card is :run or before.ball == @from) and match @card {
     :run => is_at_target
     :pass | :long_ball | :dribble | :intercept | :collect => gets_ball
     :tackle => gets_ball and after.place_of(holder) == @target
     :nutmeg => after.ball == :held(holder, @target) and after.place_of(@player) == @from.square()
     :hoof | :woodwork => after.ball == :loose(@target)
     :finish | :screamer => after.ball == :goal(@player.team)
-    :score_check => after.ball is not :goal(_)
   }
 }
 
-// All that the commentator is held to by making this call at `beat`. A spoken score also rules out
-// earlier goals that nobody called or saw, but no story needs one, so that takes no clue.
+// All that the commentator is held to by making this call at `beat`.
 pub fn CardCall.clues(self, beat: Size) -> List<Clue> {
   require beat > 0
 
@@ -163,8 +151,6 @@ pub fn CardCall.clues(self, beat: Size) -> List<Clue> {
   if @card is :tackle and @from.holder() is some(victim) {
     clues.push(Clue { beat, fact: :player(victim, @target) })
   }
-
-  if @card is :score_check { clues.push(Clue { beat, fact: :no_goal }) }
 
   clues
 }

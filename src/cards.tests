@@ -70,7 +70,7 @@ test "the more exciting the card, the more it earns" {
     thrill = match card {
       :run | :hoof | :collect => 1
       :pass | :dribble => 2
-      :intercept | :score_check => 3
+      :intercept => 3
       :long_ball | :tackle => 4
       :nutmeg => 5
       :woodwork | :finish | :screamer => 8

@@ -1,7 +1,7 @@
 // What a fair broadcast is, in the terms that the game's claims use. None of this is built. It goes
 // straight from the lines and glimpses to the laws, and mustn't share the game's way of gathering
 // clues, since that's what it checks.
-import ./cards { CardCall }
+import ./calls { Call }
 import ./game { Game, Line, Objection }
 import ./pitch { Ball, Clue, Scene, Team }
 import ./reality { last_beat }
@@ -65,7 +65,7 @@ pub spec fn names_first_impossible(objection: Objection, glimpses: [Clue], said:
 }
 
 // A legal match fits the story, with the glimpses that it has reached, and then has this call.
-pub spec fn fits_what_is_known(call: CardCall, glimpses: [Clue], lines: [Line]) -> Bool {
+pub spec fn fits_what_is_known(call: Call, glimpses: [Clue], lines: [Line]) -> Bool {
   now = lines.size
   any scenes: List<Scene> {
     pitch.is_match_for(scenes, [], now + 1)
@@ -163,7 +163,7 @@ pub spec fn will_do(ball: Ball, glimpses: [Clue], lines: [Line]) -> Bool {
 
 // A glimpse or a standing call gives this ball for the story's latest beat.
 pub spec fn is_given(ball: Ball, glimpses: [Clue], lines: [Line]) -> Bool {
-  (lines.last() is some(:standing(call, _)) and call.ball_after() == ball)
+  (lines.last() is some(:standing(:card(call), _)) and call.ball_after() == ball)
     or any glimpse in glimpses { glimpse.beat == lines.size and glimpse.fact == :ball(ball) }
 }
 
@@ -200,7 +200,7 @@ pub spec fn follows_on(ball: Ball, had: Ball, glimpses: [Clue], lines: [Line]) -
 // objection names. A glimpse that's only now shown has no say.
 pub spec fn moves_the_ball_least(before: Game, after: Game) -> Bool {
   if after.objections.get(before.objections.size) is some(objection) {
-    is_nearest_that_will_do(after.ball, objection.culprit.from, before.glimpses, after.lines)
+    is_nearest_that_will_do(after.ball, objection.culprit.from(), before.glimpses, after.lines)
   } else {
     follows_on_if_it_can(after.ball, before.ball, before.glimpses, after.lines)
   }
@@ -243,7 +243,7 @@ pub spec fn is_as_near(ball: Ball, other: Ball, had: Ball) -> Bool {
 
 // A standing call or a glimpse has a goal for `team` on this beat.
 pub spec fn has_goal(team: Team, beat: Int, glimpses: [Clue], lines: [Line]) -> Bool {
-  (lines.get(beat - 1) is some(:standing(call, _))
+  (lines.get(beat - 1) is some(:standing(:card(call), _))
       and call.card is :finish | :screamer
       and call.player.team == team)
     or any glimpse in glimpses { glimpse.beat == beat and glimpse.fact == :ball(:goal(team)) }
@@ -290,7 +290,7 @@ pub spec fn is_unseen_goal(ball: Ball, beat: Int, glimpses: [Clue], lines: [Line
 // No call slips a goal into the story by kicking off after it.
 pub spec fn restarts_only_after_its_goals(glimpses: [Clue], lines: [Line]) -> Bool {
   every i, line in lines {
-    if line is :standing(call, _) and call.from is :goal(team) {
+    if line is :standing(call, _) and call.from() is :goal(team) {
       has_goal(team, i, glimpses, lines)
     }
   }
@@ -315,17 +315,22 @@ pub spec fn keeps_one_score(glimpses: [Clue], lines: [Line]) -> Bool {
   every i, line in lines {
     every team: Team {
       if line is :standing(call, _) {
-        call.score.goals_for(team) == story_goals(team, i, glimpses, lines)
+        call.score().goals_for(team) == story_goals(team, i, glimpses, lines)
       }
     }
   }
+}
+
+// The calls whose words give the score.
+pub spec fn is_goal_or_check(call: Call) -> Bool {
+  if call is :card(played) { played.card is :finish | :screamer } else { true }
 }
 
 // Each score that a standing call spoke is the match's, on that call's beat.
 pub spec fn has_the_spoken_scores(scenes: [Scene], lines: [Line]) -> Bool {
   every i, line in lines {
     every team: Team {
-      if line is :standing(call, _) and call.card is :finish | :screamer | :score_check {
+      if line is :standing(call, _) and is_goal_or_check(call) {
         call.goals_after(team) == match_goals(team, i + 1, scenes)
       }
     }
@@ -335,9 +340,7 @@ pub spec fn has_the_spoken_scores(scenes: [Scene], lines: [Line]) -> Bool {
 // This beat is 15' or more after the kickoff, and after every standing goal or score check.
 pub spec fn is_time_for_a_check(beat: Int, lines: [Line]) -> Bool {
   3 * beat >= 15 and every i, line in lines {
-    if line is :standing(call, _) and call.card is :finish | :screamer | :score_check {
-      3 * beat - 3 * (i + 1) >= 15
-    }
+    if line is :standing(call, _) and is_goal_or_check(call) { 3 * beat - 3 * (i + 1) >= 15 }
   }
 }
 

@@ -108,7 +108,7 @@ test "the replay on screen fits my words, and Tab shows the real match" {
   (told, real) = (game.replay(), game.real_match())
   var heard = copy game.glimpses
   for i, line in game.lines {
-    if line is :standing(call, _) { heard.extend(reader.meaning_of(call, i + 1).keys()) }
+    if line is :standing(:card(call), _) { heard.extend(reader.meaning_of(call, i + 1).keys()) }
   }
 
   // Otherwise the two matches could be swapped unnoticed.

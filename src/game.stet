@@ -5,7 +5,8 @@ part game/story
 part proofs/ball, proofs/goals, proofs/objections, proofs/replay, proofs/story
 
 import random
-import ./cards { CardCall, Card }
+import ./calls { Call }
+import ./cards { Card, CardCall }
 import ./fairness
 import ./listeners { Reason, Sighting }
 import ./pitch { Ball, Clue, Player, Scene, Team }
@@ -81,12 +82,13 @@ pub fn Game.is_over(self) -> Bool { @beat() >= last_beat }
 pub fn Game.announce(edit self, slot: Slot, call: CardCall) {
   require not @is_over(), @calls(slot).has(call)
 
-  claim fairness.is_fair_turn(old self, :standing(call, (old self).points_for(call)), self)
+  spec said = Call.card(call)
+  claim fairness.is_fair_turn(old self, :standing(said, (old self).points_for(said)), self)
   claim if (old self).fits_story(call) { fairness.only_a_due_glimpse_objects(old self, self) }
   claim never panics
   claim terminates
 
-  line = Line.standing(call, @points_for(call))
+  line = Line.standing(:card(call), @points_for(:card(call)))
   proof next_line_keeps_the_score(@glimpses, @lines, line)
   proof spoken_scores_can_be_met(@glimpses, @lines + [line], @lines.size + 1)
   @play(slot, line)
@@ -123,7 +125,7 @@ pub fn Game.waffle(edit self, slot: Slot) {
 
 fn Game.play(edit self, slot: Slot, line: Line) {
   proved require not @is_over()
-  proved require if line is :standing(call, _) { call.from == @ball and call.score == @score() }
+  proved require if line is :standing(call, _) { call.from() == @ball and call.score() == @score() }
   claim fairness.is_fair_turn(old self, line, self)
 
   @face_listeners(line)

@@ -46,7 +46,7 @@ pub fn meaning_of(call: CardCall, beat: Size) -> Set<Clue> {
   gets_it = ball_at(beat, :held(player, target))
   rivals: Team = if player.team is :rovers { :town } else { :rovers }
 
-  said = words.for_call(call, beat)
+  said = words.for_card_call(call, beat)
   var reading = Reading { unread: said }
   reading.hear(
     [had_it],

@@ -1,5 +1,5 @@
 // What every screen shares, and the pages of rules. The booth's tests are in src/booth/.
-import ./cards
+import ./calls { score_check_thrill }
 import ./game {
   danger_bonus, first_late_beat, hat_trick_bonus, max_flow_bonus, objection_cost, score_check_wait,
   spot_on_bonus, swap_cost,
@@ -98,7 +98,7 @@ test "the second page of rules gives the numbers that the game uses" {
   expect page.contains("+{Drama.one_back.points} as one back")
   expect page.contains("doubles from {words.minute(first_late_beat)} on")
   expect page.contains("+{hat_trick_bonus} for a hat trick")
-  expect page.contains("a call of thrill {cards.Card.score_check.thrill},")
+  expect page.contains("a call of thrill {score_check_thrill},")
   expect page.contains("come {words.minute(score_check_wait)} or more after kickoff")
 }
 

@@ -1,6 +1,7 @@
 // What the commentator and the listeners say. A call's words give all that it claims, and say
 // nothing more about the players or the ball.
-import ./cards { CardCall, Card }
+import ./calls { Call }
+import ./cards { Card, CardCall }
 import ./game { Line, Objection }
 import ./listeners { Dash, Sighting }
 import ./pitch { Ball, Fact, Team }
@@ -10,7 +11,7 @@ const minutes_per_beat = 3
 pub fn minute(beat: Size) -> Text { "{beat * minutes_per_beat}'" }
 
 // HOLDER had the ball at FROM a beat ago, and may have moved since, so never say "HOLDER at FROM".
-// The call names PLAYER and TARGET, and a goal takes the score from SCORE to TALLY.
+// The call names PLAYER and TARGET, and a goal takes the score to TALLY.
 fn phrases(card: Card, from: Ball) -> [Str; 2] {
   match card {
     :pass => [
@@ -65,7 +66,6 @@ fn phrases(card: Card, from: Ball) -> [Str; 2] {
       "It's loose at FROM, and PLAYER gathers it at TARGET.",
       "It bobbles about at FROM until PLAYER claims it at TARGET.",
     ]
-    :score_check => ["If you've just joined us, it's SCORE."; 2]
   }
 }
 
@@ -79,13 +79,19 @@ const waffles = [
   "It's a game of two halves, and this is one of them.",
 ]
 
-pub fn for_call(call: CardCall, beat: Size) -> Text {
+pub fn for_call(call: Call, beat: Size) -> Text {
+  match call {
+    :card(played) => for_card_call(played, beat)
+    :score_check(_, score) => "If you've just joined us, it's {score}."
+  }
+}
+
+pub fn for_card_call(call: CardCall, beat: Size) -> Text {
   phrases(call.card, call.from)[beat % 2]
     .replace("HOLDER", (call.from.holder() else call.player).title)
     .replace("PLAYER", call.player.title)
     .replace("FROM", "{call.from.square()}")
     .replace("TARGET", "{call.target}")
-    .replace("SCORE", "{call.score}")
     .replace("TALLY", Team.all.map(team => "{call.goals_after(team)}").join("-"))
 }
 

@@ -5,7 +5,7 @@ import ./score { Score }
 test "a call's words name every player and square that it's held to" (from: Ball) {
   beat = each(1, 2)
   for call in Card.all.flat_map(card => card.calls(from, goalless)) {
-    said = for_call(call, beat)
+    said = for_card_call(call, beat)
     for clue in call.clues(beat) {
       match clue.fact {
         :player(player, square) | :ball(:held(player, square)) => {
@@ -29,7 +29,7 @@ test "a call's words say exactly what it's held to" {
 test "a goal's words end with the new score, Rovers first, and no other card's give one" {
   (card, beat) = (each(Card.all), each(1, 2))
   for call in balls.flat_map(from => card.calls(from, Score { rovers: 2, town: 4 })) {
-    said = for_call(call, beat)
+    said = for_card_call(call, beat)
     match call.ball_after() {
       some(:goal(:rovers)) => { expect said.ends_with(" 3-4!") }
       some(:goal(:town)) => { expect said.ends_with(" 2-5!") }
@@ -41,7 +41,7 @@ test "a goal's words end with the new score, Rovers first, and no other card's g
 test "every call fits in a row of the transcript, even when it's taken back" {
   (card, beat) = (each(Card.all), each(1, 2))
   for call in balls.flat_map(from => card.calls(from, Score { rovers: 10, town: 10 })) {
-    expect " 90' {for_call(call, beat)} taken back".size <= 80
+    expect " 90' {for_card_call(call, beat)} taken back".size <= 80
   }
 }
 
@@ -52,7 +52,7 @@ test "an objection gives the distance and the time" {
     to: Sighting { beat: 3, square: at("F2") },
   }
 
-  culprit = Card.run.calls(pitch.kickoff.ball, goalless)[0]
+  culprit = Call.card(Card.run.calls(pitch.kickoff.ball, goalless)[0])
   expect for_objection(Objection {
     beat: 3,
     culprit_beat: 1,
@@ -65,7 +65,7 @@ test "an objection gives the distance and the time" {
 test "an objection says so if a player is in two places at once" {
   here = Sighting { beat: 4, square: at("C1") }
   dash = listeners.Dash { player: :poe, from: here, to: Sighting { ..here, square: at("C2") } }
-  culprit = Card.run.calls(pitch.kickoff.ball, goalless)[0]
+  culprit = Call.card(Card.run.calls(pitch.kickoff.ball, goalless)[0])
   expect for_objection(Objection {
     beat: 4,
     culprit_beat: 4,

@@ -103,7 +103,9 @@ fn story_goals(game: Game, latest: Size) -> Map<Int, Team> {
   }
 
   for i, line in game.lines[..latest] {
-    if line is :standing(call, _) and call.ball_after() is some(:goal(team)) { goals[i + 1] = team }
+    if line is :standing(:card(call), _) and call.ball_after() is some(:goal(team)) {
+      goals[i + 1] = team
+    }
   }
 
   goals

@@ -111,7 +111,7 @@ test "the preview, the crowd, the points and the final count agree on each bonus
     expect screen.contains("The crowd saw") == (glimpse is not none)
     if is_due {
       earned += 1
-      expect screen.contains("Points: {game.points() + game.points_for(call) + 12}")
+      expect screen.contains("Points: {game.points() + game.points_for(:card(call)) + 12}")
     }
 
     _ = tester.press(" ")

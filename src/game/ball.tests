@@ -57,7 +57,7 @@ fn ball_by_the_rules(before: Game, after: Game) -> Ball? {
   }
 
   objection = after.objections.get(before.objections.size)
-  had = objection?.culprit.from else before.ball
+  had = objection?.culprit.from() else before.ball
   in_order = helpers.balls.filter(ball => ball is not :goal(_)).sorted_by(ball => {
     owner = if ball.holder() is some(player) { Int(player) } else { pitch.player_count }
     (ball.holder() != had.holder(), had.square().steps_to(ball.square()), owner, "{ball.square()}")

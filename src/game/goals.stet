@@ -28,21 +28,21 @@ fn Game.has_goal(self, team: Team, beat: Size) -> Bool {
   proved require 1 <= beat <= @lines.size
   claim result == fairness.has_goal(team, beat, @glimpses, @lines)
 
-  (@lines[beat - 1] is :standing(call, _) and call.is_goal_for(team))
+  (@lines[beat - 1] is :standing(:card(call), _) and call.is_goal_for(team))
     or @glimpses.has(Clue { beat, fact: :ball(:goal(team)) })
 }
 
 fn goals_called_in(lines: [Line]) -> List<CardCall> {
   claim result.is_empty() == calls_no_goal(lines, 0)
 
-  lines.filter_map(line => if line is :standing(call, _) and call.is_goal() {
+  lines.filter_map(line => if line is :standing(:card(call), _) and call.is_goal() {
     some(call)
   } else {
     none
   })
 }
 
-pub fn Game.score_check(self) -> CardCall { CardCall.score_check(@ball, @score()) }
+pub fn Game.score_check(self) -> Call { :score_check(@ball, @score()) }
 
 // The first beat that a score check may be on, which may have passed or be after the whistle.
 pub fn Game.first_check_beat(self) -> Int {

@@ -42,5 +42,5 @@ test "a goal that's taken back counts for nothing in the next goal's drama, or i
 
   game.say(:collect, :kay, "D2")
   game.say(:dribble, :kay, "E2")
-  expect game.points_for(call_of(game, :screamer, :kay, "E2")) == 8 + 2 + 8
+  expect game.points_for(:card(call_of(game, :screamer, :kay, "E2"))) == 8 + 2 + 8
 }

@@ -7,7 +7,7 @@ pub const objection_cost = 10
 pub data Objection {
   beat: Size,
   culprit_beat: Size,
-  culprit: CardCall,
+  culprit: Call,
   reason: Reason,
   cost: Int,
   // The goals that it takes off the score.
@@ -17,7 +17,7 @@ pub data Objection {
 // Adds a line to the story, takes back whatever the listeners object to, and places the ball.
 fn Game.face_listeners(edit self, line: Line) {
   proved require not @is_over()
-  proved require if line is :standing(call, _) { call.from == @ball and call.score == @score() }
+  proved require if line is :standing(call, _) { call.from() == @ball and call.score() == @score() }
   claim fairness.is_judged_fairly(old self, line, self)
   claim fairness.costs_what_is_said(old self, self)
   claim fairness.chalks_off_what_is_lost(old self, self)
@@ -39,7 +39,7 @@ fn Game.face_listeners(edit self, line: Line) {
   proof beginning_keeps_the_score(@glimpses, (old self).lines + [line], first, @lines)
   proof spoken_scores_can_be_met(@glimpses, @lines, last_beat)
   @story = story_of(@glimpses, @lines)
-  @ball = fresh_ball(objection.culprit.from, @story, @glimpses, @lines)
+  @ball = fresh_ball(objection.culprit.from(), @story, @glimpses, @lines)
   proof only_withdrawn_points_are_lost((old self).lines, @lines, first)
   proof no_bonus_is_lost(old self, self, first)
   proof only_called_goals_are_lost(@glimpses, (old self).lines, first, @lines)

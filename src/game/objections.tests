@@ -78,8 +78,13 @@ test "listeners object just when the story is impossible, and to its first bad c
   for beat in 1..=10 {
     turn = game.draw_turn(edit rng, is_careless: true)
     (points, shown) = (game.points(), game.glimpses)
-    said = game.lines + [if turn.call is some(call) { Line.standing(call, 0) } else { :waffle }]
-    var earned: Int = if turn.call is some(call) { game.points_for(call) } else { 0 }
+    line: Line = match turn.call {
+      some(call) => :standing(:card(call), game.points_for(:card(call)))
+      none => :waffle
+    }
+
+    said = game.lines + [line]
+    var earned = line.points()
     game.take_turn(turn)
 
     objection = game.objections.first_where(raised => raised.beat == beat)

@@ -27,13 +27,19 @@ fn Line.points(self) -> Int {
 
 fn points_in(lines: [Line]) -> Int { lines.sum(line => line.points()) }
 
-pub fn Game.points_for(self, call: CardCall) -> Points {
-  claim result - call.card.thrill - @flow() - @drama_for(call)
-    == if call.is_dangerous() { 2 } else if @is_hat_trick(call) { 15 } else { 0 }
+pub fn Game.points_for(self, call: Call) -> Points {
+  claim result - call.thrill() - @flow()
+    == if call is :card(played) {
+      @drama_for(played)
+        + if played.is_dangerous() { 2 } else if @is_hat_trick(played) { 15 } else { 0 }
+    } else {
+      0
+    }
 
-  danger = if call.is_dangerous() { danger_bonus } else { 0 }
-  hat_trick = if @is_hat_trick(call) { hat_trick_bonus } else { 0 }
-  call.card.thrill + @flow() + danger + @drama_for(call) + hat_trick
+  :card(played) = call else return call.thrill() + @flow()
+  danger = if played.is_dangerous() { danger_bonus } else { 0 }
+  hat_trick = if @is_hat_trick(played) { hat_trick_bonus } else { 0 }
+  call.thrill() + @flow() + danger + @drama_for(played) + hat_trick
 }
 
 // The bonus for the calls in a row that have stood, with no waffle between them.
@@ -66,7 +72,7 @@ pub fn Game.is_hat_trick(self, call: CardCall) -> Bool {
   claim result
     == (call.is_goal()
       and @lines.count(line => {
-        line is :standing(earlier, _) and earlier.is_goal() and earlier.player == call.player
+        line is :standing(:card(earlier), _) and earlier.is_goal() and earlier.player == call.player
       }) == 2)
 
   call.is_goal() and goals_called_in(@lines).count(goal => goal.player == call.player) == 2
@@ -82,8 +88,7 @@ pub fn Game.is_spot_on(self, glimpse: Clue) -> Bool {
   }
 
   claim if @glimpses.has(glimpse)
-      and @lines.get(glimpse.beat - 1) is some(:standing(call, _))
-      and call.card is :score_check {
+      and @lines.get(glimpse.beat - 1) is some(:standing(:score_check(_, _), _)) {
     not result
   }
 
@@ -102,13 +107,13 @@ pub fn Game.is_spot_on(self, glimpse: Clue) -> Bool {
 // impossible, so this asks the solver.
 pub fn Game.would_be_spot_on(self, call: CardCall) -> Bool {
   claim result
-    == (@would_stand(:standing(call, 0)) and any glimpse in @glimpses {
+    == (@would_stand(:standing(:card(call), 0)) and any glimpse in @glimpses {
       glimpse.beat == @beat() + 1 and pitch.say(call.clues(@beat() + 1), glimpse)
     })
 
   @coming_glimpse() is some(glimpse)
     and pitch.say(call.clues(@beat() + 1), glimpse)
-    and @would_stand(:standing(call, 0))
+    and @would_stand(:standing(:card(call), 0))
 }
 
 pub fn Game.spot_on_count(self) -> Size { @glimpses.count(glimpse => @is_spot_on(glimpse)) }

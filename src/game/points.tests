@@ -19,9 +19,9 @@ test "the bonus for calls in a row stops at 3, and starts again after a waffle o
   expect game.lines.map(line => line.points()) == [1, 2, 3, 4, 4, 0, 1, 2]
 }
 
-fn goal_by(player: Player) -> CardCall {
+fn goal_by(player: Player) -> Call {
   square = at(if player.team is :rovers { "F2" } else { "B2" })
-  Card.finish.calls(:held(player, square), goalless)[0]
+  :card(Card.finish.calls(:held(player, square), goalless)[0])
 }
 
 test "only a player's own third standing goal is a hat trick, and that never doubles" {
@@ -59,7 +59,7 @@ fn check_first_bonus(seed: u32) {
         expect game.would_be_spot_on(call) == is_due
         expect next.spot_on_count() == if is_due { 1 } else { 0 }
         if stands {
-          expect next.points() - game.points() - game.points_for(call)
+          expect next.points() - game.points() - game.points_for(:card(call))
             == if is_due { 12 } else { 0 }
         }
       }

@@ -10,7 +10,7 @@ test "careless commentary still ends with a replay that fits it" (seed: u32) {
   expect pitch.is_legal(replay) and replay.size == last_beat + 1
   expect pitch.fits(replay, game.glimpses)
   for i, line in game.lines {
-    :standing(call, _) = line else continue
+    :standing(:card(call), _) = line else continue
     expect pitch.fits(replay, call.clues(i + 1))
     expect pitch.fits(replay, reader.meaning_of(call, i + 1).keys())
   }

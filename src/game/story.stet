@@ -2,7 +2,7 @@
 part of game
 
 // What was said on one beat. A call that stands holds the points that it earned.
-pub type Line = waffle | standing(CardCall, Points) | withdrawn(CardCall)
+pub type Line = waffle | standing(Call, Points) | withdrawn(Call)
 
 fn Line.clues(self, beat: Size) -> List<Clue> {
   claim are_clues_of(result, self, beat)
@@ -51,7 +51,7 @@ fn Game.would_stand(self, line: Line) -> Bool {
 
 // Returns whether the call gets a ◆. The coming glimpse is for the commentator to work out.
 pub fn Game.fits_story(self, call: CardCall) -> Bool {
-  claim result == fairness.fits_what_is_known(call, @glimpses, @lines)
+  claim result == fairness.fits_what_is_known(:card(call), @glimpses, @lines)
 
   next = @beat() + 1
   proof story_is_a_beginning(@story, @glimpses, @lines, next)

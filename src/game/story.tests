@@ -30,7 +30,7 @@ test "a call that's marked as too far never stands" {
   while game.beat() < 6 {
     turn = game.draw_turn(edit rng)
     expect game.calls(turn.slot)
-      .all(call => game.is_in_reach(call) or not game.would_stand(:standing(call, 0)))
+      .all(call => game.is_in_reach(call) or not game.would_stand(:standing(:card(call), 0)))
     game.take_turn(turn)
   }
 }

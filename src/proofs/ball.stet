@@ -160,9 +160,7 @@ proof fn last_shot_could_have_missed(team: Team, scenes: [Scene], glimpses: [Clu
   prove pitch.is_match_for(other, [], scenes.size - 1)
 }
 
-spec fn places_nothing(line: Line) -> Bool {
-  line is :waffle or (line is :standing(call, _) and call.card is :score_check)
-}
+spec fn places_nothing(line: Line) -> Bool { line is :waffle | :standing(:score_check(_, _), _) }
 
 // The field's ball leads on to the coming glimpse, and a waffle or a score check can't spoil that.
 proof fn some_ball_follows_on(game: Game, line: Line) {

@@ -76,8 +76,8 @@ proof fn next_line_keeps_the_score(glimpses: [Clue], lines: [Line], line: Line) 
   require is_scored_right(glimpses, lines)
   require every team: Team {
     if line is :standing(call, _) {
-      call.score.goals_for(team) == fairness.story_goals(team, lines.size, glimpses, lines)
-        and if call.from == :goal(team) { fairness.has_goal(team, lines.size, glimpses, lines) }
+      call.score().goals_for(team) == fairness.story_goals(team, lines.size, glimpses, lines)
+        and if call.from() == :goal(team) { fairness.has_goal(team, lines.size, glimpses, lines) }
     }
   }
 
@@ -153,7 +153,7 @@ proof fn spoken_scores_can_be_met(glimpses: [Clue], lines: [Line], beat: Int) {
 // fits the story fits those too, once the goals that nobody called or saw are made misses.
 pub proof fn spoken_scores_rule_out_nothing_else(
   game: Game,
-  call: CardCall,
+  call: Call,
   scenes: List<Scene>,
   beat: Int,
 ) {
@@ -168,7 +168,7 @@ pub proof fn spoken_scores_rule_out_nothing_else(
 
   spec heard = heard_by(game.lines.size, game.glimpses)
   spec said = game.lines + [Line.standing(call, 0)]
-  claim if call.from == game.ball and call.score == game.score() {
+  claim if call.from() == game.ball and call.score() == game.score() {
     fairness.fits_what_is_known(call, game.glimpses, game.lines)
       == fairness.is_possible_as_spoken(heard, said, said.size)
   } by {
@@ -179,7 +179,7 @@ pub proof fn spoken_scores_rule_out_nothing_else(
   }
 }
 
-proof fn call_joins_what_is_heard(call: CardCall, heard: [Clue], glimpses: [Clue], lines: [Line]) {
+proof fn call_joins_what_is_heard(call: Call, heard: [Clue], glimpses: [Clue], lines: [Line]) {
   require every clue: Clue {
     heard.has(clue) == (glimpses.has(clue) and clue.beat <= lines.size)
   }

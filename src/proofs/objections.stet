@@ -74,7 +74,7 @@ proof fn no_bonus_is_lost(before: Game, after: Game, first: Int) {
 // No goal stands from position `first` on.
 spec fn calls_no_goal(lines: [Line], first: Int) -> Bool {
   every i, line in lines {
-    if i >= first and line is :standing(call, _) { not call.is_goal() }
+    if i >= first and line is :standing(:card(call), _) { not call.is_goal() }
   }
 }
 
