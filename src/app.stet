@@ -4,7 +4,8 @@ import ./game { Game, Objection, Slot }
 import ./pitch { Column, Player, Row, Square }
 import ./replay { Replay }
 
-pub data Aim { slot: Slot, player: Player, target: Square }
+// A card that has no call to make names no player.
+pub data Aim { slot: Slot, player: Player?, target: Square }
 
 // The pages of rules, in order.
 pub type Page = play | score | cards
@@ -36,11 +37,7 @@ pub fn App.is_on_air(self) -> Bool {
 // Picks up a card, and aims it at the most forward of its calls that fit the story.
 pub fn App.choose(edit self, slot: Slot) {
   call = @game.calls(slot).min_by(call => (not @game.fits_story(call), steps_from_scoring(call)))
-  @go_to(:aiming(Aim {
-    slot,
-    player: call?.player else :kay,
-    target: call?.target else @game.ball.square(),
-  }))
+  @go_to(:aiming(Aim { slot, player: call?.player, target: call?.target else @game.ball.square() }))
 }
 
 fn steps_from_scoring(call: CardCall) -> Int {
@@ -65,7 +62,7 @@ pub fn App.players_for(self, slot: Slot) -> List<Player> {
 pub fn App.next_player(edit self) {
   :aiming(aim) = @screen else return
   players = @players_for(aim.slot)
-  position = players.find(aim.player) else return
+  position = players.find_where(player => player == aim.player) else return
   @go_to(:aiming(Aim { ..aim, player: players[(position + 1) % players.size] }))
 }
 

@@ -53,6 +53,7 @@ test "a card that has no call says what it needs, and can only be discarded" {
   expect screen.contains("This card needs the ball 1-2 from net. Pick another, or waffle.")
   expect viewer.squares_with(screen, each("◆", "×")).is_empty()
   expect viewer.squares_with(screen, "[") == [at("D2")] and not screen.lines()[23].contains("tab")
+  expect tester.app.screen is :aiming(aim) and aim.player is none
   expect tester.press("\t") == screen and tester.press("\r") == screen
   expect tester.press("w").contains(" 3' of 90'    Points: 0")
 }
