@@ -169,11 +169,7 @@ fn too_soon(game: Game) {
 }
 
 fn points_preview(game: Game, call: CardCall) {
-  var sum = "thrill {call.card.thrill}"
-  if call.is_dangerous() { sum.add(" + danger {danger_bonus}") }
-  if game.flow() > 0 { sum.add(" + flow {game.flow()}") }
-  if call.drama() is some(drama) { sum.add(" + {drama.title} {game.drama_for(call)}") }
-  if game.is_hat_trick(call) { sum.add(" + hat trick {hat_trick_bonus}") }
+  sum = game.earnings_for(:card(call)).map(part => "{part.title} {part.points}").join(" + ")
   var runs: List<Run> = [
     Run { text: "     +{game.points_for(:card(call))} ", style: good },
     Run { text: "({sum})", style: muted },

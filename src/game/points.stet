@@ -36,10 +36,34 @@ pub fn Game.points_for(self, call: Call) -> Points {
       0
     }
 
-  :card(played) = call else return call.thrill() + @flow()
-  danger = if played.is_dangerous() { danger_bonus } else { 0 }
-  hat_trick = if @is_hat_trick(played) { hat_trick_bonus } else { 0 }
-  call.thrill() + @flow() + danger + @drama_for(played) + hat_trick
+  claim never panics
+  claim terminates
+
+  @earnings_for(call).sum(earning => earning.points)
+}
+
+// One part of what a call earns.
+pub data Earning { title: Str, points: Size }
+
+// The parts that earn something, in the order that the preview lists them.
+pub fn Game.earnings_for(self, call: Call) -> List<Earning> {
+  var earnings: List<Earning> = [Earning { title: "thrill", points: call.thrill() }]
+  if call is :card(played) and played.is_dangerous() {
+    earnings.push(Earning { title: "danger", points: danger_bonus })
+  }
+
+  if @flow() > 0 { earnings.push(Earning { title: "flow", points: @flow() }) }
+
+  :card(played) = call else return earnings
+  if played.drama() is some(drama) {
+    earnings.push(Earning { title: drama.title, points: @drama_for(played) })
+  }
+
+  if @is_hat_trick(played) {
+    earnings.push(Earning { title: "hat trick", points: hat_trick_bonus })
+  }
+
+  earnings
 }
 
 // The bonus for the calls in a row that have stood, with no waffle between them.
