@@ -106,11 +106,7 @@ pub fn App.swap(edit self) {
 }
 
 fn App.hear_listeners(edit self) {
-  if @game.objections.last() is some(objection) and objection.beat == @game.beat() {
-    @go_to(:objection(objection))
-  } else {
-    @carry_on()
-  }
+  if @game.new_objection() is some(objection) { @go_to(:objection(objection)) } else { @carry_on() }
 }
 
 // Goes back to the hand, or to the result once the match is over.

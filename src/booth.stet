@@ -113,7 +113,7 @@ pub fn crowd_report(game: Game, glimpse: Clue) {
   sight = "The crowd saw {words.for_fact(glimpse.fact)}"
   if game.is_spot_on(glimpse) {
     ui.label("{sight}, just as you said. SPOT ON! +{spot_on_bonus}", style: good, align: :center)
-  } else if game.objections.last()?.beat == game.beat() {
+  } else if game.new_objection() is not none {
     ui.label("{sight}.", style: bad, align: :center)
   } else {
     ui.label("{sight}. Your story holds.", style: good, align: :center)

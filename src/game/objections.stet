@@ -14,6 +14,12 @@ pub data Objection {
   chalked_off: List<CardCall> = [],
 }
 
+// The objection that the latest line drew.
+pub fn Game.new_objection(self) -> read Objection? {
+  objection = try @objections.last()
+  if objection.beat == @beat() { objection } else { none }
+}
+
 // Adds a line to the story, takes back whatever the listeners object to, and places the ball.
 fn Game.face_listeners(edit self, line: Line) {
   proved require not @is_over()
