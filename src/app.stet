@@ -18,7 +18,8 @@ pub type Refusal = too_soon | second_swap
 pub type App {
   pub readonly seed: u32,
   pub readonly game: Game,
-  pub screen: Screen = :choosing,
+  // Only `go_to` changes which screen is up.
+  pub readonly screen: Screen = :choosing,
   // It lasts until something else is done.
   pub readonly refusal: Refusal? = none,
 }
@@ -32,6 +33,13 @@ pub fn App.is_on_air(self) -> Bool {
     :choosing | :aiming(_) | :objection(_) => true
     :whistle(_) => false
   }
+}
+
+pub fn App.read_rules(edit self, page: Page) { @go_to(:rules(page)) }
+
+// The replay that's on screen, for its keys and its timer to drive.
+pub fn App.replay(self) -> edit Replay? {
+  if edit @screen is :whistle(replay) { replay } else { none }
 }
 
 // Picks up a card, and aims it at the most forward of its calls that fit the story.

@@ -48,7 +48,7 @@ pub fn show(edit app: App) {
 
   if app.screen is :aiming(aim) { aiming_keys(edit app, aim) }
   if ui.is_pressed(:char('s'), help: score_check_help(app)) { app.check_score() }
-  if ui.is_pressed(:char('?'), help: "rules") { app.screen = :rules(:play) }
+  if ui.is_pressed(:char('?'), help: "rules") { app.read_rules(:play) }
 }
 
 // Their help has to fit on one row of 80, with the score check's and the others.

@@ -35,7 +35,7 @@ fn run_on_screen(edit app: App) -> ui.Ending {
 fn main() -> u8 {
   options = cli.read<Options>("fog") catch e { return cli.report(e) }
   var app = App.new(options.seed else u32(Random.below(1_000_000)))
-  app.screen = :rules(:play)
+  app.read_rules(:play)
   ending = run_on_screen(edit app) catch e {
     return io.report(1, "fog: can't use the terminal: {e}")
   }

@@ -45,13 +45,13 @@ fn rules_page(edit app: App, page: Page) {
   if ui.is_pressed(:enter, help: "go on air") or ui.is_pressed(:escape) { app.carry_on() }
 
   (previous, next) = (Page.all.get(Int(page) - 1), Page.all.get(Int(page) + 1))
-  if ui.is_pressed(:tab, help: tab_help) { app.screen = :rules(next else :play) }
-  if ui.is_pressed(:right) { app.screen = :rules(next else page) }
-  if ui.is_pressed(:left) { app.screen = :rules(previous else page) }
+  if ui.is_pressed(:tab, help: tab_help) { app.read_rules(next else :play) }
+  if ui.is_pressed(:right) { app.read_rules(next else page) }
+  if ui.is_pressed(:left) { app.read_rules(previous else page) }
 }
 
 fn after_the_whistle(edit app: App) {
-  if edit app.screen is :whistle(replay) { full_time.show(app.game, edit replay) }
+  if edit app.replay() is some(replay) { full_time.show(app.game, edit replay) }
   if ui.is_pressed(:char('n'), help: "new match") { app = App.new(app.seed +% 1) }
 }
 
