@@ -26,7 +26,8 @@ pub type App {
 
 pub fn App.new(seed: u32) -> App { App { seed, game: Game.new(seed) } }
 
-// The broadcast runs from the opening rules to the whistle, even while they're read again.
+// The booth is on air until the whistle. So are the rules, but only once a line has been said: at
+// the kickoff they're off air, even if they're read again.
 pub fn App.is_on_air(self) -> Bool {
   match @screen {
     :rules(_) => @game.beat() > 0

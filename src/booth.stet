@@ -184,7 +184,7 @@ fn points_preview(game: Game, call: CardCall) {
 }
 
 fn warning(game: Game, call: CardCall) {
-  if game.is_in_reach(call) {
+  if game.player_has_time(call) {
     ui.label(
       "     Impossible! That doesn't fit what you've said and the crowd has seen.",
       style: bad,

@@ -20,7 +20,7 @@ fn Game.say(edit self, card: Card, player: Player, target: Str) {
 // One of a card's calls at random. Only a careless commentator ever picks one that's too far.
 fn Game.draw_call(self, card: Card, edit rng: random.Rng, is_careless: Bool = false) -> CardCall? {
   calls = card.calls(@ball, @score())
-  rng.choice(calls.filter(call => (is_careless and rng.chance(0.1)) or @is_in_reach(call)))
+  rng.choice(calls.filter(call => (is_careless and rng.chance(0.1)) or @player_has_time(call)))
 }
 
 // A card to spend, and the call to make with it. With no call, it goes on a waffle.

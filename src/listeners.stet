@@ -9,10 +9,11 @@ pub spec fn could_be_true(
   count: Int,
   last_beat: Int,
 ) -> Bool {
-  any scenes: List<Scene> { fits_story(scenes, glimpses, claims, count, last_beat) }
+  any scenes: List<Scene> { fits_claims(scenes, glimpses, claims, count, last_beat) }
 }
 
-pub spec fn fits_story(
+// This is such a match.
+pub spec fn fits_claims(
   scenes: [Scene],
   glimpses: [Clue],
   claims: [List<Clue>],

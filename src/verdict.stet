@@ -3,8 +3,7 @@
 // A rating out of ten, in tenths.
 pub type Rating = Int where 0 <= it <= 100
 
-// This was set before there was drama or a score check. Random calls then earned about 70 points,
-// and the best that could be seen two cards ahead about 280.
+// Random calls earn about 50 points in a match, and careful play about 250.
 const points_per_tenth = 3
 
 pub fn rating(points: Int) -> Rating {

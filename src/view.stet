@@ -9,7 +9,7 @@ import ./reality
 import ./words
 
 const min_rows = 24
-const rules: Str = embed "rules.txt"
+const play_rules: Str = embed "play_rules.txt"
 const score_rules: Str = embed "score_rules.txt"
 const card_rules: Str = embed "card_rules.txt"
 
@@ -36,7 +36,7 @@ pub fn show(edit app: App) {
 // Tab goes round the pages, and the arrows stop at the first and the last.
 fn rules_page(edit app: App, page: Page) {
   (text, tab_help) = match page {
-    :play => (rules, "page 2: the score")
+    :play => (play_rules, "page 2: the score")
     :score => (score_rules, "page 3: the cards")
     :cards => (card_rules, "page 1")
   }

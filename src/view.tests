@@ -66,7 +66,7 @@ test "no run of keys breaks a screen" (choices: List<u8>) {
 fn keys_to_page(turns: Size) -> Text { "?" + "\t".repeat(turns) }
 
 test "each page of rules fits on one screen, and the match waits for it" {
-  (turns, text) = each((0, rules), (1, score_rules), (2, card_rules))
+  (turns, text) = each((0, play_rules), (1, score_rules), (2, card_rules))
   screen = screen_after(keys_to_page(turns))
   expect text.lines().all(line => screen.contains(line))
   expect screen_after("5\r{keys_to_page(turns)}1ws\r") == screen_after("5\r")
@@ -79,7 +79,7 @@ test "Tab goes round the pages of rules, and the arrows stop at the first and th
 }
 
 test "the first page of rules gives the numbers that the game uses" {
-  page = rules.words().list().join(" ")
+  page = play_rules.words().list().join(" ")
   expect page.contains("and {reality.last_beat} calls take you to the final whistle")
   expect page.contains("A kick goes up to {pitch.kick_range} steps")
   expect page.contains("runs {reality.delay} calls behind the play")

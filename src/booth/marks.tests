@@ -15,7 +15,7 @@ test "the field marks a card's targets for the named player, and where it's aime
   expect viewer.squares_with(screen, each("[", "]")) == [at("B2")]
 }
 
-test "a call that's in reach but can't stand has a × and a warning, and no points or bonus" {
+test "a call that isn't too far but can't stand has a × and a warning, and no points or bonus" {
   var tester = Tester.with_kay_needed_elsewhere()
   preview = tester.aim("5", :kay, "F3")
   expect preview.contains("Orr nutmegs Kay at G3 and is away to F3!")
@@ -53,8 +53,9 @@ fn Tester.check_marks(edit self, slot: Slot) {
     expect viewer.rows_of(screen, call.target)[1]
       .contains(if fitting.has(call) { "◆" } else { "×" })
     expect screen.contains("(thrill") == fitting.has(call)
-    expect screen.contains("Too far!") == not before.is_in_reach(call)
-    expect screen.contains("Impossible!") == (before.is_in_reach(call) and not fitting.has(call))
+    expect screen.contains("Too far!") == not before.player_has_time(call)
+    expect screen.contains("Impossible!")
+      == (before.player_has_time(call) and not fitting.has(call))
   }
 }
 

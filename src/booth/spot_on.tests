@@ -94,7 +94,7 @@ test "the preview, the crowd, the points and the final count agree on each bonus
     game = copy tester.app.game
     glimpse = game.glimpses.first_where(seen => seen.beat == beat)
     options = [0, 1, 2, 3, 4].flat_map(slot => game.calls(slot).map(call => (slot, call)))
-    safe = options.filter(((_, call)) => game.is_in_reach(call))
+    safe = options.filter(((_, call)) => game.player_has_time(call))
     apt = safe.filter(
       ((_, call)) => glimpse is some(seen) and reader.meaning_of(call, beat).has(seen)
     )

@@ -72,7 +72,7 @@ fn Game.objection_to(self, line: Line) -> Objection? {
   claims = claims_in(said)
   proof listeners_know_every_glimpse(claims, @glimpses, said, beat, horizon)
   proof story_can_stop(@glimpses, said, beat)
-  prove listeners.fits_story(@real.scenes[..=horizon], @glimpses, claims, 0, horizon)
+  prove listeners.fits_claims(@real.scenes[..=horizon], @glimpses, claims, 0, horizon)
   first = listeners.first_impossible(@glimpses, claims, horizon)
     else panic("another glimpse can't make a story possible")
   proof listeners_know_every_glimpse(claims, @glimpses, said, first, horizon)

@@ -15,8 +15,8 @@ test "a missed glimpse takes back the first impossible call and those after it" 
 
 test "a call that contradicts the story draws an objection at once" {
   var game = Game.new(orr_in_the_corner)
-  expect not game.is_in_reach(call_of(game, :pass, :lee, "E1"))
-  expect game.is_in_reach(call_of(game, :pass, :lee, "D1"))
+  expect not game.player_has_time(call_of(game, :pass, :lee, "E1"))
+  expect game.player_has_time(call_of(game, :pass, :lee, "D1"))
   game.say(:pass, :lee, "E1")
   expect game.objections is [objection] and objection.reason is :dash(dash) and dash.player == :lee
   expect game.ball == pitch.kickoff.ball

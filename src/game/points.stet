@@ -127,8 +127,8 @@ pub fn Game.is_spot_on(self, glimpse: Clue) -> Bool {
   @lines.get(glimpse.beat - 1) is some(line) and pitch.say(line.clues(glimpse.beat), glimpse)
 }
 
-// Returns whether making this call now would earn the bonus. A call that's in reach can still be
-// impossible, so this asks the solver.
+// Returns whether making this call now would earn the bonus. Even a call with a ◆ can be
+// impossible on a glimpse's minute, so this asks the solver.
 pub fn Game.would_be_spot_on(self, call: CardCall) -> Bool {
   claim result
     == (@would_stand(:standing(:card(call), 0)) and any glimpse in @glimpses {

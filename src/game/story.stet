@@ -70,7 +70,7 @@ pub fn Game.last_seen(self, player: Player) -> Sighting {
 }
 
 // Returns whether the call's player has had time to get there since the story last placed them.
-pub fn Game.is_in_reach(self, call: CardCall) -> Bool {
+pub fn Game.player_has_time(self, call: CardCall) -> Bool {
   place = call.player_place() else return true
   seen = @last_seen(call.player)
   seen.square.steps_to(place) <= @beat() + 1 - seen.beat

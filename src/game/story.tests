@@ -5,7 +5,7 @@ test "a player's reach counts from where the story last had them, and so does a 
   game.say(:run, :lee, "B1")
   game.waffle(0)
   in_reach = Card.run.calls(game.ball, game.score())
-    .filter(call => call.player is :lee and game.is_in_reach(call))
+    .filter(call => call.player is :lee and game.player_has_time(call))
   expect in_reach.map(call => "{call.target}").join(" ") == "A1 A2 B1 B2 B3 C1 C2 D1"
 
   game.say(:run, :lee, "E1")
@@ -30,7 +30,7 @@ test "a call that's marked as too far never stands" {
   while game.beat() < 6 {
     turn = game.draw_turn(edit rng)
     expect game.calls(turn.slot)
-      .all(call => game.is_in_reach(call) or not game.would_stand(:standing(:card(call), 0)))
+      .all(call => game.player_has_time(call) or not game.would_stand(:standing(:card(call), 0)))
     game.take_turn(turn)
   }
 }

@@ -36,7 +36,7 @@ proof fn listeners_hear_the_story(
   }
 
   claim every scenes: List<Scene> {
-    listeners.fits_story(scenes, heard, claims, count, beat)
+    listeners.fits_claims(scenes, heard, claims, count, beat)
       == fairness.fits(scenes, glimpses, lines[..count], beat)
   }
 
