@@ -65,8 +65,8 @@ None.
 ### The field's ball
 - If no standing call or glimpse gives the ball for this minute, the field picks one, which is never a
   goal. It goes by any glimpse that was already in view, and a new one is chosen afterwards.
-- A Run can leave no ball that follows on. Then, as after an objection, the field picks among all the
-  balls that fit my story and keep the coming glimpse in reach, or just fit it if that glimpse is lost.
+- A Run can leave no ball that follows on. The field then picks as it does after an objection, but from
+  the ball that it had before the Run.
 - In judging which ball is nearest, a goal counts as loose on the center spot. Between balls that are
   equally near, the order is Kay's, Lee's, Orr's, Poe's and loose, and then the square whose name sorts
   first.
@@ -96,10 +96,8 @@ None.
   call!" and changes nothing, and the card stays picked. That message and "Too soon!" share a row, which
   shows the later one.
 - While a card is picked and I can swap it, the list of keys says so, with the cost.
-- A card goes under the deck whether it was played, discarded or swapped, as the pages of rules say.
 
 ### Full time
 - The last call leads straight to full time, unless it draws an objection. A glimpse on 90' gets its
   line from the crowd there, spot on or not.
 - Full time gives the result that I called and the real one. That earns nothing.
-- Where the commentary left things open, the replay stays near the real match.

@@ -1,9 +1,32 @@
 // Reaching a glimpse: the crowd's line, and the bonus for being spot on.
 import random
+import ../helpers { at }
 import ../reader
 import ../reality
 import ../tester { Tester }
+import ../viewer { has_ball, stands_at }
 import ../words
+
+test "the example in README.md plays as it says" {
+  var tester = Tester.in_match(2)
+  tester.app.read_rules(:play)
+  expect has_ball(tester.press("\r"), :held(:kay, at("D2")))
+
+  parted = tester.press("5\r")
+  expect parted.contains("THE FOG PARTS: Lee with the ball at E1 on 12'. 3 calls to get there.")
+  expect parted.contains("Points: 4") and tester.press("1w1w").contains(" 9' of 90'")
+  expect tester.press("2\x1b[D\x1b[A").contains("+2 (thrill 2) and +12 for being spot on")
+
+  screen = tester.press("\r")
+  expect stands_at(screen, "Rovers 0, Town 0", 18)
+  expect screen.lines()[12..17] == [
+    "     The crowd saw Lee with the ball at E1, just as you said. SPOT ON! +12",
+    "  3' Kay carries it from D2 to E2, head up. +4",
+    "  6' I'm told that there's a lovely view from here.",
+    "  9' That's either the referee or a corner flag.",
+    " 12' Kay, from E2, slips it to Lee at E1. +2",
+  ]
+}
 
 test "a glimpse counts down, and can be called spot on" {
   var tester = Tester.new()
