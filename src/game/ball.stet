@@ -58,7 +58,6 @@ fn balls_to_pick_from(
     }
   }
 
-  proof story_has_its_balls(previous, held, story, glimpses, lines)
   held.possible_balls([], now)
 }
 

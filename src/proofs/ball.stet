@@ -52,22 +52,6 @@ spec fn is_held_to(previous: Ball?, held: Checkpoint, story: Checkpoint) -> Bool
     }
 }
 
-// With no glimpse to reach, `held` has the balls that the story could have now.
-proof fn story_has_its_balls(
-  previous: Ball?,
-  held: Checkpoint,
-  story: Checkpoint,
-  glimpses: [Clue],
-  lines: [Line],
-) {
-  require is_story_of(story, glimpses, lines), is_held_to(previous, held, story)
-
-  spec now = lines.size
-  claim every ball: Ball {
-    held.can_have(ball, [], now) == could_have(ball, previous, glimpses, lines, now)
-  }
-}
-
 // While the story can reach a glimpse, the field may pick just the balls that lead `held` to it.
 proof fn story_leads_to(
   coming: Clue,
@@ -196,7 +180,6 @@ proof fn some_ball_follows_on(game: Game, line: Line) {
     } by {
       spec still = Scene { ..scenes[now], ball: :loose(game.ball.square()) }
       prove fairness.fits(scenes + [still], game.glimpses, said, now + 1)
-      prove fairness.follows_on(still.ball, game.ball, game.glimpses, said)
     }
   }
 }
@@ -214,7 +197,6 @@ proof fn match_has_a_next_ball(scenes: [Scene], glimpses: [Clue], lines: [Line],
   claim any ball: Ball { fairness.follows_on(ball, scenes[now].ball, glimpses, said) }
 
   spec waffled = lines + [Line.waffle]
-  prove fairness.fits(scenes, glimpses, waffled, last)
   if line is not :waffle and scenes[now + 1].ball is :goal(team) {
     last_shot_could_have_missed(team, scenes, glimpses, waffled)
     spec missed = Scene { ..scenes[now + 1], ball: miss_by(team) }
